@@ -1,0 +1,23 @@
+// The words for places in the hotel: its floors, its four cars and the two ways to travel.
+
+// Floors are counted from the ground. The tallest hotel has twelve.
+pub type Floor = Int where 0 <= it <= 11
+
+pub const lobby: Floor = 0
+pub const breakfast_room: Floor = 1
+pub const first_bedrooms: Floor = 2
+
+pub const car_count = 4
+pub type CarId = Int where 0 <= it < car_count
+
+// The spaces in a car.
+pub const capacity = 6
+
+pub table Direction | step: Int | arrow: Str {
+  up                | 1         | "▲"
+  down              | -1        | "▼"
+}
+
+pub fn Direction.opposite(self) -> Direction {
+  if self is :up { :down } else { :up }
+}

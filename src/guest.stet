@@ -1,0 +1,54 @@
+// One guest's trip. All times are in ticks, which only pass while the game is running.
+import ./building { CarId, Direction, Floor }
+
+pub const ticks_per_second = 20
+
+type Space = Int where 1 <= it <= 3
+type Seconds = Int where 1 <= it <= 60
+
+pub table Kind | space: Space | patience: Seconds {
+  regular      | 1            | 26
+  executive    | 1            | 16
+  cart         | 3            | 32
+  tourist      | 1            | 36
+}
+
+// Why a guest didn't get on the last car that opened at their floor.
+pub type Reason = wrong_way | no_room
+
+// The last two cases hold the tick at which the trip ended.
+pub type Place = waiting(Reason?) | riding(CarId) | delivered(Size) | took_stairs(Size)
+
+pub data Trip { kind: Kind, from: Floor, to: Floor } where from != to
+
+pub fn Trip.direction(self) -> Direction {
+  claim (result is :up) == (@to > @from)
+
+  if @to > @from { :up } else { :down }
+}
+
+pub fn Trip.patience(self) -> Size { @kind.patience * ticks_per_second }
+
+pub data Guest { trip: Trip, waited: Size = 0, place: Place = :waiting(none) }
+
+pub fn Guest.is_waiting_at(self, floor: Floor) -> Bool {
+  @place is :waiting(_) and @trip.from == floor
+}
+
+// Lets one tick pass. Only a guest in line loses patience.
+pub fn Guest.after_tick(self, now: Size) -> Guest {
+  claim result.trip == @trip
+  claim if @place is not :waiting(_) { result == self }
+  claim if @place is :waiting(_) {
+    result.waited == @waited + 1
+      and result.place == if result.waited >= @trip.patience() { :took_stairs(now) } else { @place }
+  }
+
+  if @place is not :waiting(_) { return self }
+  waited = @waited + 1
+  Guest {
+    ..self,
+    waited,
+    place: if waited < @trip.patience() { @place } else { :took_stairs(now) },
+  }
+}
