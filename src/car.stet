@@ -1,0 +1,109 @@
+// How one elevator car moves, and when it opens its doors.
+//
+// A car sweeps: it keeps going one way while it has somewhere to go in that direction, and then it
+// turns. So a rider is never carried away from their floor.
+import ./building { CarId, Direction, Floor, lobby }
+import ./crowd { Crowd, only_moved }
+
+pub const ticks_per_floor = 12
+pub const door_ticks = 30
+
+// `moving` and `open` count the ticks since the car left its floor or opened its doors.
+pub type Phase = parked | moving(Size) | open(Size)
+
+pub type Car {
+  pub readonly id: CarId,
+  // While the car is moving, this is the floor that it last left.
+  pub readonly floor: Floor = lobby,
+  pub readonly direction: Direction = :up,
+  pub readonly phase: Phase = :parked,
+  // The stops that the player gave. Riders' floors aren't kept here, so they can't be canceled.
+  pub readonly stops: List<Floor> = [],
+}
+
+pub fn Car.new(id: CarId) -> Car { Car { id } }
+
+pub fn Car.toggle_stop(edit self, floor: Floor) {
+  if @stops.has(floor) { @drop_stop(floor) } else { @stops.push(floor) }
+}
+
+pub fn Car.clear_stops(edit self) { @stops.clear() }
+
+fn Car.drop_stop(edit self, floor: Floor) { @stops.retain(stop => stop != floor) }
+
+pub fn Car.has_rider_for(self, crowd: Crowd, floor: Floor) -> Bool {
+  crowd.riders(@id).any(rider => rider.trip.to == floor)
+}
+
+fn Car.has_work_toward(self, crowd: Crowd, direction: Direction) -> Bool {
+  targets = @stops + crowd.riders(@id).map(rider => rider.trip.to)
+  targets.any(target => (target - @floor).sign() == direction.step)
+}
+
+// A stop where everyone is going the other way is kept for the way back.
+fn Car.is_saving_stop(self, crowd: Crowd) -> Bool {
+  line = crowd.line_at(@floor)
+  @has_work_toward(crowd, @direction)
+    and not line.is_empty()
+    and line.all(each => each.trip.direction() != @direction)
+}
+
+fn Car.should_open(self, crowd: Crowd) -> Bool {
+  is_idle = @stops.is_empty() and crowd.riders(@id).is_empty()
+  @has_rider_for(crowd, @floor)
+    or (@stops.has(@floor) and not @is_saving_stop(crowd))
+    or (is_idle and not crowd.line_at(@floor).is_empty())
+}
+
+// The way that an open car will leave. At the end of a sweep, the first guest in line decides.
+fn Car.heading(self, crowd: Crowd) -> Direction {
+  if @has_work_toward(crowd, @direction) { return @direction }
+  if crowd.line_at(@floor).first() is some(first) { return first.trip.direction() }
+  if @has_work_toward(crowd, @direction.opposite()) { @direction.opposite() } else { @direction }
+}
+
+// This runs on every tick that the doors are open, so that a latecomer can still get on.
+fn Car.exchange_guests(edit self, edit crowd: Crowd, now: Size) {
+  claim only_moved(old crowd.guests, crowd.guests)
+
+  crowd.let_off(@id, @floor, now)
+  @direction = @heading(crowd)
+  if not @is_saving_stop(crowd) { @drop_stop(@floor) }
+  crowd.board(@id, @floor, @direction)
+}
+
+fn Car.depart(edit self, crowd: Crowd) {
+  if @has_work_toward(crowd, @direction) {
+    @phase = :moving(0)
+  } else if @has_work_toward(crowd, @direction.opposite()) {
+    @direction = @direction.opposite()
+    @phase = :moving(0)
+  } else {
+    @phase = :parked
+  }
+}
+
+fn Car.open_or_depart(edit self, crowd: Crowd) {
+  if @should_open(crowd) { @phase = :open(0) } else { @depart(crowd) }
+}
+
+fn Car.advance(edit self, crowd: Crowd) {
+  match @phase {
+    :parked => @open_or_depart(crowd)
+    :moving(ticks) if ticks + 1 < ticks_per_floor => @phase = :moving(ticks + 1)
+    :moving(_) => {
+      @floor += @direction.step
+      @open_or_depart(crowd)
+    }
+    :open(ticks) if ticks + 1 < door_ticks => @phase = :open(ticks + 1)
+    :open(_) => @depart(crowd)
+  }
+}
+
+pub fn Car.tick(edit self, edit crowd: Crowd, now: Size) {
+  claim only_moved(old crowd.guests, crowd.guests)
+  claim if @phase is not :open(_) { crowd.guests == old crowd.guests }
+
+  @advance(crowd)
+  if @phase is :open(_) { @exchange_guests(edit crowd, now) }
+}
