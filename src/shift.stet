@@ -1,0 +1,97 @@
+// One morning's work: the guests, the four cars and the clock.
+import ./building { CarId, Floor, car_count }
+import ./car { Car }
+import ./crowd { Crowd, only_moved, tally }
+import ./guest { can_follow }
+import ./traffic { Arrival }
+import ./week { Day, closing_time }
+
+// The shift is lost at this many complaints.
+pub const max_complaints = 10
+
+pub type Shift {
+  pub readonly day: Day,
+  pub readonly now: Size = 0,
+  pub readonly schedule: List<Arrival>,
+  pub readonly crowd: Crowd,
+  pub readonly cars: [Car; car_count],
+}
+  // The crowd is exactly the guests whose time has come, once each.
+  claim @crowd.guests.size <= @schedule.size
+  claim every i, due in @schedule { (i < @crowd.guests.size) == (due.time < @now) }
+  claim every i in 0..@crowd.guests.size { @crowd.guests[i].trip == @schedule[i].trip }
+  claim is_in_order(@schedule)
+
+spec fn is_in_order(schedule: [Arrival]) -> Bool {
+  every j in 0..schedule.size {
+    every i in 0..j { schedule[i].time <= schedule[j].time }
+  }
+}
+
+pub fn Shift.new(day: Day, arrivals: [Arrival]) -> Shift {
+  claim result.day == day and result.now == 0 and result.schedule.size == arrivals.size
+
+  Shift {
+    day,
+    schedule: arrivals.sorted_by(arrival => arrival.time),
+    crowd: Crowd.new(),
+    cars: [Car.new(0), Car.new(1), Car.new(2), Car.new(3)],
+  }
+}
+
+pub fn Shift.complaints(self) -> Size { tally(@crowd.guests).took_stairs }
+
+pub type Outcome = survived | lost
+
+// Returns none while the shift is still on. After closing, the last guests are still served.
+pub fn Shift.outcome(self) -> Outcome? {
+  claim (result == :lost)
+    == (@crowd.guests.count(each => each.place is :took_stairs(_)) >= max_complaints)
+  claim if result == :survived {
+    @now >= closing_time
+      and @crowd.guests.all(each => each.place is :delivered(_) | :took_stairs(_))
+  }
+
+  counts = tally(@crowd.guests)
+  if counts.took_stairs >= max_complaints { return :lost }
+  if @now >= closing_time and counts.waiting + counts.riding == 0 { :survived } else { none }
+}
+
+// The key for a floor that hasn't been built yet does nothing.
+pub fn Shift.toggle_stop(edit self, car: CarId, floor: Floor) {
+  if floor <= @day.top_floor { @cars[car].toggle_stop(floor) }
+}
+
+pub fn Shift.clear_stops(edit self, car: CarId) { @cars[car].clear_stops() }
+
+// The cars move before patience drains, so doors that open at the last moment are in time.
+pub fn Shift.tick(edit self) {
+  claim @now == old @now + 1 and @day == old @day and @schedule == old @schedule
+  claim @crowd.guests.size >= old @crowd.guests.size
+  claim every i, before in old @crowd.guests {
+    can_follow(before.place, @crowd.guests[i].place)
+      and before.waited <= @crowd.guests[i].waited <= before.waited + 1
+  }
+
+  admit(edit @crowd, @schedule, @now)
+  run_cars(edit @cars, edit @crowd, @now)
+  @crowd.pass_tick(@now)
+  @now += 1
+}
+
+// Adds the guests who are due by `now` and haven't come yet.
+fn admit(edit crowd: Crowd, schedule: [Arrival], now: Size) {
+  while schedule.get(crowd.guests.size) is some(next) and next.time <= now {
+    crowd.arrive(next.trip)
+  }
+}
+
+fn run_cars(edit cars: [Car], edit crowd: Crowd, now: Size) {
+  claim only_moved(old crowd.guests, crowd.guests)
+
+  for edit car in cars {
+    invariant only_moved(old crowd.guests, crowd.guests)
+
+    car.tick(edit crowd, now)
+  }
+}
