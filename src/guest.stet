@@ -6,11 +6,18 @@ pub const ticks_per_second = 20
 type Space = Int where 1 <= it <= 3
 type Seconds = Int where 1 <= it <= 60
 
-pub table Kind | space: Space | patience: Seconds {
-  regular      | 1            | 26
-  executive    | 1            | 16
-  cart         | 3            | 32
-  tourist      | 1            | 36
+pub table Kind | space: Space | patience: Seconds | fare: Int {
+  regular      | 1            | 26                | 10
+  executive    | 1            | 16                | 20
+  cart         | 3            | 32                | 30
+  tourist      | 1            | 36                | 10
+}
+
+// `tip` is a percentage of the fare.
+pub table Mood | tip: Int {
+  calm         | 100
+  restless     | 50
+  furious      | 0
 }
 
 // Why a guest didn't get on the last car that opened at their floor.
@@ -42,6 +49,15 @@ pub data Guest { trip: Trip, waited: Size = 0, place: Place = :waiting(none) }
 
 pub fn Guest.is_waiting_at(self, floor: Floor) -> Bool {
   @place is :waiting(_) and @trip.from == floor
+}
+
+// A rider keeps the mood that they got on with.
+pub fn Guest.mood(self) -> Mood {
+  match @waited * 10 / @trip.patience() {
+    0..=3 => :calm
+    4..=6 => :restless
+    else => :furious
+  }
 }
 
 // Lets one tick pass. Only a guest in line loses patience.
