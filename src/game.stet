@@ -1,0 +1,108 @@
+// A whole game: the week's mornings, pausing, and what the player can do at each stage. There are
+// no ports here. Time passes only when `apply` is given a tick.
+import random { Rng }
+import ./building { CarId, Floor }
+import ./score
+import ./shift { Outcome, Shift }
+import ./traffic
+import ./week { Day }
+
+pub type PauseCause = asked | resized | quitting
+
+pub type Stage = briefing | running | paused(PauseCause) | report(Outcome)
+
+pub type Command =
+  | tick
+  | choose(CarId)
+  | toggle_stop(Floor)
+  | clear_stops
+  | pause(PauseCause)
+  // Starts the morning, or carries on after a pause.
+  | play
+  // Leaves the report for the next morning, or for another try at this one.
+  | next_morning
+  // The terminal has a new size. This says whether the game fits in it.
+  | resize(Bool)
+
+pub type Game {
+  rng: Rng,
+  pub readonly shift: Shift,
+  pub readonly stage: Stage = :briefing,
+  pub readonly chosen: CarId = 0,
+  // The score from the mornings that were survived before this one.
+  pub readonly banked: Int = 0,
+  pub readonly fits_screen: Bool = true,
+}
+  // The clock never runs while the player can't see the hotel.
+  claim @fits_screen or @stage is not :running
+  // A report says how the shift really ended.
+  claim if @stage is :report(outcome) { @shift.outcome() == outcome }
+
+pub fn Game.new(seed: u64) -> Game {
+  var rng = random.new(seed)
+  first = new_shift(:monday, edit rng)
+  Game { rng, shift: first }
+}
+
+fn new_shift(day: Day, edit rng: Rng) -> Shift { Shift.new(day, traffic.schedule(day, edit rng)) }
+
+pub fn Game.score(self) -> Int { @banked + score.total(@shift) }
+
+pub fn Game.is_won(self) -> Bool { @stage == :report(:survived) and @shift.day.next() is none }
+
+pub fn Game.apply(edit self, command: Command) {
+  // Nothing but a tick of a running game touches the clock or a guest, until the morning is over.
+  claim (command is :tick and old @stage is :running)
+    or (command is :next_morning and old @stage is :report(_))
+    or (@shift.now == old @shift.now and @shift.crowd == old @shift.crowd)
+
+  // A pause or a resize always stops the game, and it stays stopped until the player says so.
+  claim if command is :pause(_) | :resize(_) { @stage is not :running }
+  claim if old @stage is not :running and command is not :play { @stage is not :running }
+
+  // Surviving, and nothing else, earns one more floor.
+  claim @shift.day.top_floor
+    == old @shift.day.top_floor
+      + if command is :next_morning
+          and old @stage == :report(:survived)
+          and old @shift.day is not :sunday {
+            1
+          } else {
+            0
+          }
+
+  match (command, @stage) {
+    (:tick, :running) => @tick()
+    (:choose(car), :running) => @chosen = car
+    (:toggle_stop(floor), :running) => @shift.toggle_stop(@chosen, floor)
+    (:clear_stops, :running) => @shift.clear_stops(@chosen)
+    (:pause(cause), :running | :paused(_)) => @stage = :paused(cause)
+    (:play, :briefing | :paused(_)) if @fits_screen => @stage = :running
+    (:next_morning, :report(outcome)) => @begin_morning_after(outcome)
+    (:resize(fits), _) => {
+      if @stage is :running { @stage = :paused(:resized) }
+      @fits_screen = fits
+    }
+    else => {}
+  }
+}
+
+fn Game.tick(edit self) {
+  require @stage is :running
+
+  @shift.tick()
+  if @shift.outcome() is some(outcome) { @stage = :report(outcome) }
+}
+
+// A lost morning's points are forfeited.
+fn Game.begin_morning_after(edit self, outcome: Outcome) {
+  var day = @shift.day
+  if outcome is :survived {
+    day = day.next() else return
+    @banked = @score()
+  }
+
+  @shift = new_shift(day, edit @rng)
+  @stage = :briefing
+  @chosen = 0
+}
