@@ -7,8 +7,13 @@ pub const lobby: Floor = 0
 pub const breakfast_room: Floor = 1
 pub const first_bedrooms: Floor = 2
 
+// A floor's label is also its key: the lobby, the breakfast room, the bedrooms and the roof suite.
+pub const floor_labels: [Char; 12] = ['L', 'B', '1', '2', '3', '4', '5', '6', '7', '8', '9', 'R']
+
 pub const car_count = 4
 pub type CarId = Int where 0 <= it < car_count
+
+pub const car_labels: [Char; car_count] = ['A', 'S', 'D', 'F']
 
 // The spaces in a car.
 pub const capacity = 6

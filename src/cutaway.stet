@@ -1,0 +1,172 @@
+// The picture of the hotel: from left to right, the four shafts, the floors' keys, the halls and
+// the stairs.
+import extra/tui { Color, Frame, Style }
+import ./building { CarId, Floor, capacity, car_labels, floor_labels }
+import ./car { Car, door_ticks, ticks_per_floor }
+import ./crowd { Crowd }
+import ./paint { Area, bold, fill, ink, solid }
+import ./shift { Shift }
+import ./week { closing_time }
+
+const car_width = capacity + 2
+const shafts_width = 4 * (car_width + 1)
+const label_width = 3
+const stairs_width = 4
+const max_width = 116
+const max_floor_rows = 4
+
+// Where the hotel stands. `ground` is the row below the lobby.
+type Plan { left: Int, width: Size, ground: Int, floor_rows: Size }
+
+// The roof and the ground take a row each, and the floors share the rest equally.
+fn Plan.new(area: Area, top_floor: Floor) -> Plan {
+  width = min(area.width, max_width)
+  floor_rows = min((area.height - 2) / (top_floor + 1), max_floor_rows)
+  Plan { left: area.left + (area.width - width) / 2, width, ground: area.bottom_row(), floor_rows }
+}
+
+fn Plan.top_row(self, floor: Floor) -> Int { @ground - (floor + 1) * @floor_rows }
+
+fn Plan.shaft_left(self, id: CarId) -> Int { @left + 1 + id * (car_width + 1) }
+
+fn Plan.stairs_left(self) -> Int { @left + @width - 1 - stairs_width }
+
+fn Plan.hall(self, floor: Floor) -> Area {
+  left = @left + shafts_width + label_width + 1
+  Area { left, top: @top_row(floor), width: @stairs_left() - left, height: @floor_rows }
+}
+
+pub fn draw(edit frame: Frame, area: Area, morning: Shift, chosen: CarId) {
+  plan = Plan.new(area, morning.day.top_floor)
+  draw_sky(edit frame, area, morning.now)
+  draw_shell(edit frame, plan, morning.day.top_floor)
+  for floor in 0..=morning.day.top_floor { draw_floor(edit frame, plan, floor) }
+  for each in morning.cars {
+    draw_shaft(edit frame, plan, morning, each, each.id == chosen)
+    draw_car(edit frame, plan, morning.crowd, each, each.id == chosen)
+  }
+}
+
+// From the blue of the night to the blue of the day, by way of the dawn.
+const sky_colors: [u8; 8] = [17, 54, 96, 138, 103, 67, 68, 74]
+
+// The dawn starts at the horizon, and climbs as the morning goes on.
+fn draw_sky(edit frame: Frame, area: Area, now: Size) {
+  for down in 0..area.height {
+    shade = min(down * 4 / area.height + now * 9 / closing_time, sky_colors.size - 1)
+    band = Area { ..area, top: area.top + down, height: 1 }
+    fill(edit frame, band, ink(paint.chalk, :numbered(sky_colors[shade])))
+  }
+
+  paint.fill_row(edit frame, area.bottom_row(), ink(paint.chalk, :numbered(22)))
+}
+
+fn draw_shell(edit frame: Frame, plan: Plan, top_floor: Floor) {
+  roof = plan.top_row(top_floor) - 1
+  shell = Area { left: plan.left, top: roof, width: plan.width, height: plan.ground - roof + 1 }
+  fill(edit frame, shell, ink(paint.chalk, paint.brick))
+
+  sign = "* G R A N D   H O T E L *"
+  hall = plan.hall(top_floor)
+  frame.put(hall.left + (hall.width - sign.size) / 2, roof, sign, bold(paint.gold, paint.brick))
+}
+
+fn wallpaper(floor: Floor) -> Color {
+  :numbered(if floor % 2 == 0 { 235 } else { 237 })
+}
+
+fn draw_floor(edit frame: Frame, plan: Plan, floor: Floor) {
+  hall = plan.hall(floor)
+  inside = Area { ..hall, left: hall.left - 1, width: hall.width + 1 }
+  fill(edit frame, inside, ink(paint.faint, wallpaper(floor)))
+
+  key = " {floor_labels[floor]} "
+  frame.put(
+    plan.left + shafts_width,
+    hall.top + hall.height / 2,
+    key,
+    bold(paint.lamp, paint.brick),
+  )
+  for row in hall.top..=hall.bottom_row() {
+    steps = if (plan.ground - row) % 2 == 0 { "▔▀▄▁" } else { "▁▄▀▔" }
+    frame.put(plan.stairs_left(), row, steps, ink(:numbered(238)))
+  }
+}
+
+fn car_color(is_chosen: Bool) -> Color {
+  if is_chosen { paint.aqua } else { paint.steel }
+}
+
+fn shaft_color(is_chosen: Bool) -> Color {
+  if is_chosen { :numbered(23) } else { paint.night }
+}
+
+// Draws a car's shaft, with its stops, and with its key at both ends.
+fn draw_shaft(edit frame: Frame, plan: Plan, morning: Shift, lift: Car, is_chosen: Bool) {
+  (left, top) = (plan.shaft_left(lift.id), plan.top_row(morning.day.top_floor))
+  background = shaft_color(is_chosen)
+  shaft = Area { left, top, width: car_width, height: plan.ground - top }
+  fill(edit frame, shaft, ink(paint.faint, background))
+
+  for floor in 0..=morning.day.top_floor {
+    row = plan.top_row(floor) + plan.floor_rows / 2
+    if lift.stops.has(floor) {
+      frame.put(left + 1, row, "◆ {floor_labels[floor]}  ◆", bold(paint.gold, background))
+    } else if lift.has_rider_for(morning.crowd, floor) {
+      frame.put(left + 1, row, "◇    ◇", ink(paint.chalk, background))
+    } else {
+      frame.put(left + 1, row, "·    ·", ink(paint.faint, background))
+    }
+  }
+
+  label = car_labels[lift.id]
+  for row in [top - 1, plan.ground] {
+    if is_chosen {
+      frame.put(left, row, " [ {label}  ] ", solid(paint.aqua))
+    } else {
+      frame.put(left + 3, row, "{label}", bold(paint.chalk, paint.brick))
+    }
+  }
+}
+
+const lower_blocks: [Str; 8] = ["█", "▇", "▆", "▅", "▄", "▃", "▂", "▁"]
+
+// A car is placed to an eighth of a row, so that it glides between floors.
+fn draw_car(edit frame: Frame, plan: Plan, guests: Crowd, lift: Car, is_chosen: Bool) {
+  (left, height) = (plan.shaft_left(lift.id), plan.floor_rows)
+  traveled = if lift.phase is :moving(ticks) { ticks * height * 8 / ticks_per_floor } else { 0 }
+  eighths = plan.top_row(lift.floor) * 8 - lift.direction.step * traveled
+  (top, sunk) = (eighths / 8, eighths % 8)
+
+  body = solid(car_color(is_chosen))
+  fill(edit frame, Area { left, top, width: car_width, height }, body)
+  if sunk > 0 {
+    edge = lower_blocks[sunk].repeat(car_width)
+    style = ink(car_color(is_chosen), shaft_color(is_chosen))
+    frame.put(left, top, edge, style)
+    frame.put(left, top + height, edge, Style { ..style, reverse: true })
+  }
+
+  var window = ink(paint.chalk)
+  if lift.phase is :open(ticks) {
+    slid = min(min(ticks + 1, door_ticks - ticks), capacity / 2)
+    gap = Area { left: left + car_width / 2 - slid, top, width: 2 * slid, height }
+    window = solid(paint.lamp)
+    fill(edit frame, gap, window)
+  }
+
+  row = (eighths + height * 4) / 8
+  arrow = if lift.phase is :parked { " " } else { lift.direction.arrow }
+  frame.put(left, row, "{arrow}{" ".repeat(capacity)}{arrow}", body)
+  frame.put(left + 1, row, riders_text(guests, lift.id), window)
+}
+
+// One character for each space in the car: a rider's floor, a piece of luggage, or a dot.
+fn riders_text(guests: Crowd, id: CarId) -> Text {
+  var text = ""
+  for rider in guests.riders(id) {
+    text.add("{floor_labels[rider.trip.to]}".pad_end(rider.trip.kind.space, '#'))
+  }
+
+  text + "·".repeat(guests.room_in(id))
+}
