@@ -4,6 +4,8 @@ import extra/tui { Color, Frame, Style }
 import ./building { CarId, Floor, capacity, car_labels, floor_labels }
 import ./car { Car, door_ticks, ticks_per_floor }
 import ./crowd { Crowd }
+import ./guest { Guest }
+import ./hall
 import ./paint { Area, bold, fill, ink, solid }
 import ./shift { Shift }
 import ./week { closing_time }
@@ -31,7 +33,7 @@ fn Plan.shaft_left(self, id: CarId) -> Int { @left + 1 + id * (car_width + 1) }
 
 fn Plan.stairs_left(self) -> Int { @left + @width - 1 - stairs_width }
 
-fn Plan.hall(self, floor: Floor) -> Area {
+fn Plan.hall_area(self, floor: Floor) -> Area {
   left = @left + shafts_width + label_width + 1
   Area { left, top: @top_row(floor), width: @stairs_left() - left, height: @floor_rows }
 }
@@ -40,7 +42,8 @@ pub fn draw(edit frame: Frame, area: Area, morning: Shift, chosen: CarId) {
   plan = Plan.new(area, morning.day.top_floor)
   draw_sky(edit frame, area, morning.now)
   draw_shell(edit frame, plan, morning.day.top_floor)
-  for floor in 0..=morning.day.top_floor { draw_floor(edit frame, plan, floor) }
+  for floor in 0..=morning.day.top_floor { draw_floor(edit frame, plan, morning, floor) }
+  for each in morning.crowd.guests { draw_on_stairs(edit frame, plan, each, morning.now) }
   for each in morning.cars {
     draw_shaft(edit frame, plan, morning, each, each.id == chosen)
     draw_car(edit frame, plan, morning.crowd, each, each.id == chosen)
@@ -67,30 +70,44 @@ fn draw_shell(edit frame: Frame, plan: Plan, top_floor: Floor) {
   fill(edit frame, shell, ink(paint.chalk, paint.brick))
 
   sign = "* G R A N D   H O T E L *"
-  hall = plan.hall(top_floor)
-  frame.put(hall.left + (hall.width - sign.size) / 2, roof, sign, bold(paint.gold, paint.brick))
+  area = plan.hall_area(top_floor)
+  frame.put(area.left + (area.width - sign.size) / 2, roof, sign, bold(paint.gold, paint.brick))
 }
 
 fn wallpaper(floor: Floor) -> Color {
   :numbered(if floor % 2 == 0 { 235 } else { 237 })
 }
 
-fn draw_floor(edit frame: Frame, plan: Plan, floor: Floor) {
-  hall = plan.hall(floor)
-  inside = Area { ..hall, left: hall.left - 1, width: hall.width + 1 }
+fn draw_floor(edit frame: Frame, plan: Plan, morning: Shift, floor: Floor) {
+  area = plan.hall_area(floor)
+  inside = Area { ..area, left: area.left - 1, width: area.width + 1 }
   fill(edit frame, inside, ink(paint.faint, wallpaper(floor)))
+  hall.draw(edit frame, area, wallpaper(floor), morning, floor)
 
   key = " {floor_labels[floor]} "
   frame.put(
     plan.left + shafts_width,
-    hall.top + hall.height / 2,
+    area.top + area.height / 2,
     key,
     bold(paint.lamp, paint.brick),
   )
-  for row in hall.top..=hall.bottom_row() {
+  for row in area.top..=area.bottom_row() {
     steps = if (plan.ground - row) % 2 == 0 { "▔▀▄▁" } else { "▁▄▀▔" }
     frame.put(plan.stairs_left(), row, steps, ink(:numbered(238)))
   }
+}
+
+const ticks_per_flight = 24
+
+// A guest who has given up stomps to their floor, cursing.
+fn draw_on_stairs(edit frame: Frame, plan: Plan, walker: Guest, now: Size) {
+  :took_stairs(since) = walker.place else return
+  (trip, elapsed) = (walker.trip, now - since)
+  if elapsed >= (trip.to - trip.from).abs() * ticks_per_flight { return }
+
+  climbed = trip.direction().step * elapsed * plan.floor_rows / ticks_per_flight
+  row = plan.top_row(trip.from) + plan.floor_rows / 2 - climbed
+  frame.put(plan.stairs_left() + row % 2, row, "@*!", solid(paint.red))
 }
 
 fn car_color(is_chosen: Bool) -> Color {

@@ -12,6 +12,7 @@ pub const gold: Color = :numbered(221)
 pub const lamp: Color = :numbered(230)
 pub const brick: Color = :numbered(95)
 pub const aqua: Color = :numbered(51)
+pub const green: Color = :numbered(78)
 pub const red: Color = :numbered(203)
 
 pub fn ink(color: Color, background: Color = night) -> Style { Style { color, background } }

@@ -5,6 +5,7 @@ import ./building { car_labels, floor_labels }
 import ./cutaway
 import ./game { Command, Game, PauseCause }
 import ./guest { ticks_per_second }
+import ./hall
 import ./paint { Area, bold, ink, solid }
 import ./shift { max_complaints }
 import ./week { checkout_time, clock_text, closing_time }
@@ -116,6 +117,7 @@ table pause_message(cause: PauseCause) -> Str {
 }
 
 fn draw_footer(edit frame: Frame, state: Game) {
+  hall.draw_legend(edit frame, frame.rows - 2)
   row = frame.rows - 1
   if state.stage is :paused(cause) {
     paint.fill_row(edit frame, row, solid(paint.gold))

@@ -106,3 +106,9 @@ test "a screen of any size can be drawn" (columns: u8, rows: u8) {
   player.resize((Int(columns), Int(rows)))
   _ = player.frame()
 }
+
+test "a guest who gives up is seen on the stairs, and in the complaints" {
+  var player = playing()
+  while player.state.shift.complaints() == 0 { player.wait(1) }
+  expect player.screen().contains("@*!") and player.screen().contains("Complaints !·")
+}

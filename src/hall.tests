@@ -1,0 +1,67 @@
+import ./building { lobby }
+import ./guest { Trip }
+import ./traffic { Arrival }
+
+// The hall's width in the narrowest window that the game runs in.
+const narrowest = 35
+
+fn going(kind: Kind, to: Floor) -> Trip { Trip { kind, from: lobby, to } }
+
+// One car stays in the lobby and opens for these guests. The others have just left.
+fn after_boarding(trips: [Trip]) -> Shift {
+  var morning = Shift.new(:sunday, trips.map(trip => Arrival { time: 1, trip }))
+  for car in 1..4 { morning.toggle_stop(car, 11) }
+  for _ in 0..2 { morning.tick() }
+  morning
+}
+
+fn waiting_upstairs(trips: [Trip], ticks: Int = 1) -> Shift {
+  var morning = Shift.new(:sunday, trips.map(trip => Arrival { time: 0, trip }))
+  for _ in 0..ticks { morning.tick() }
+  morning
+}
+
+fn picture(morning: Shift, floor: Floor, height: Size = 1) -> Frame {
+  var frame = Frame.new((narrowest, height))
+  draw(edit frame, Area { left: 0, top: 0, width: narrowest, height }, :black, morning, floor)
+  frame
+}
+
+test "each guest shows a kind, a destination and a direction, in arrival order" {
+  trips = [(Kind.regular, 1), (:executive, 11), (:cart, 0), (:tourist, 2)]
+  morning = waiting_upstairs(trips.map(((kind, to)) => Trip { kind, from: 4, to }))
+  expect picture(morning, 4, each(1..5)).text().contains(" B▼ $R▲ ###L▼ &1▼")
+}
+
+test "a guest changes color as their patience drains" {
+  trip = Trip { kind: :regular, from: 4, to: 1 }
+  (percent, color) = each((10, paint.green), (50, paint.gold), (90, paint.red))
+  morning = waiting_upstairs([trip], trip.patience() * percent / 100)
+  expect picture(morning, 4).runs()[0][0].style.color == color
+}
+
+test "a guest who was left behind is marked, and the mark is spelled out" {
+  morning = after_boarding([going(:cart, 3), going(:regular, 3), going(:cart, 4)])
+  text = picture(morning, lobby).text()
+  expect text.contains("###3▲×") and text.contains("×no room") and not text.contains("wrong way")
+}
+
+test "however long a line is, everyone is shown or counted, and both reasons can be read" {
+  (extra, height) = (each(1..120), each(1, 3))
+  down = Trip { kind: :regular, from: 1, to: lobby }
+  up = Trip { kind: :regular, from: 1, to: 11 }
+  var morning = waiting_upstairs([down, up] + List.filled(5 + extra, down))
+  morning.toggle_stop(0, 1)
+  for _ in 0..20 { morning.tick() }
+
+  text = picture(morning, 1, height).text()
+  expect text.contains(" ↕wrong way ×no room")
+  counted = if text.cut('+').1 is some(rest) { rest.words().first()?.to_int() else 0 } else { 0 }
+  expect text.count("↕") - 1 + text.count("×") - 1 + counted == extra + 1
+}
+
+test "points appear where a guest gets off" {
+  var morning = after_boarding([going(:executive, 1)])
+  while morning.crowd.guests[0].place is :riding(_) { morning.tick() }
+  expect picture(morning, 1).text().contains("+40")
+}
