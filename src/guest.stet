@@ -6,11 +6,11 @@ pub const ticks_per_second = 20
 type Space = Int where 1 <= it <= 3
 type Seconds = Int where 1 <= it <= 60
 
-pub table Kind | space: Space | patience: Seconds | fare: Int {
-  regular      | 1            | 26                | 10
-  executive    | 1            | 16                | 20
-  cart         | 3            | 32                | 30
-  tourist      | 1            | 36                | 10
+pub table Kind | title: Str       | space: Space | patience: Seconds | fare: Int {
+  regular      | "Regular guests" | 1            | 26                | 10
+  executive    | "Executives"     | 1            | 16                | 20
+  cart         | "Luggage carts"  | 3            | 32                | 30
+  tourist      | "Tourists"       | 1            | 36                | 10
 }
 
 // `tip` is a percentage of the fare.

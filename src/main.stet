@@ -1,12 +1,13 @@
 // elevator-rush [--seed N]
 //
-// Runs the game on the terminal until the player quits.
+// Runs the game on the terminal until the player quits, and then prints the closing report.
 import cli
 import io
 import screen_io { ScreenIo }
 import terminal
 import extra/term_ui as ui
 import ./game { Game }
+import ./report
 import ./view
 
 // Direct four elevators through a hotel's morning rush.
@@ -40,6 +41,14 @@ fn main() -> u8 {
   var state = Game.new(options.seed else u64(Random.below(Int.max_value())))
   ending = run_on_screen(edit state) catch e {
     return io.report(1, "elevator-rush: can't use the terminal: {e}")
+  }
+
+  // Before a morning starts, there's nobody to account for, but there may be a score.
+  if state.stage is not :briefing {
+    Console.print(report.title(state))
+    for line in report.lines(state) { Console.print(line) }
+  } else if state.score() > 0 {
+    Console.print("Score {state.score().with_commas()}")
   }
 
   match ending {

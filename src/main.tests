@@ -57,3 +57,12 @@ test "a resize of the terminal stops the clock" {
   Stdin.after(1h, "q")
   expect run_on_screen(edit state) is :quit and state.shift.now == 20
 }
+
+test "quitting in the middle of a shift prints the report" {
+  run_as_written()
+  Stdin.after(1s, " ")
+  Stdin.after(11025ms, "qq")
+  expect main() == 0
+  expect Stdout.out.contains("Monday at 7:12: you clocked out early\n")
+  expect Stdout.out.contains("\nEveryone ")
+}

@@ -42,3 +42,18 @@ pub fn fill_row(edit frame: Frame, row: Int, style: Style) {
 pub fn put_centered(edit frame: Frame, row: Int, text: Str, style: Style) {
   frame.put((frame.columns - text.char_count()) / 2, row, text, style)
 }
+
+// A card in the middle of the screen, with a title above its lines and a prompt below them.
+pub fn put_card(edit frame: Frame, title: Str, accent: Color, lines: [Text], prompt: Str) {
+  (width, height) = (74, lines.size + 4)
+  card = Area { left: (frame.columns - width) / 2, top: (frame.rows - height) / 2, width, height }
+  fill(edit frame, card, solid(accent))
+  fill(
+    edit frame,
+    Area { left: card.left + 1, top: card.top + 1, width: width - 2, height: height - 2 },
+    ink(chalk),
+  )
+  put_centered(edit frame, card.top, title, solid(accent))
+  for i, line in lines { frame.put(card.left + 2, card.top + 2 + i, line, ink(chalk)) }
+  put_centered(edit frame, card.bottom_row(), prompt, solid(accent))
+}

@@ -7,7 +7,8 @@ import ./game { Command, Game, PauseCause }
 import ./guest { ticks_per_second }
 import ./hall
 import ./paint { Area, bold, ink, solid }
-import ./shift { max_complaints }
+import ./report
+import ./shift { Outcome, max_complaints }
 import ./week { checkout_time, clock_text, closing_time }
 
 // The tallest hotel fits in this, with one row for each floor.
@@ -80,6 +81,18 @@ fn draw(edit frame: Frame, state: Game) {
     state.chosen,
   )
   draw_footer(edit frame, state)
+  if state.stage is :report(outcome) { draw_report(edit frame, state, outcome) }
+}
+
+// Only Enter leaves the report, so the keys that were meant for the cars can't skip it.
+fn draw_report(edit frame: Frame, state: Game, outcome: Outcome) {
+  (accent, prompt) = match outcome {
+    :survived if state.is_won() => (paint.gold, "Q quits")
+    :survived => (paint.green, "Enter for the next morning, or Q to quit")
+    :lost => (paint.red, "Enter to try this morning again, or Q to quit")
+  }
+
+  paint.put_card(edit frame, report.title(state), accent, report.lines(state), prompt)
 }
 
 fn draw_too_small(edit frame: Frame) {

@@ -112,3 +112,16 @@ test "a guest who gives up is seen on the stairs, and in the complaints" {
   while player.state.shift.complaints() == 0 { player.wait(1) }
   expect player.screen().contains("@*!") and player.screen().contains("Complaints !·")
 }
+
+test "the report stays up until Enter, and fits the smallest window" {
+  var player = playing()
+  for _ in 0..closing_time { player.state.apply(:tick) }
+  player.resize((min_columns, min_rows))
+  player.press("a3 s4px\x1b")
+  screen = player.screen()
+  expect screen.contains("too many complaints") and screen.contains("try this morning again")
+  expect report.lines(player.state).all(line => screen.contains(line))
+
+  player.press("\r")
+  expect player.state.stage is :briefing
+}

@@ -1,0 +1,56 @@
+// The closing report, which accounts for every guest. It's shown when a shift ends, and printed
+// when the player quits.
+import ./crowd { Tally, tally }
+import ./game { Game }
+import ./guest { Guest, Kind }
+import ./score
+import ./week { clock_text }
+
+data Row { came: Size, where_now: Tally }
+
+// Counts the guests of one kind, or everyone.
+fn count_row(guests: [Guest], kind: Kind?) -> Row {
+  claim result.came == guests.count(each => kind is none or kind == each.trip.kind)
+  claim result.came
+    == result.where_now.delivered
+      + result.where_now.took_stairs
+      + result.where_now.riding
+      + result.where_now.waiting
+
+  these = guests.filter(each => kind is none or kind == each.trip.kind)
+  Row { came: these.size, where_now: tally(these) }
+}
+
+fn table_line(name: Str, cells: [Text]) -> Text {
+  name.pad_end(14) + cells.map(cell => cell.pad_start(11)).join("")
+}
+
+fn row_line(name: Str, row: Row) -> Text {
+  Tally { delivered, took_stairs, riding, waiting } = row.where_now
+  table_line(name, [row.came, delivered, took_stairs, riding, waiting].map(count => "{count}"))
+}
+
+pub fn title(state: Game) -> Text {
+  when = "{state.shift.day.title} at {clock_text(state.shift.now)}"
+  if state.is_won() { return "{when}: you ran the whole week. You win!" }
+  match state.shift.outcome() {
+    some(:survived) => "{when}: you survived, and the hotel gains a floor"
+    some(:lost) => "{when}: too many complaints, so the shift is over"
+    none => "{when}: you clocked out early"
+  }
+}
+
+pub fn lines(state: Game) -> List<Text> {
+  guests = state.shift.crowd.guests
+  var text: List<Text> = [table_line("", ["Came", "Delivered", "Stairs", "In a car", "In line"])]
+  for kind in Kind.all { text.push(row_line(kind.title, count_row(guests, kind))) }
+  text.push(row_line("Everyone", count_row(guests, none)))
+
+  bonus = score.bonus(state.shift)
+  fares = score.total(state.shift) - bonus
+  text.push("")
+  text.push(
+    "Fares and tips {fares.with_commas()} + bonus {bonus} + earlier mornings {state.banked.with_commas()} = score {state.score().with_commas()}"
+  )
+  text
+}

@@ -1,0 +1,40 @@
+import ./game { Command }
+import ./week { closing_time }
+
+fn numbers(line: Str) -> List<Int> { line.words().filter_map(word => word.to_int()) }
+
+test "the printed numbers account for everyone who was due, at any point in any game" (
+  seed: u64,
+  orders: [(Command, u8)],
+) {
+  var state = Game.new(seed)
+  for (command, ticks) in orders.first_items(20) {
+    state.apply(:play)
+    state.apply(command)
+    for _ in 0..ticks { state.apply(:tick) }
+  }
+
+  rows = lines(state)[1..6].map(line => numbers(line))
+  for row in rows { expect row.size == 5 and row[0] == row[1..].sum() }
+  for column in 0..5 { expect rows[..4].sum(row => row[column]) == rows[4][column] }
+  for i, kind in Kind.all {
+    due = state.shift.schedule.filter(arrival => arrival.time < state.shift.now)
+    expect rows[i][0] == due.count(arrival => arrival.trip.kind == kind)
+  }
+}
+
+test "each count is under its own heading" {
+  where_now = Tally { delivered: 4, took_stairs: 3, riding: 2, waiting: 1 }
+  expect lines(Game.new(1))[0]
+    == "                     Came  Delivered     Stairs   In a car    In line"
+  expect row_line("Everyone", Row { came: 10, where_now })
+    == "Everyone               10          4          3          2          1"
+}
+
+test "the title says how the shift ended" {
+  var state = Game.new(1)
+  expect title(state) == "Monday at 7:00: you clocked out early"
+  state.apply(:play)
+  for _ in 0..closing_time { state.apply(:tick) }
+  expect title(state).ends_with("too many complaints, so the shift is over")
+}
