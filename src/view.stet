@@ -1,6 +1,7 @@
 // What the screen shows, and what each key does.
 import extra/term_ui as ui
 import extra/tui { Frame }
+import ./briefing
 import ./building { car_labels, floor_labels }
 import ./cutaway
 import ./game { Command, Game, PauseCause }
@@ -9,7 +10,7 @@ import ./hall
 import ./paint { Area, bold, ink, solid }
 import ./report
 import ./shift { Outcome, max_complaints }
-import ./week { checkout_time, clock_text, closing_time }
+import ./week { Day, checkout_time, clock_text, closing_time }
 
 // The tallest hotel fits in this, with one row for each floor.
 const min_columns = 80
@@ -81,7 +82,16 @@ fn draw(edit frame: Frame, state: Game) {
     state.chosen,
   )
   draw_footer(edit frame, state)
-  if state.stage is :report(outcome) { draw_report(edit frame, state, outcome) }
+  match state.stage {
+    :briefing => draw_briefing(edit frame, state.shift.day)
+    :report(outcome) => draw_report(edit frame, state, outcome)
+    :running | :paused(_) => {}
+  }
+}
+
+fn draw_briefing(edit frame: Frame, day: Day) {
+  title = "HOTEL ELEVATOR RUSH: {day.title}"
+  paint.put_card(edit frame, title, paint.gold, briefing.lines(day), "Space to start, or Q to quit")
 }
 
 // Only Enter leaves the report, so the keys that were meant for the cars can't skip it.

@@ -125,3 +125,11 @@ test "the report stays up until Enter, and fits the smallest window" {
   player.press("\r")
   expect player.state.stage is :briefing
 }
+
+test "every briefing can be read in the smallest window" {
+  day = each(Day.all)
+  var frame = Frame.new((min_columns, min_rows))
+  draw_briefing(edit frame, day)
+  expect frame.text().contains(day.title) and frame.text().contains("Space to start")
+  expect briefing.lines(day).all(line => line.char_count() <= 70 and frame.text().contains(line))
+}
