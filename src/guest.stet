@@ -7,10 +7,10 @@ type Space = Int where 1 <= it <= 3
 type Seconds = Int where 1 <= it <= 60
 
 pub table Kind | title: Str       | space: Space | patience: Seconds | fare: Int {
-  regular      | "Regular guests" | 1            | 26                | 10
-  executive    | "Executives"     | 1            | 16                | 20
-  cart         | "Luggage carts"  | 3            | 32                | 30
-  tourist      | "Tourists"       | 1            | 36                | 10
+  regular      | "Regular guests" | 1            | 20                | 10
+  executive    | "Executives"     | 1            | 14                | 20
+  cart         | "Luggage carts"  | 3            | 25                | 30
+  tourist      | "Tourists"       | 1            | 30                | 10
 }
 
 // `tip` is a percentage of the fare.

@@ -3,13 +3,13 @@ import ./building { Floor }
 
 // `parties` counts the guests who come alone, and `groups` the tour groups.
 pub table Day | title: Str  | top_floor: Floor | parties: Int | groups: Int {
-  monday      | "Monday"    | 5                | 70           | 1
-  tuesday     | "Tuesday"   | 6                | 85           | 2
-  wednesday   | "Wednesday" | 7                | 100          | 2
-  thursday    | "Thursday"  | 8                | 110          | 3
-  friday      | "Friday"    | 9                | 120          | 3
-  saturday    | "Saturday"  | 10               | 130          | 4
-  sunday      | "Sunday"    | 11               | 140          | 4
+  monday      | "Monday"    | 5                | 85           | 1
+  tuesday     | "Tuesday"   | 6                | 92           | 2
+  wednesday   | "Wednesday" | 7                | 98           | 2
+  thursday    | "Thursday"  | 8                | 103          | 3
+  friday      | "Friday"    | 9                | 107          | 3
+  saturday    | "Saturday"  | 10               | 110          | 4
+  sunday      | "Sunday"    | 11               | 113          | 4
 }
 
 pub fn Day.next(self) -> Day? {

@@ -1,0 +1,63 @@
+// Whole mornings, played by simple robots, to check that the week gets harder and can be won.
+import random
+import ./building { CarId }
+import ./car { Car }
+import ./shift { Shift }
+import ./traffic
+
+// Sends the nearest idle car, or failing that the least busy, to the floor that needs one most.
+fn next_order(morning: Shift) -> (CarId, Floor)? {
+  urgent = try morning.crowd.guests
+    .filter(each => each.place is :waiting(_))
+    .filter(each => not morning.cars.any(lift => lift.stops.has(each.trip.from)))
+    .min_by(each => each.trip.patience() - each.waited)
+  floor = urgent.trip.from
+  best = try morning.cars.min_by(lift => effort(morning, lift, floor))
+  (best.id, floor)
+}
+
+fn effort(morning: Shift, lift: Car, floor: Floor) -> Int {
+  (lift.floor - floor).abs() + 2 * lift.stops.size + 2 * morning.crowd.riders(lift.id).size
+}
+
+type Robot =
+  | asleep
+  // Presses a random car and floor, once in this many ticks.
+  | masher(Int)
+  // Gives a sensible order, once in this many ticks.
+  | dispatcher(Int)
+
+fn play(robot: Robot, day: Day, seed: u64) -> Shift {
+  var rng = random.new(seed)
+  var morning = Shift.new(day, traffic.schedule(day, edit rng))
+  while morning.outcome() is none {
+    order: (CarId, Floor)? = match robot {
+      :masher(period) if morning.now % period == 0 => (rng.below(4), rng.between(0, day.top_floor))
+      :dispatcher(period) if morning.now % period == 0 => next_order(morning)
+      else => none
+    }
+
+    if order is some((id, floor)) { morning.toggle_stop(id, floor) }
+    morning.tick()
+  }
+
+  morning
+}
+
+// How many of five mornings the robot survives.
+fn wins(robot: Robot, day: Day) -> Int {
+  seeds: [u64; 5] = [1, 2, 3, 4, 5]
+  seeds.count(seed => play(robot, day, seed).outcome() == :survived)
+}
+
+test "doing nothing loses, even on Monday" { expect wins(:asleep, :monday) == 0 }
+
+test "an order every four seconds is enough on Monday, but not on Sunday" {
+  expect wins(:dispatcher(80), :monday) == 5 and wins(:dispatcher(80), :sunday) == 0
+}
+
+test "pressing keys at random doesn't last the week" { expect wins(:masher(5), :saturday) == 0 }
+
+test "an order every second can win each morning" {
+  expect wins(:dispatcher(20), each(Day.all)) >= 3
+}
