@@ -17,17 +17,32 @@ const stairs_width = 4
 const max_width = 116
 const max_floor_rows = 4
 
-// Where the hotel stands. `ground` is the row below the lobby.
-type Plan { left: Int, width: Size, ground: Int, floor_rows: Size }
+// Where the hotel stands. `ground` is the row below the lobby, and `rows` is all of the floors'.
+type Plan { left: Int, width: Size, ground: Int, floors: Size, rows: Size }
 
-// The roof and the ground take a row each, and the floors share the rest equally.
+// The roof and the ground take a row each.
 fn Plan.new(area: Area, top_floor: Floor) -> Plan {
-  width = min(area.width, max_width)
-  floor_rows = min((area.height - 2) / (top_floor + 1), max_floor_rows)
-  Plan { left: area.left + (area.width - width) / 2, width, ground: area.bottom_row(), floor_rows }
+  (width, floors) = (min(area.width, max_width), top_floor + 1)
+  rows = min(area.height - 2, floors * max_floor_rows)
+  Plan {
+    left: area.left + (area.width - width) / 2,
+    width,
+    ground: area.bottom_row(),
+    floors,
+    rows,
+  }
 }
 
-fn Plan.top_row(self, floor: Floor) -> Int { @ground - (floor + 1) * @floor_rows }
+// The lowest floors get the rows that are left over, so a taller hotel never looks shorter.
+fn Plan.rows_below(self, floor: Int) -> Int {
+  floor * (@rows / @floors) + min(floor, @rows % @floors)
+}
+
+fn Plan.top_row(self, floor: Floor) -> Int { @ground - @rows_below(floor + 1) }
+
+fn Plan.height(self, floor: Floor) -> Size { @rows_below(floor + 1) - @rows_below(floor) }
+
+fn Plan.middle_row(self, floor: Floor) -> Int { @hall_area(floor).middle_row() }
 
 fn Plan.shaft_left(self, id: CarId) -> Int { @left + 1 + id * (car_width + 1) }
 
@@ -35,7 +50,7 @@ fn Plan.stairs_left(self) -> Int { @left + @width - 1 - stairs_width }
 
 fn Plan.hall_area(self, floor: Floor) -> Area {
   left = @left + shafts_width + label_width + 1
-  Area { left, top: @top_row(floor), width: @stairs_left() - left, height: @floor_rows }
+  Area { left, top: @top_row(floor), width: @stairs_left() - left, height: @height(floor) }
 }
 
 pub fn draw(edit frame: Frame, area: Area, morning: Shift, chosen: CarId) {
@@ -85,12 +100,7 @@ fn draw_floor(edit frame: Frame, plan: Plan, morning: Shift, floor: Floor) {
   hall.draw(edit frame, area, wallpaper(floor), morning, floor)
 
   key = " {floor_labels[floor]} "
-  frame.put(
-    plan.left + shafts_width,
-    area.top + area.height / 2,
-    key,
-    bold(paint.lamp, paint.brick),
-  )
+  frame.put(plan.left + shafts_width, area.middle_row(), key, bold(paint.lamp, paint.brick))
   for row in area.top..=area.bottom_row() {
     steps = if (plan.ground - row) % 2 == 0 { "▔▀▄▁" } else { "▁▄▀▔" }
     frame.put(plan.stairs_left(), row, steps, ink(:numbered(238)))
@@ -103,10 +113,11 @@ const ticks_per_flight = 24
 fn draw_on_stairs(edit frame: Frame, plan: Plan, walker: Guest, now: Size) {
   :took_stairs(since) = walker.place else return
   (trip, elapsed) = (walker.trip, now - since)
-  if elapsed >= (trip.to - trip.from).abs() * ticks_per_flight { return }
+  duration = (trip.to - trip.from).abs() * ticks_per_flight
+  if elapsed >= duration { return }
 
-  climbed = trip.direction().step * elapsed * plan.floor_rows / ticks_per_flight
-  row = plan.top_row(trip.from) + plan.floor_rows / 2 - climbed
+  start = plan.middle_row(trip.from)
+  row = start + (plan.middle_row(trip.to) - start) * elapsed / duration
   frame.put(plan.stairs_left() + row % 2, row, "@*!", solid(paint.red))
 }
 
@@ -126,7 +137,7 @@ fn draw_shaft(edit frame: Frame, plan: Plan, morning: Shift, lift: Car, is_chose
   fill(edit frame, shaft, ink(paint.faint, background))
 
   for floor in 0..=morning.day.top_floor {
-    row = plan.top_row(floor) + plan.floor_rows / 2
+    row = plan.middle_row(floor)
     if lift.stops.has(floor) {
       frame.put(left + 1, row, "◆ {floor_labels[floor]}  ◆", bold(paint.gold, background))
     } else if lift.has_rider_for(morning.crowd, floor) {
@@ -148,23 +159,36 @@ fn draw_shaft(edit frame: Frame, plan: Plan, morning: Shift, lift: Car, is_chose
 
 const lower_blocks: [Str; 8] = ["█", "▇", "▆", "▅", "▄", "▃", "▂", "▁"]
 
-// A car is placed to an eighth of a row, so that it glides between floors.
-fn draw_car(edit frame: Frame, plan: Plan, guests: Crowd, lift: Car, is_chosen: Bool) {
-  (left, height) = (plan.shaft_left(lift.id), plan.floor_rows)
-  traveled = if lift.phase is :moving(ticks) { ticks * height * 8 / ticks_per_floor } else { 0 }
-  eighths = plan.top_row(lift.floor) * 8 - lift.direction.step * traveled
-  (top, sunk) = (eighths / 8, eighths % 8)
-
-  body = solid(car_color(is_chosen))
-  fill(edit frame, Area { left, top, width: car_width, height }, body)
-  if sunk > 0 {
-    edge = lower_blocks[sunk].repeat(car_width)
-    style = ink(car_color(is_chosen), shaft_color(is_chosen))
-    frame.put(left, top, edge, style)
-    frame.put(left, top + height, edge, Style { ..style, reverse: true })
+// Returns where a car's floor is, or with `above` of 1 its ceiling. The answer is in eighths of a
+// row, so that the car glides.
+fn Plan.car_edge(self, lift: Car, above: Int) -> Int {
+  start = @rows_below(lift.floor + above)
+  var eighths = start * 8
+  if lift.phase is :moving(ticks) {
+    end = @rows_below(lift.floor + above + lift.direction.step)
+    eighths += (end - start) * 8 * ticks / ticks_per_floor
   }
 
-  var window = ink(paint.chalk)
+  @ground * 8 - eighths
+}
+
+fn draw_car(edit frame: Frame, plan: Plan, guests: Crowd, lift: Car, is_chosen: Bool) {
+  (upper, lower) = (plan.car_edge(lift, 1), plan.car_edge(lift, 0))
+  (left, top, height) = (plan.shaft_left(lift.id), upper / 8, lower / 8 - upper / 8)
+  body = solid(car_color(is_chosen))
+  fill(edit frame, Area { left, top, width: car_width, height }, body)
+
+  edge = ink(car_color(is_chosen), shaft_color(is_chosen))
+  if upper % 8 > 0 {
+    frame.put(left, top, lower_blocks[upper % 8].repeat(car_width), edge)
+  }
+
+  if lower % 8 > 0 {
+    blocks = lower_blocks[lower % 8].repeat(car_width)
+    frame.put(left, top + height, blocks, Style { ..edge, reverse: true })
+  }
+
+  var window = bold(paint.chalk, :numbered(239))
   if lift.phase is :open(ticks) {
     slid = min(min(ticks + 1, door_ticks - ticks), capacity / 2)
     gap = Area { left: left + car_width / 2 - slid, top, width: 2 * slid, height }
@@ -172,7 +196,7 @@ fn draw_car(edit frame: Frame, plan: Plan, guests: Crowd, lift: Car, is_chosen: 
     fill(edit frame, gap, window)
   }
 
-  row = (eighths + height * 4) / 8
+  row = (upper + lower - 1) / 16
   arrow = if lift.phase is :parked { " " } else { lift.direction.arrow }
   frame.put(left, row, "{arrow}{" ".repeat(capacity)}{arrow}", body)
   frame.put(left + 1, row, riders_text(guests, lift.id), window)

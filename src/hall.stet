@@ -47,7 +47,7 @@ table room_name(floor: Floor) -> Str {
 
 pub fn draw(edit frame: Frame, area: Area, wall: Color, morning: Shift, floor: Floor) {
   line = morning.crowd.line_at(floor)
-  row = area.top + area.height / 2
+  row = area.middle_row()
 
   // The reasons come first, so that no line is too long to leave room for them.
   reasons = reasons_text(line)

@@ -30,6 +30,8 @@ pub fn Area.right(self) -> Int { @left + @width }
 
 pub fn Area.bottom_row(self) -> Int { @top + @height - 1 }
 
+pub fn Area.middle_row(self) -> Int { @top + (@height - 1) / 2 }
+
 pub fn fill(edit frame: Frame, area: Area, style: Style) {
   blank = " ".repeat(area.width)
   for row in area.top..=area.bottom_row() { frame.put(area.left, row, blank, style) }
