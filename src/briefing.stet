@@ -15,7 +15,7 @@ const how_to_play: List<Text> = [
   "their own button. A car has 6 spaces, and a luggage cart takes 3.",
   "",
   "Anyone who waits too long takes the stairs and complains.",
-  "Reach ten o'clock with fewer than {max_complaints} complaints to earn a new floor.",
+  "Finish the morning with under {max_complaints} complaints to earn a new floor.",
 ]
 
 table news(day: Day) -> Str {

@@ -1,3 +1,5 @@
+import ./report
+
 fn Game.run(edit self, ticks: Int) {
   for _ in 0..ticks { @apply(:tick) }
 }
@@ -78,4 +80,11 @@ test "surviving Sunday wins, and its score is counted once" {
   var game = survived(:sunday)
   game.apply(:next_morning)
   expect game.is_won() and game.score() == 500
+  expect report.title(game).ends_with("You win!")
+}
+
+test "the report's lines fit on a card, even with a week's score" {
+  game = Game { ..survived(:saturday), banked: 99_000 }
+  expect report.title(game) == "Saturday at 10:00: you survived, and the hotel gains a floor"
+  expect report.lines(game).all(line => line.size <= 70)
 }

@@ -21,9 +21,9 @@ table badge(kind: Kind) -> Str {
 
 // A guest's head and body. The pose shows the mood even where there's no color.
 table figure(kind: Kind, mood: Mood) -> [Str; 2] {
-  :cart | :calm     => ["▐█ o ", `o═/|\`]
-  :cart | :restless => ["▐█ o ", "o═<|>"]
-  :cart | :furious  => [`▐█\o/`, "o═ Λ "]
+  :cart | :calm     => ["▗▄ o ", `o═/|\`]
+  :cart | :restless => ["▗▄ o ", "o═<|>"]
+  :cart | :furious  => [`▗▄\o/`, "o═ Λ "]
   _     | :calm     => [" o ", `/|\`]
   _     | :restless => [" o ", "<|>"]
   _     | :furious  => [`\o/`, " Λ "]
@@ -42,18 +42,17 @@ table explanation(reason: Reason) -> Str {
 table room_name(floor: Floor) -> Str {
   building.lobby          => "L O B B Y"
   building.breakfast_room => "B R E A K F A S T"
-  else                    => "▯    ▯    ▯    ▯"
+  else                    => "▆    ▆    ▆    ▆"
 }
 
 pub fn draw(edit frame: Frame, area: Area, wall: Color, morning: Shift, floor: Floor) {
   line = morning.crowd.line_at(floor)
-  row = area.middle_row()
 
-  // The reasons come first, so that no line is too long to leave room for them.
+  // Room is set aside for the reasons, so that no line is too long to show them.
   reasons = reasons_text(line)
-  frame.put(area.right() - reasons.char_count(), row, reasons, bold(paint.lamp, wall))
   rest = Area { ..area, width: area.width - reasons.char_count() }
   line_end = draw_line(edit frame, rest, wall, line, morning.now)
+  frame.put(line_end, tag_row(area), reasons, bold(paint.lamp, wall))
 
   paid = recent_points(morning, floor)
   (sign, style) = if paid > 0 {
@@ -62,8 +61,8 @@ pub fn draw(edit frame: Frame, area: Area, wall: Color, morning: Shift, floor: F
     (copy room_name(floor), ink(paint.faint, wall))
   }
 
-  left = rest.right() - sign.char_count() - 1
-  if left > line_end { frame.put(left, row, sign, style) }
+  left = area.right() - sign.char_count() - 1
+  if left > line_end + reasons.char_count() { frame.put(left, area.bottom_row(), sign, style) }
 }
 
 // Spells out each mark that a guest in this line is showing.

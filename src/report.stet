@@ -50,7 +50,7 @@ pub fn lines(state: Game) -> List<Text> {
   fares = score.total(state.shift) - bonus
   text.push("")
   text.push(
-    "Fares and tips {fares.with_commas()} + bonus {bonus} + earlier mornings {state.banked.with_commas()} = score {state.score().with_commas()}"
+    "Today {fares.with_commas()} + bonus {bonus} + earlier mornings {state.banked.with_commas()} = score {state.score().with_commas()}"
   )
   text
 }
