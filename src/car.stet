@@ -3,7 +3,7 @@
 // A car sweeps: it keeps going one way while it has somewhere to go in that direction, and then it
 // turns. So a rider is never carried away from their floor.
 import ./building { CarId, Direction, Floor, lobby }
-import ./crowd { Crowd, only_moved }
+import ./crowd { Crowd, everyone_left_knows_why, only_moved }
 
 pub const ticks_per_floor = 12
 pub const door_ticks = 30
@@ -65,6 +65,7 @@ fn Car.heading(self, crowd: Crowd) -> Direction {
 // This runs on every tick that the doors are open, so that a latecomer can still get on.
 fn Car.exchange_guests(edit self, edit crowd: Crowd, now: Size) {
   claim only_moved(old crowd.guests, crowd.guests)
+  claim everyone_left_knows_why(crowd.guests, @id, @floor, @direction)
 
   crowd.let_off(@id, @floor, now)
   @direction = @heading(crowd)
@@ -103,6 +104,9 @@ fn Car.advance(edit self, crowd: Crowd) {
 pub fn Car.tick(edit self, edit crowd: Crowd, now: Size) {
   claim only_moved(old crowd.guests, crowd.guests)
   claim if @phase is not :open(_) { crowd.guests == old crowd.guests }
+  claim if @phase is :open(_) {
+    everyone_left_knows_why(crowd.guests, @id, @floor, @direction)
+  }
 
   @advance(crowd)
   if @phase is :open(_) { @exchange_guests(edit crowd, now) }

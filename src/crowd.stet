@@ -89,6 +89,24 @@ spec fn had_fair_turn(
   after[i] == Guest { ..before[i], place: fair_place(before[i], floor, direction, car, room) }
 }
 
+// Nobody is left standing without a true reason, or beside a car that could have taken them.
+pub spec fn everyone_left_knows_why(
+  guests: [Guest],
+  car: CarId,
+  floor: Floor,
+  direction: Direction,
+) -> Bool {
+  every left in guests {
+    if left.place is :waiting(reason) and left.trip.from == floor {
+      if left.trip.direction() == direction {
+        reason == :no_room and left.trip.kind.space > capacity - load(guests, car)
+      } else {
+        reason == :wrong_way
+      }
+    }
+  }
+}
+
 // Offers a car whose doors are open to each guest on its floor, in arrival order.
 pub fn Crowd.board(edit self, car: CarId, floor: Floor, direction: Direction) {
   claim @guests.size == old @guests.size
@@ -96,16 +114,7 @@ pub fn Crowd.board(edit self, car: CarId, floor: Floor, direction: Direction) {
     had_fair_turn(old @guests, @guests, i, floor, direction, car)
   }
 
-  // Nobody is left standing without a reason, or beside a car that could have taken them.
-  claim every left in @guests {
-    if left.place is :waiting(reason) and left.trip.from == floor {
-      if left.trip.direction() == direction {
-        reason == :no_room and left.trip.kind.space > capacity - load(@guests, car)
-      } else {
-        reason == :wrong_way
-      }
-    }
-  }
+  claim everyone_left_knows_why(@guests, car, floor, direction)
 
   var room = @room_in(car), after = List<Guest>()
   for at, next in @guests {
