@@ -66,3 +66,16 @@ test "quitting in the middle of a shift prints the report" {
   expect Stdout.out.contains("Monday at 7:12: you clocked out early\n")
   expect Stdout.out.contains("\nEveryone ")
 }
+
+test "--seed chooses the guests, and a shift that's ignored is lost" {
+  run_as_written()
+  var expected = Game.new(7)
+  expected.apply(:play)
+  while expected.stage is :running { expected.apply(:tick) }
+
+  Env.arguments = ["--seed", "7"]
+  Stdin.after(1s, " ")
+  Stdin.after(5m, "q")
+  expect main() == 0 and expected.stage == :report(:lost)
+  expect Stdout.out.contains("{report.title(expected)}\n{report.lines(expected).join("\n")}\n")
+}

@@ -1,6 +1,6 @@
 // Types into the built program, PROGRAM, on a terminal of its own, and checks what it draws.
 //
-// Keep this to starting, a key or two and quitting. Test whole screens with a ui.Session.
+// It delivers one guest in real time, pauses and quits. Whole screens are tested in src/.
 import exec
 import net
 import settings
@@ -25,14 +25,27 @@ fn main() {
     input_permit: exec.any_input(),
   }
 
-  // To pass arguments, write "{program} ARG" in place of `program`.
   :started(child) = exec.start(program, options) else panic("it didn't start")
   terminal = Exec.stream(child, :input) else panic("it has no terminal")
   var screen = tui.Pane.new(80, 24, 0)
-  wait_for(terminal, edit screen, "Monday")
+  wait_for(terminal, edit screen, "HOTEL ELEVATOR RUSH")
   terminal.add(" ".bytes)
-  wait_for(terminal, edit screen, "7:01")
-  terminal.add("qq".bytes)
+
+  // The first guest is always on one of the four bedroom floors, going down.
+  wait_for(terminal, edit screen, "▼")
+  terminal.add("a1s2d3f4".bytes)
+  wait_for(terminal, edit screen, "[ F  ]")
+
+  // The guest pays on getting off.
+  wait_for(terminal, edit screen, "+")
+
+  terminal.add(" ".bytes)
+  wait_for(terminal, edit screen, "PAUSED")
+  clock = copy screen.frame(0).text().words().get(1) else panic("it shows no clock")
+  _ = tasks.sleep(2s)
+  terminal.add("q".bytes)
+  wait_for(terminal, edit screen, "Monday at {clock}: you clocked out early")
+  wait_for(terminal, edit screen, "Everyone")
 
   // Read to the end, since it can't end while the terminal's buffer is full.
   while tasks.limit_waits(10s, () => terminal.next()) is not none {}
