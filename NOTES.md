@@ -12,3 +12,18 @@
 5. **Only a guest who has waited out all of their patience complains,** and only too many complaints lose the shift.
 6. **A guest who gets on is taken to their own floor,** whatever keys I press.
 7. **Surviving earns a taller hotel.**
+
+## Other rules
+- A paused game takes no orders, so that pausing can't turn it into a game of turns.
+- In a window that's too small, the game stays paused and says what size it needs.
+- If the terminal stalls, the game slows down, and doesn't catch up.
+- Riders lose no patience, and their floors can't be canceled.
+- A car only stops where it's told to or where a rider gets off, but a car with nothing to do opens for guests on its floor.
+- If everyone at a stop is going the other way, and the car has further to go, it keeps that stop for the way back.
+- At the end of a sweep, the first guest in line decides which way the car goes.
+- A guest who comes while the doors are open can still get on. If several cars are open, they fill in the order A, S, D, F.
+- A guest who was left behind keeps their place, and shows the last car's reason until they leave.
+- A line that's too long for its hall shows only destinations, and then `+N` for those who still don't fit. Its reasons are always spelled out.
+- Nobody new comes after 10:00, but the shift lasts until the last guest is served or gives up, and those complaints count.
+- A lost morning can be tried again, with new guests and without its points. Nothing is saved between runs.
+- Ctrl-C also prints the report, and exits with 130.
