@@ -125,6 +125,7 @@ pub fn Crowd.board(edit self, car: CarId, floor: Floor, direction: Direction) {
       other == car or load(after, other) == load(@guests[..at], other)
     }
 
+    // Everyone ahead in the list has had a fair turn.
     invariant every i in 0..at { had_fair_turn(@guests, after, i, floor, direction, car) }
     invariant every left in after {
       if left.is_waiting_at(floor) and left.trip.direction() == direction {

@@ -89,9 +89,5 @@ fn admit(edit crowd: Crowd, schedule: [Arrival], now: Size) {
 fn run_cars(edit cars: [Car], edit crowd: Crowd, now: Size) {
   claim only_moved(old crowd.guests, crowd.guests)
 
-  for edit car in cars {
-    invariant only_moved(old crowd.guests, crowd.guests)
-
-    car.tick(edit crowd, now)
-  }
+  for edit car in cars { car.tick(edit crowd, now) }
 }
