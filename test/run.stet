@@ -7,11 +7,12 @@ import settings
 import tasks
 import extra/tui
 
-// Plays the program's output on `screen`, which is a terminal emulator, until that shows `text`.
-fn wait_for(terminal: net.Conn, edit screen: tui.Pane, text: Str) {
-  while not screen.frame(0).text().contains(text) {
+// Plays the program's output on `screen`, which is a terminal emulator, until that shows `text`,
+// or until it no longer does.
+fn wait_for(terminal: net.Conn, edit screen: tui.Pane, text: Str, is_gone: Bool = false) {
+  while screen.frame(0).text().contains(text) == is_gone {
     output = tasks.limit_waits(10s, () => terminal.next()) catch _ { none }
-    _ = screen.push(output else panic("it didn't show {text}, but {screen.frame(0).text()}"))
+    _ = screen.push(output else panic("it stalled at {text}, showing {screen.frame(0).text()}"))
   }
 }
 
@@ -37,7 +38,7 @@ fn main() {
   wait_for(terminal, edit screen, "[ F  ]")
 
   // The guest pays on getting off.
-  wait_for(terminal, edit screen, "+")
+  wait_for(terminal, edit screen, "Score 0", is_gone: true)
 
   terminal.add(" ".bytes)
   wait_for(terminal, edit screen, "PAUSED")
