@@ -1,3 +1,6 @@
+import ./guest { Kind, Trip }
+import ./picture { expect_everyone_shown }
+import ./traffic { Arrival }
 import ./week { Day }
 
 test "a taller hotel never looks shorter, and every floor has a row" {
@@ -25,5 +28,49 @@ test "a car glides to the roof and back, half a row at most in a tick, and stops
     }
 
     expect plan.car_edge(morning.cars[0], 1) == plan.top_row(floor) * 8
+  }
+}
+
+fn drawn(morning: Shift, size: (Size, Size)) -> Frame {
+  var frame = Frame.new(size)
+  draw(edit frame, Area { left: 0, top: 0, width: size.0, height: size.1 }, morning, 0)
+  frame
+}
+
+// Guests of every kind, going to each of the other floors in turn, who come a few ticks apart.
+fn line_from(from: Floor, count: Int, day: Day) -> List<Arrival> {
+  List.filled_by(count, i => {
+    to = (from + 1 + i * 7 % day.top_floor) % (day.top_floor + 1)
+    Arrival { time: 3 * i, trip: Trip { kind: Kind.all[(i + from) % 4], from, to } }
+  })
+}
+
+test "every floor of every hotel shows its own line" {
+  (day, size) = (each(Day.all), each((80, 15), (131, 52)))
+  arrivals = List.filled_by(day.top_floor + 1, floor => line_from(floor, 1 + floor % 3, day))
+  var morning = Shift.new(day, arrivals.flat_map(line => line))
+  for _ in 0..200 { morning.tick() }
+  expect_everyone_shown(drawn(morning, size), morning)
+}
+
+test "a line that's squeezed or cut short still shows destinations, moods and reasons" {
+  (count, size) = (each(7, 12, 16, 24, 60), each((80, 15), (80, 40), (116, 27)))
+  var morning = Shift.new(:sunday, line_from(8, count, :sunday))
+  morning.toggle_stop(1, 8)
+  for _ in 0..40 {
+    for _ in 0..7 { morning.tick() }
+    expect_everyone_shown(drawn(morning, size), morning)
+  }
+}
+
+test "a car shows each rider's floor and luggage, and its shaft marks their floors" {
+  trips = [(Kind.regular, 4), (:cart, 11), (:executive, 1), (:tourist, 4)]
+  arrivals = trips.map(((kind, to)) => Arrival { time: 0, trip: Trip { kind, from: 0, to } })
+  var morning = Shift.new(:sunday, arrivals)
+  morning.tick()
+  lines = drawn(morning, (80, 14)).text().lines().map(line => copy line)
+  expect lines[12].starts_with(" ▲3R##B3▲")
+  for floor in 1..=11 {
+    expect lines[12 - floor].contains("◇    ◇") == [1, 4, 11].has(floor)
   }
 }
