@@ -2,6 +2,7 @@
 import sockets { FakeSignals }
 import system { FakeEnv, FakeLog, FakeStdin, FakeStdout }
 import unix { FakeTerminal }
+import ./dispatcher
 
 with Env = FakeEnv.new(),
   Log = FakeLog.new(),
@@ -58,13 +59,26 @@ test "a resize of the terminal stops the clock" {
   expect run_on_screen(edit state) is :quit and state.shift.now == 20
 }
 
-test "quitting in the middle of a shift prints the report" {
+fn printed_report(state: Game) -> Text {
+  "{report.title(state)}\n{report.lines(state).join("\n")}\n"
+}
+
+test "quitting in the middle of a shift prints the report, and so does Ctrl-C" {
   run_as_written()
+  (keys, exit_code): (Str, u8) = each(("qq", 0), ("\x03", 130), (" \x03", 130))
+  var expected = Game.new(7)
+  expected.apply(:play)
+  for _ in 0..200 { expected.apply(:tick) }
+
+  Env.arguments = ["--seed", "7"]
   Stdin.after(1s, " ")
-  Stdin.after(11025ms, "qq")
-  expect main() == 0
+  Stdin.after(11025ms, keys)
+  expect main() == exit_code and Terminal.mode is :normal
   expect Stdout.out.contains("Monday at 7:12: you clocked out early\n")
   expect Stdout.out.contains("\nEveryone ")
+
+  // It comes last, or it would be lost along with the game's screen.
+  expect Stdout.out.ends_with(printed_report(expected))
 }
 
 test "--seed chooses the guests, and a shift that's ignored is lost" {
@@ -77,5 +91,26 @@ test "--seed chooses the guests, and a shift that's ignored is lost" {
   Stdin.after(1s, " ")
   Stdin.after(5m, "q")
   expect main() == 0 and expected.stage == :report(:lost)
-  expect Stdout.out.contains("{report.title(expected)}\n{report.lines(expected).join("\n")}\n")
+  expect Stdout.out.ends_with(printed_report(expected))
+}
+
+test "leaving before the next morning starts still prints the score" {
+  run_as_written()
+  var expected = Game.new(7)
+  expected.apply(:play)
+  Stdin.after(1s, " ")
+  while expected.stage is :running {
+    morning = expected.shift
+    if morning.now % 20 == 0 and dispatcher.next_order(morning) is some((id, floor)) {
+      Stdin.after(1025ms + 50ms * morning.now, dispatcher.next_keys(morning))
+      for command in [game.Command.choose(id), :toggle_stop(floor)] { expected.apply(command) }
+    }
+
+    expected.apply(:tick)
+  }
+
+  Env.arguments = ["--seed", "7"]
+  Stdin.after(5m, "\rq")
+  expect main() == 0 and expected.stage == :report(:survived)
+  expect Stdout.out.ends_with("Score {expected.score().with_commas()}\n")
 }

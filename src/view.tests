@@ -1,4 +1,7 @@
 // A Session runs the view with no terminal.
+import ./dispatcher
+import ./picture { expect_everyone_shown }
+import ./score
 
 type Player {
   state: Game = Game.new(1),
@@ -132,4 +135,42 @@ test "every briefing can be read in the smallest window" {
   draw_briefing(edit frame, day)
   expect frame.text().contains(day.title) and frame.text().contains("Space to start")
   expect briefing.lines(day).all(line => line.char_count() <= 70 and frame.text().contains(line))
+}
+
+// Plays from the briefing to the report by the keys. It gives an order twice a second, and reads
+// the screen every five seconds.
+fn Player.play_morning(edit self, earlier_points: Int) {
+  @press("\r")
+  while @state.stage is :running {
+    morning = @state.shift
+    if morning.now % 100 == 0 {
+      frame = @frame()
+      expect_everyone_shown(frame, morning)
+      expect frame.text().contains("Score {(earlier_points + score.total(morning)).with_commas()} ")
+    }
+
+    keys = dispatcher.next_keys(morning)
+    if not keys.is_empty() { @press(keys) }
+    for _ in 0..10 { @state.apply(:tick) }
+  }
+}
+
+test "a whole week shows every guest, grows the hotel and adds up its mornings" {
+  var player = Player {}, points = 0
+  player.resize((min_columns, min_rows))
+  for i, day in Day.all {
+    expect player.screen().contains("HOTEL ELEVATOR RUSH: {day.title}")
+    expect player.state.shift.day.top_floor == 5 + i
+    player.play_morning(points)
+
+    earlier = points
+    points += score.total(player.state.shift)
+    screen = player.screen()
+    expect screen.contains("mornings {earlier.with_commas()} = score {points.with_commas()} ")
+    expect screen.contains("You win!") == (day is :sunday)
+    expect screen.contains("Enter for the next morning") == (day is not :sunday)
+    player.press("\r")
+  }
+
+  expect player.state.is_won() and player.state.score() == points
 }

@@ -1,24 +1,9 @@
 // Whole mornings, played by simple robots, to check that the week gets harder and can be won.
 import random
 import ./building { CarId }
-import ./car { Car }
+import ./dispatcher { next_order }
 import ./shift { Shift }
 import ./traffic
-
-// Sends the nearest idle car, or failing that the least busy, to the floor that needs one most.
-fn next_order(morning: Shift) -> (CarId, Floor)? {
-  urgent = try morning.crowd.guests
-    .filter(each => each.place is :waiting(_))
-    .filter(each => not morning.cars.any(lift => lift.stops.has(each.trip.from)))
-    .min_by(each => each.trip.patience() - each.waited)
-  floor = urgent.trip.from
-  best = try morning.cars.min_by(lift => effort(morning, lift, floor))
-  (best.id, floor)
-}
-
-fn effort(morning: Shift, lift: Car, floor: Floor) -> Int {
-  (lift.floor - floor).abs() + 2 * lift.stops.size + 2 * morning.crowd.riders(lift.id).size
-}
 
 type Robot =
   | asleep
