@@ -3,7 +3,7 @@ import ./building { CarId, Floor, car_count }
 import ./car { Car }
 import ./crowd { Crowd, only_moved, tally }
 import ./guest { can_follow }
-import ./traffic { Arrival }
+import ./traffic { Arrival, is_in_hotel }
 import ./week { Day, closing_time }
 
 // The shift is lost at this many complaints.
@@ -21,6 +21,8 @@ pub type Shift {
   claim every i, due in @schedule { (i < @crowd.guests.size) == (due.time < @now) }
   claim every i in 0..@crowd.guests.size { @crowd.guests[i].trip == @schedule[i].trip }
   claim is_in_order(@schedule)
+  // Nobody waits on a floor that hasn't been built, or wants to go to one.
+  claim every due in @schedule { is_in_hotel(due.trip, @day) }
 
 spec fn is_in_order(schedule: [Arrival]) -> Bool {
   every j in 0..schedule.size {
@@ -29,7 +31,9 @@ spec fn is_in_order(schedule: [Arrival]) -> Bool {
 }
 
 pub fn Shift.new(day: Day, arrivals: [Arrival]) -> Shift {
-  claim result.day == day and result.now == 0 and result.schedule.size == arrivals.size
+  proved require every arrival in arrivals { is_in_hotel(arrival.trip, day) }
+  claim result.day == day and result.now == 0 and result.crowd.guests.is_empty()
+  claim is_permutation(result.schedule, arrivals)
 
   Shift {
     day,
@@ -47,10 +51,13 @@ pub type Outcome = survived | lost
 pub fn Shift.outcome(self) -> Outcome? {
   claim (result == :lost)
     == (@crowd.guests.count(each => each.place is :took_stairs(_)) >= max_complaints)
-  claim if result == :survived {
-    @now >= closing_time
-      and @crowd.guests.all(each => each.place is :delivered(_) | :took_stairs(_))
-  }
+  claim (result == :survived)
+    == (result != :lost
+      and @now >= closing_time
+      and @crowd.guests.all(each => each.place is :delivered(_) | :took_stairs(_)))
+
+  // Everyone who was due has come.
+  claim if result == :survived { @crowd.guests.size == @schedule.size }
 
   counts = tally(@crowd.guests)
   if counts.took_stairs >= max_complaints { return :lost }

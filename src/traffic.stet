@@ -4,7 +4,14 @@ import ./building { Floor, breakfast_room, first_bedrooms, lobby }
 import ./guest { Kind, Trip }
 import ./week { Day, checkout_time, closing_time, ticks_per_minute }
 
-pub data Arrival { time: Size, trip: Trip }
+// Nobody new comes after closing, so a morning that ends then has missed nobody.
+type ArrivalTime = Size where it < closing_time
+
+pub data Arrival { time: ArrivalTime, trip: Trip }
+
+pub spec fn is_in_hotel(trip: Trip, day: Day) -> Bool {
+  trip.from <= day.top_floor and trip.to <= day.top_floor
+}
 
 // Breakfast fades into checkout over this long, with `checkout_time` in the middle.
 const changeover = 30 * ticks_per_minute
@@ -14,6 +21,8 @@ const first_return = 20 * ticks_per_minute
 
 // Returns the morning's guests in the order that they come.
 pub fn schedule(day: Day, edit rng: Rng) -> List<Arrival> {
+  claim every arrival in result { is_in_hotel(arrival.trip, day) }
+
   var arrivals = List<Arrival>()
   for turn in 0..day.parties {
     time = time_in_slot(0, turn, day.parties, edit rng)
@@ -31,7 +40,7 @@ pub fn schedule(day: Day, edit rng: Rng) -> List<Arrival> {
 
 // Cuts the time from `start` to closing into equal slots, and picks a moment in one. That keeps
 // arrivals unpredictable, without letting bad luck bring half of the hotel at once.
-fn time_in_slot(start: Size, slot: Int, slots: Int, edit rng: Rng) -> Size {
+fn time_in_slot(start: Size, slot: Int, slots: Int, edit rng: Rng) -> ArrivalTime {
   span = closing_time - start
   start + (slot * span + rng.below(span)) / slots
 }
