@@ -35,10 +35,13 @@ pub type Game {
 }
   // The clock never runs while the player can't see the hotel.
   claim @fits_screen or @stage is not :running
-  // A report says how the shift really ended.
-  claim if @stage is :report(outcome) { @shift.outcome() == outcome }
+  // The report comes as soon as the shift has ended, and says how it really did.
+  claim @shift.outcome() == if @stage is :report(outcome) { some(outcome) } else { none }
 
 pub fn Game.new(seed: u64) -> Game {
+  claim result.stage is :briefing and result.banked == 0
+  claim result.shift.day is :monday and result.shift.now == 0
+
   var rng = random.new(seed)
   first = new_shift(:monday, edit rng)
   Game { rng, shift: first }
@@ -60,16 +63,20 @@ pub fn Game.apply(edit self, command: Command) {
   claim if command is :pause(_) | :resize(_) { @stage is not :running }
   claim if old @stage is not :running and command is not :play { @stage is not :running }
 
-  // Surviving, and nothing else, earns one more floor.
-  claim @shift.day.top_floor
-    == old @shift.day.top_floor
-      + if command is :next_morning
-          and old @stage == :report(:survived)
-          and old @shift.day is not :sunday {
-            1
-          } else {
-            0
-          }
+  claim if command is :play and old @stage is not :report(_) and @fits_screen { @stage is :running }
+
+  // Surviving, and nothing else, earns one more floor and banks all of the points so far.
+  spec moves_on =
+    command is :next_morning and old @stage == :report(:survived) and old @shift.day is not :sunday
+  claim @shift.day.top_floor == old @shift.day.top_floor + if moves_on { 1 } else { 0 }
+  claim @banked == old @banked + if moves_on { score.total(old @shift) } else { 0 }
+
+  // Every morning starts from the beginning, and nothing else changes who is due.
+  claim if moves_on or (command is :next_morning and old @stage == :report(:lost)) {
+    @stage is :briefing and @shift.now == 0
+  } else {
+    @shift.schedule == old @shift.schedule
+  }
 
   match (command, @stage) {
     (:tick, :running) => @tick()
