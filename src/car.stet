@@ -3,7 +3,8 @@
 // A car sweeps: it keeps going one way while it has somewhere to go in that direction, and then it
 // turns. So a rider is never carried away from their floor.
 import ./building { CarId, Direction, Floor, lobby }
-import ./crowd { Crowd, everyone_left_knows_why, only_moved }
+import ./crowd { Crowd, everyone_left_knows_why }
+import ./guest { Guest }
 
 pub const ticks_per_floor = 12
 pub const door_ticks = 30
@@ -22,6 +23,19 @@ pub type Car {
 }
 
 pub fn Car.new(id: CarId) -> Car { Car { id } }
+
+pub spec fn Car.is_open_at(self, floor: Floor) -> Bool { @phase is :open(_) and @floor == floor }
+
+// All that one car can do to a guest in a tick: offer them a ride, or let them off at their floor.
+pub spec fn Car.served(self, before: Guest, after: Guest, now: Size) -> Bool {
+  after == Guest { ..before, place: after.place } and match before.place {
+    :waiting(_) if @is_open_at(before.trip.from) => {
+      after.place is :waiting(some(_)) or after.place == :riding(@id)
+    }
+    :riding(id) if id == @id and @is_open_at(before.trip.to) => after.place == :delivered(now)
+    else => after.place == before.place
+  }
+}
 
 pub fn Car.toggle_stop(edit self, floor: Floor) {
   if @stops.has(floor) { @drop_stop(floor) } else { @stops.push(floor) }
@@ -64,7 +78,9 @@ fn Car.heading(self, crowd: Crowd) -> Direction {
 
 // This runs on every tick that the doors are open, so that a latecomer can still get on.
 fn Car.exchange_guests(edit self, edit crowd: Crowd, now: Size) {
-  claim only_moved(old crowd.guests, crowd.guests)
+  proved require @phase is :open(_)
+  claim crowd.guests.size == old crowd.guests.size
+  claim every i, before in old crowd.guests { @served(before, crowd.guests[i], now) }
   claim everyone_left_knows_why(crowd.guests, @id, @floor, @direction)
 
   crowd.let_off(@id, @floor, now)
@@ -102,7 +118,8 @@ fn Car.advance(edit self, crowd: Crowd) {
 }
 
 pub fn Car.tick(edit self, edit crowd: Crowd, now: Size) {
-  claim only_moved(old crowd.guests, crowd.guests)
+  claim @id == old @id and crowd.guests.size == old crowd.guests.size
+  claim every i, before in old crowd.guests { @served(before, crowd.guests[i], now) }
   claim if @phase is not :open(_) { crowd.guests == old crowd.guests }
   claim if @phase is :open(_) {
     everyone_left_knows_why(crowd.guests, @id, @floor, @direction)

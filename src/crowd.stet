@@ -3,7 +3,7 @@
 // There's one list, in arrival order, and nobody is ever taken out of it. A floor's line and a
 // car's load are views of that list, so a guest can't be in two places, or in none.
 import ./building { CarId, Direction, Floor, capacity, car_count }
-import ./guest { Guest, Place, Trip, can_follow }
+import ./guest { Guest, Place, Trip }
 
 pub type Crowd { pub readonly guests: List<Guest> = [] }
   // No car is overfilled.
@@ -16,16 +16,6 @@ pub type Crowd { pub readonly guests: List<Guest> = [] }
 // The spaces that these guests take up in a car.
 spec fn load(guests: [Guest], car: Int) -> Int {
   guests.sum(each => if each.place is :riding(id) and id == car { each.trip.kind.space } else { 0 })
-}
-
-// Whether these are the same guests with the same patience, who have at most got on or off a car.
-pub spec fn only_moved(before: [Guest], after: [Guest]) -> Bool {
-  after.size == before.size and every i in 0..before.size {
-    after[i].trip == before[i].trip
-      and after[i].waited == before[i].waited
-      and can_follow(before[i].place, after[i].place)
-      and (after[i].place is :took_stairs(_)) == (before[i].place is :took_stairs(_))
-  }
 }
 
 pub fn Crowd.new() -> Crowd {

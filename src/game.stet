@@ -3,7 +3,7 @@
 import random { Rng }
 import ./building { CarId, Floor }
 import ./score
-import ./shift { Outcome, Shift }
+import ./shift { Outcome, Shift, is_fair_tick }
 import ./traffic
 import ./week { Day }
 
@@ -58,6 +58,8 @@ pub fn Game.apply(edit self, command: Command) {
   claim (command is :tick and old @stage is :running)
     or (command is :next_morning and old @stage is :report(_))
     or (@shift.now == old @shift.now and @shift.crowd == old @shift.crowd)
+
+  claim if command is :tick and old @stage is :running { is_fair_tick(old @shift, @shift) }
 
   // A pause or a resize always stops the game, and it stays stopped until the player says so.
   claim if command is :pause(_) | :resize(_) { @stage is not :running }

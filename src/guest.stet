@@ -26,15 +26,6 @@ pub type Reason = wrong_way | no_room
 // The last two cases hold the tick at which the trip ended.
 pub type Place = waiting(Reason?) | riding(CarId) | delivered(Size) | took_stairs(Size)
 
-// A rider stays in their car until they're delivered, and a trip that has ended stays as it ended.
-pub spec fn can_follow(before: Place, after: Place) -> Bool {
-  match before {
-    :waiting(_) => true
-    :riding(_) => after == before or after is :delivered(_)
-    :delivered(_) | :took_stairs(_) => after == before
-  }
-}
-
 pub data Trip { kind: Kind, from: Floor, to: Floor } where from != to
 
 pub fn Trip.direction(self) -> Direction {
