@@ -3,8 +3,9 @@
 // A car sweeps: it keeps going one way while it has somewhere to go in that direction, and then it
 // turns. So a rider is never carried away from their floor.
 import ./building { CarId, Direction, Floor, lobby }
-import ./crowd { Crowd, everyone_left_knows_why }
+import ./crowd { Crowd, everyone_left_knows_why, load }
 import ./guest { Guest }
+import ./rules { all_boarded_fairly, load_staying }
 
 pub const ticks_per_floor = 12
 pub const door_ticks = 30
@@ -81,9 +82,17 @@ fn Car.exchange_guests(edit self, edit crowd: Crowd, now: Size) {
   proved require @phase is :open(_)
   claim crowd.guests.size == old crowd.guests.size
   claim every i, before in old crowd.guests { @served(before, crowd.guests[i], now) }
+  claim all_boarded_fairly(old crowd.guests, crowd.guests, self)
   claim everyone_left_knows_why(crowd.guests, @id, @floor, @direction)
 
+  spec before = crowd.guests
   crowd.let_off(@id, @floor, now)
+  spec emptied = crowd.guests
+  prove every i in 0..=before.size { load(emptied[i..], @id) == load_staying(before[i..], self) }
+  prove every i in 0..=before.size {
+    load(emptied, @id) == load(emptied[..i], @id) + load(emptied[i..], @id)
+  }
+
   @direction = @heading(crowd)
   if not @is_saving_stop(crowd) { @drop_stop(@floor) }
   crowd.board(@id, @floor, @direction)
@@ -120,6 +129,7 @@ fn Car.advance(edit self, crowd: Crowd) {
 pub fn Car.tick(edit self, edit crowd: Crowd, now: Size) {
   claim @id == old @id and crowd.guests.size == old crowd.guests.size
   claim every i, before in old crowd.guests { @served(before, crowd.guests[i], now) }
+  claim all_boarded_fairly(old crowd.guests, crowd.guests, self)
   claim if @phase is not :open(_) { crowd.guests == old crowd.guests }
   claim if @phase is :open(_) {
     everyone_left_knows_why(crowd.guests, @id, @floor, @direction)

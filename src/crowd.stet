@@ -14,7 +14,7 @@ pub type Crowd { pub readonly guests: List<Guest> = [] }
   }
 
 // The spaces that these guests take up in a car.
-spec fn load(guests: [Guest], car: Int) -> Int {
+pub spec fn load(guests: [Guest], car: Int) -> Int {
   guests.sum(each => if each.place is :riding(id) and id == car { each.trip.kind.space } else { 0 })
 }
 

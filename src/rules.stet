@@ -1,15 +1,31 @@
-// What may happen to the guests in a shift. Nothing here runs: it's what src/shift is proved
-// against.
+// What may happen to the guests in a shift. Nothing here runs, and src/shift is proved against it.
 //
 // `before` and `after` are the guests at the two ends of one tick, and `cars` are as it left them.
+part proofs/rules
+
+import ./building { CarId, capacity }
 import ./car { Car }
-import ./guest { Guest }
+import ./crowd { everyone_left_knows_why, load }
+import ./guest { Guest, Reason, Trip }
+
+// The rules for one tick.
+pub spec fn is_fair(before: [Guest], after: [Guest], cars: [Car], now: Size) -> Bool {
+  after.size == before.size
+    and (every id, car in cars { car.id == id and all_boarded_fairly(before, after, car) })
+    and every i in 0..after.size {
+      can_follow(before[i], after[i], cars, now)
+        and before[i].waited <= after[i].waited <= before[i].waited + 1
+    }
+}
 
 // A guest gets on only through open doors on their own floor, and gets off only through open doors
-// at their destination. A trip that has ended stays as it ended.
+// at their destination. Only open doors change a reason, and a trip that has ended stays as it
+// ended.
 pub spec fn can_follow(before: Guest, after: Guest, cars: [Car], now: Size) -> Bool {
   after.trip == before.trip and match (before.place, after.place) {
-    (:waiting(_), :waiting(_) | :took_stairs(_)) => true
+    (:waiting(_), :took_stairs(_)) => true
+    (:waiting(was), :waiting(reason)) => reason == was
+      or any car in cars { car.is_open_at(before.trip.from) }
     (:waiting(_), :riding(id)) => id < cars.size and cars[id].is_open_at(before.trip.from)
     (:riding(id), :delivered(time)) => {
       id < cars.size and cars[id].is_open_at(before.trip.to) and time == now
@@ -26,4 +42,92 @@ pub spec fn has_waited_by_the_clock(each: Guest, came: Int, now: Int) -> Bool {
     :took_stairs(time) => each.waited == time + 1 - came == each.trip.patience() and time < now
     :riding(_) | :delivered(_) => each.waited < min(now - came, each.trip.patience())
   }
+}
+
+// The spaces taken by those of a car's riders who aren't getting off here.
+pub spec fn load_staying(guests: [Guest], car: Car) -> Int {
+  guests.sum(each => if each.place == :riding(car.id) and each.trip.to != car.floor {
+    each.trip.kind.space
+  } else {
+    0
+  })
+}
+
+// The room that a car has at the turn of guest `i`. It holds its old riders and those who arrived
+// earlier and got on, and nobody who arrived later.
+pub spec fn room_at_turn(before: [Guest], after: [Guest], i: Int, car: Car) -> Int {
+  if not 0 <= i <= min(before.size, after.size) { return 0 }
+  capacity - load(after[..i], car.id) - load_staying(before[i..], car)
+}
+
+// Guest `i` got on this car exactly if it was open for them, going their way and had room at their
+// turn, and an earlier car hadn't taken them.
+spec fn boarded_fairly(before: [Guest], after: [Guest], i: Int, car: Car) -> Bool {
+  if not 0 <= i < min(before.size, after.size) { return false }
+  trip = before[i].trip
+  before[i].place is not :waiting(_)
+    or (after[i].place == :riding(car.id))
+      == (car.is_open_at(trip.from)
+        and (car.direction is :up) == (trip.to > trip.from)
+        and trip.kind.space <= room_at_turn(before, after, i, car)
+        and not (after[i].place is :riding(other) and other < car.id))
+}
+
+pub spec fn all_boarded_fairly(before: [Guest], after: [Guest], car: Car) -> Bool {
+  opaque
+  every i in 0..after.size { boarded_fairly(before, after, i, car) }
+}
+
+// Whether `earlier` was left behind, though they were going the same way as `later` and needed no
+// more room.
+spec fn was_jumped(earlier: Guest, later: Guest) -> Bool {
+  earlier.place is not :riding(_)
+    and later.place is :riding(_)
+    and earlier.trip.from == later.trip.from
+    and (earlier.trip.to > earlier.trip.from) == (later.trip.to > later.trip.from)
+    and earlier.trip.kind.space <= later.trip.kind.space
+}
+
+// The harm that the rule above is there to prevent, said without counting spaces.
+pub proof fn nobody_jumps_the_line(
+  before: [Guest],
+  after: [Guest],
+  cars: [Car],
+  now: Size,
+  earlier: Int,
+  later: Int,
+) {
+  require is_fair(before, after, cars, now) and 0 <= earlier < later < before.size
+  require before[earlier].place is :waiting(_) and before[later].place is :waiting(_)
+  claim not was_jumped(after[earlier], after[later])
+
+  if after[later].place is :riding(id) {
+    room_shrinks(before, after, earlier, later, cars[id])
+    prove all_boarded_fairly(before, after, cars[id])
+    prove boarded_fairly(before, after, earlier, cars[id])
+      and boarded_fairly(before, after, later, cars[id])
+  }
+}
+
+// Why this trip can't be made in an open car, or none if it can.
+spec fn true_reason(trip: Trip, car: Car, guests: [Guest]) -> Reason? {
+  if (car.direction is :up) != (trip.to > trip.from) { return :wrong_way }
+  if trip.kind.space > capacity - load(guests, car.id) { :no_room } else { none }
+}
+
+// No car that's open for a guest in line could take them, and they show the last one's reason.
+spec fn knows_why(left: Guest, guests: [Guest], cars: [Car]) -> Bool {
+  :waiting(shown) = left.place else return true
+  every id, car in cars {
+    if car.is_open_at(left.trip.from) {
+      true_reason(left.trip, car, guests) is some(reason)
+        and (shown == reason
+          or any later in id + 1..cars.size { cars[later].is_open_at(left.trip.from) })
+    }
+  }
+}
+
+pub spec fn everyone_knows_why(guests: [Guest], cars: [Car]) -> Bool {
+  opaque
+  every each in guests { knows_why(each, guests, cars) }
 }

@@ -3,7 +3,9 @@ import ./building { CarId, Floor, car_count }
 import ./car { Car }
 import ./crowd { Crowd, tally }
 import ./guest { Guest }
-import ./rules { can_follow, has_waited_by_the_clock }
+import ./rules {
+  all_boarded_fairly, can_follow, everyone_knows_why, has_waited_by_the_clock, is_fair,
+}
 import ./traffic { Arrival, is_in_hotel }
 import ./week { Day, closing_time }
 
@@ -25,7 +27,10 @@ pub type Shift {
   // Nobody waits on a floor that hasn't been built, or wants to go to one.
   claim every due in @schedule { is_in_hotel(due.trip, @day) }
   claim every id in 0..car_count { @cars[id].id == id }
+  // Nobody is early or late to the stairs.
   claim every i, each in @crowd.guests { has_waited_by_the_clock(each, @schedule[i].time, @now) }
+  // Anyone who is standing by open doors has a true reason.
+  claim everyone_knows_why(@crowd.guests, @cars)
 
 spec fn is_in_order(schedule: [Arrival]) -> Bool {
   every j in 0..schedule.size {
@@ -81,18 +86,12 @@ spec fn with_newcomers(guests: [Guest], schedule: [Arrival], count: Int) -> [Gue
 
 // Whether `end` is one tick after `start`, and that tick kept the rules.
 pub spec fn is_fair_tick(start: Shift, end: Shift) -> Bool {
-  after = end.crowd.guests
-  if end.now != start.now + 1 or end.day != start.day or end.schedule != start.schedule {
-    return false
-  }
-
-  if not start.crowd.guests.size <= after.size <= end.schedule.size { return false }
-
-  before = with_newcomers(start.crowd.guests, end.schedule, after.size)
-  every i in 0..after.size {
-    can_follow(before[i], after[i], end.cars, start.now)
-      and before[i].waited <= after[i].waited <= before[i].waited + 1
-  }
+  (guests, count) = (start.crowd.guests, end.crowd.guests.size)
+  end.now == start.now + 1
+    and end.day == start.day
+    and end.schedule == start.schedule
+    and guests.size <= count <= end.schedule.size
+    and is_fair(with_newcomers(guests, end.schedule, count), end.crowd.guests, end.cars, start.now)
 }
 
 // The cars move before patience drains, so doors that open at the last moment are in time.
@@ -100,8 +99,15 @@ pub fn Shift.tick(edit self) {
   claim is_fair_tick(old self, self)
 
   admit(edit @crowd, @schedule, @now)
+  spec before = @crowd.guests
   run_cars(edit @cars, edit @crowd, @now)
+  spec served = @crowd.guests
   @crowd.pass_tick(@now)
+  proof rules.still_knows_why(served, @crowd.guests, @cars)
+  prove every car in @cars { all_boarded_fairly(before, @crowd.guests, car) } by {
+    rules.stays_fair(before, served, @crowd.guests, car)
+  }
+
   @now += 1
 }
 
@@ -133,13 +139,28 @@ fn run_cars(edit cars: [Car], edit crowd: Crowd, now: Size) {
     can_follow(before, crowd.guests[i], cars, now) and only_moved(before, crowd.guests[i])
   }
 
+  claim every car in cars { all_boarded_fairly(old crowd.guests, crowd.guests, car) }
+  claim everyone_knows_why(crowd.guests, cars)
+
+  spec start = crowd.guests
   for id in 0..cars.size {
     invariant every other, car in cars { car.id == other }
-    invariant crowd.guests.size == old crowd.guests.size
-    invariant every i, before in old crowd.guests {
+    invariant crowd.guests.size == start.size
+    invariant every i, before in start {
       can_follow(before, crowd.guests[i], cars[..id], now) and only_moved(before, crowd.guests[i])
     }
 
+    invariant every done in 0..id { all_boarded_fairly(start, crowd.guests, cars[done]) }
+    invariant everyone_knows_why(crowd.guests, cars[..id])
+
+    spec found = crowd.guests
+    spec earlier_cars = cars[..id]
     cars[id].tick(edit crowd, now)
+    prove cars[..id] == earlier_cars
+    proof rules.knows_why_after_turn(found, crowd.guests, cars, id, now)
+    proof rules.was_fair_from_start(start, found, crowd.guests, cars[id])
+    prove every done in 0..id { all_boarded_fairly(start, crowd.guests, cars[done]) } by {
+      rules.stays_fair(start, found, crowd.guests, cars[done])
+    }
   }
 }

@@ -1,0 +1,106 @@
+// Lemmas for the rules. What one car did in a tick still holds after the later cars have had their
+// turns and patience has drained, since none of those changes that car's riders.
+part of rules
+
+// The same guests are in this car.
+spec fn has_same_riders(a: [Guest], b: [Guest], id: CarId) -> Bool {
+  a.size == b.size and every i in 0..a.size {
+    a[i].trip == b[i].trip and (a[i].place == :riding(id)) == (b[i].place == :riding(id))
+  }
+}
+
+proof fn same_load(a: [Guest], b: [Guest], id: CarId) {
+  require has_same_riders(a, b, id)
+  claim load(a, id) == load(b, id)
+}
+
+// Nobody has got on or off this car, or any that came before it.
+pub proof fn stays_fair(before: [Guest], served: [Guest], after: [Guest], car: Car) {
+  require before.size == served.size and has_same_riders(served, after, car.id)
+  require every i in 0..served.size {
+    (served[i].place is :riding(id) and id < car.id)
+      == (after[i].place is :riding(id) and id < car.id)
+  }
+
+  require all_boarded_fairly(before, served, car)
+  claim all_boarded_fairly(before, after, car)
+
+  prove every i in 0..served.size { load(served[..i], car.id) == load(after[..i], car.id) } by {
+    same_load(served[..i], after[..i], car.id)
+  }
+}
+
+// The earlier cars have only taken guests from the line, and let off riders of their own.
+pub proof fn was_fair_from_start(before: [Guest], found: [Guest], after: [Guest], car: Car) {
+  require found.size == after.size and has_same_riders(before, found, car.id)
+  require every i in 0..before.size {
+    if before[i].place is :waiting(_) {
+      found[i].place is :waiting(_) and not (after[i].place is :riding(id) and id < car.id)
+        or (after[i].place is :riding(other) and other < car.id)
+    }
+  }
+
+  require all_boarded_fairly(found, after, car)
+  claim all_boarded_fairly(before, after, car)
+
+  prove every i in 0..before.size {
+    load_staying(before[i..], car) == load_staying(found[i..], car)
+  }
+}
+
+// Nobody has got on or off, and no reason has changed.
+pub proof fn still_knows_why(served: [Guest], after: [Guest], cars: [Car]) {
+  require served.size == after.size
+  require every car in cars { has_same_riders(served, after, car.id) }
+  require every i in 0..after.size {
+    if after[i].place is :waiting(_) { after[i].place == served[i].place }
+  }
+
+  require everyone_knows_why(served, cars)
+  claim everyone_knows_why(after, cars)
+
+  prove every car in cars { load(served, car.id) == load(after, car.id) } by {
+    same_load(served, after, car.id)
+  }
+
+  prove every i in 0..after.size { knows_why(after[i], after, cars) } by {
+    prove knows_why(served[i], served, cars)
+  }
+}
+
+// `cars[id]` has just had its turn.
+pub proof fn knows_why_after_turn(found: [Guest], after: [Guest], cars: [Car], id: Int, now: Size) {
+  require 0 <= id < cars.size and found.size == after.size
+  require every other, car in cars { car.id == other }
+  require every i in 0..found.size { cars[id].served(found[i], after[i], now) }
+  require cars[id].phase is not :open(_)
+    or everyone_left_knows_why(after, cars[id].id, cars[id].floor, cars[id].direction)
+  require everyone_knows_why(found, cars[..id])
+  claim everyone_knows_why(after, cars[..id + 1])
+
+  prove every other in 0..id { load(found, other) == load(after, other) } by {
+    same_load(found, after, cars[other].id)
+  }
+
+  prove every i in 0..after.size { knows_why(after[i], after, cars[..id + 1]) } by {
+    prove knows_why(found[i], found, cars[..id])
+  }
+}
+
+// The room in a car never grows from one turn to a later one.
+proof fn room_shrinks(before: [Guest], after: [Guest], earlier: Int, later: Int, car: Car) {
+  require 0 <= earlier <= later <= before.size and before.size == after.size
+  require every i in 0..before.size {
+    if before[i].place == :riding(car.id) and before[i].trip.to != car.floor {
+      after[i].place == before[i].place and after[i].trip == before[i].trip
+    }
+  }
+
+  claim room_at_turn(before, after, later, car) <= room_at_turn(before, after, earlier, car)
+
+  prove load_staying(before[earlier..later], car) <= load(after[earlier..later], car.id)
+  prove load(after[..later], car.id)
+    == load(after[..earlier], car.id) + load(after[earlier..later], car.id)
+  prove load_staying(before[earlier..], car)
+    == load_staying(before[earlier..later], car) + load_staying(before[later..], car)
+}
