@@ -22,10 +22,35 @@ pub type Car {
   // The stops that the player gave. Riders' floors aren't kept here, so they can't be canceled.
   pub readonly stops: List<Floor> = [],
 }
+  claim if @phase is :moving(ticks) { ticks < ticks_per_floor }
+  claim if @phase is :open(ticks) { ticks < door_ticks }
 
 pub fn Car.new(id: CarId) -> Car { Car { id } }
 
 pub spec fn Car.is_open_at(self, floor: Floor) -> Bool { @phase is :open(_) and @floor == floor }
+
+// Whether the car is at work, and facing this floor.
+pub spec fn Car.is_bound_for(self, floor: Floor) -> Bool {
+  @phase is not :parked and if @direction is :up { floor > @floor } else { floor < @floor }
+}
+
+pub spec fn Car.is_carrying_everyone_onward(self, guests: [Guest]) -> Bool {
+  every each in guests {
+    if each.place == :riding(@id) { @is_bound_for(each.trip.to) }
+  }
+}
+
+// How long the car would take to reach a floor that it's bound for, if it opened at every other
+// one.
+pub spec fn Car.most_ticks_to(self, floor: Floor) -> Int {
+  to_next_floor = match @phase {
+    :moving(ticks) => ticks_per_floor - ticks
+    :open(ticks) => door_ticks - ticks + ticks_per_floor
+    :parked => ticks_per_floor
+  }
+
+  to_next_floor + ((floor - @floor).abs() - 1) * (door_ticks + ticks_per_floor)
+}
 
 // All that one car can do to a guest in a tick: offer them a ride, or let them off at their floor.
 pub spec fn Car.served(self, before: Guest, after: Guest, now: Size) -> Bool {
@@ -127,6 +152,16 @@ fn Car.advance(edit self, crowd: Crowd) {
 }
 
 pub fn Car.tick(edit self, edit crowd: Crowd, now: Size) {
+  proved require @is_carrying_everyone_onward(crowd.guests)
+  claim @is_carrying_everyone_onward(crowd.guests)
+
+  // Every tick brings each rider closer to getting off.
+  claim every i, before in old crowd.guests {
+    if before.place == :riding(@id) and crowd.guests[i].place == before.place {
+      @most_ticks_to(before.trip.to) < (old self).most_ticks_to(before.trip.to)
+    }
+  }
+
   claim @id == old @id and crowd.guests.size == old crowd.guests.size
   claim every i, before in old crowd.guests { @served(before, crowd.guests[i], now) }
   claim all_boarded_fairly(old crowd.guests, crowd.guests, self)

@@ -4,7 +4,7 @@
 part proofs/rules
 
 import ./building { CarId, capacity }
-import ./car { Car }
+import ./car { Car, door_ticks, ticks_per_floor }
 import ./crowd { everyone_left_knows_why, load }
 import ./guest { Guest, Reason, Trip }
 
@@ -130,4 +130,21 @@ spec fn knows_why(left: Guest, guests: [Guest], cars: [Car]) -> Bool {
 pub spec fn everyone_knows_why(guests: [Guest], cars: [Car]) -> Bool {
   opaque
   every each in guests { knows_why(each, guests, cars) }
+}
+
+// A ride takes no longer than it would if the car opened at every floor on the way.
+pub spec fn longest_ride(trip: Trip) -> Int {
+  (trip.to - trip.from).abs() * (door_ticks + ticks_per_floor)
+}
+
+// A rider's car is heading for their floor, and they get off within `longest_ride` of getting on.
+pub spec fn rides_on_time(each: Guest, came: Int, now: Int, cars: [Car]) -> Bool {
+  deadline = came + each.waited + longest_ride(each.trip)
+  match each.place {
+    :riding(id) => id < cars.size
+      and cars[id].is_bound_for(each.trip.to)
+      and now + cars[id].most_ticks_to(each.trip.to) <= deadline + 1
+    :delivered(time) => time <= deadline
+    :waiting(_) | :took_stairs(_) => true
+  }
 }

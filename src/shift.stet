@@ -2,9 +2,10 @@
 import ./building { CarId, Floor, car_count }
 import ./car { Car }
 import ./crowd { Crowd, tally }
-import ./guest { Guest }
+import ./guest { Guest, ticks_per_second }
 import ./rules {
   all_boarded_fairly, can_follow, everyone_knows_why, has_waited_by_the_clock, is_fair,
+  rides_on_time,
 }
 import ./traffic { Arrival, is_in_hotel }
 import ./week { Day, closing_time }
@@ -31,6 +32,8 @@ pub type Shift {
   claim every i, each in @crowd.guests { has_waited_by_the_clock(each, @schedule[i].time, @now) }
   // Anyone who is standing by open doors has a true reason.
   claim everyone_knows_why(@crowd.guests, @cars)
+  // Whatever stops the player gives or cancels, a rider is taken to their floor.
+  claim every i, each in @crowd.guests { rides_on_time(each, @schedule[i].time, @now, @cars) }
 
 spec fn is_in_order(schedule: [Arrival]) -> Bool {
   every j in 0..schedule.size {
@@ -70,6 +73,13 @@ pub fn Shift.outcome(self) -> Outcome? {
   counts = tally(@crowd.guests)
   if counts.took_stairs >= max_complaints { return :lost }
   if @now >= closing_time and counts.waiting + counts.riding == 0 { :survived } else { none }
+}
+
+// Every morning ends, even if the player keeps the cars as busy as they can.
+pub proof fn ends_soon_after_closing(morning: Shift) {
+  // That's the longest wait, and then the longest ride.
+  require morning.now >= closing_time + 54 * ticks_per_second
+  claim morning.outcome() is not none
 }
 
 // The key for a floor that hasn't been built yet does nothing.
@@ -131,9 +141,20 @@ spec fn only_moved(before: Guest, after: Guest) -> Bool {
     and (after.place is :took_stairs(_)) == (before.place is :took_stairs(_))
 }
 
+// A rider's car is still bound for their floor, and is nearer to it unless they've just got on.
+spec fn rode_on(before: Guest, after: Guest, were: [Car], cars: [Car]) -> Bool {
+  :riding(id) = after.place else return true
+  to = after.trip.to
+  id < min(were.size, cars.size)
+    and cars[id].is_bound_for(to)
+    and (before.place is :waiting(_) or cars[id].most_ticks_to(to) < were[id].most_ticks_to(to))
+}
+
 fn run_cars(edit cars: [Car], edit crowd: Crowd, now: Size) {
-  proved require every id, car in cars { car.id == id }
+  proved require cars.size == car_count and every id, car in cars { car.id == id }
+  proved require every car in cars { car.is_carrying_everyone_onward(crowd.guests) }
   claim every id, car in cars { car.id == id }
+  claim every i, before in old crowd.guests { rode_on(before, crowd.guests[i], old cars, cars) }
   claim crowd.guests.size == old crowd.guests.size
   claim every i, before in old crowd.guests {
     can_follow(before, crowd.guests[i], cars, now) and only_moved(before, crowd.guests[i])
@@ -146,6 +167,14 @@ fn run_cars(edit cars: [Car], edit crowd: Crowd, now: Size) {
   for id in 0..cars.size {
     invariant every other, car in cars { car.id == other }
     invariant crowd.guests.size == start.size
+    invariant every later in id..cars.size { cars[later] == (old cars)[later] }
+    invariant every car in cars { car.is_carrying_everyone_onward(crowd.guests) }
+    invariant every i, before in start {
+      if crowd.guests[i].place is :riding(done) and done < id {
+        rode_on(before, crowd.guests[i], old cars, cars)
+      }
+    }
+
     invariant every i, before in start {
       can_follow(before, crowd.guests[i], cars[..id], now) and only_moved(before, crowd.guests[i])
     }
