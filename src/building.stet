@@ -6,6 +6,7 @@ pub type Floor = Int where 0 <= it <= 11
 pub const lobby: Floor = 0
 pub const breakfast_room: Floor = 1
 pub const first_bedrooms: Floor = 2
+pub const roof_suite: Floor = 11
 
 // A floor's label is also its key: the lobby, the breakfast room, the bedrooms and the roof suite.
 pub const floor_labels: [Char; 12] = ['L', 'B', '1', '2', '3', '4', '5', '6', '7', '8', '9', 'R']

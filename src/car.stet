@@ -2,7 +2,7 @@
 //
 // A car sweeps: it keeps going one way while it has somewhere to go in that direction, and then it
 // turns. So a rider is never carried away from their floor.
-import ./building { CarId, Direction, Floor, lobby }
+import ./building { CarId, Direction, Floor, lobby, roof_suite }
 import ./crowd { Crowd, everyone_left_knows_why, load }
 import ./guest { Guest }
 import ./rules { all_boarded_fairly, load_staying }
@@ -28,6 +28,13 @@ pub type Car {
 pub fn Car.new(id: CarId) -> Car { Car { id } }
 
 pub spec fn Car.is_open_at(self, floor: Floor) -> Bool { @phase is :open(_) and @floor == floor }
+
+// Neither the car, the floor that it's moving to, nor any of its stops is outside the hotel.
+pub spec fn Car.is_within(self, top: Floor) -> Bool {
+  @floor <= top
+    and (@phase is not :moving(_) or 0 <= @floor + @direction.step <= top)
+    and every stop in @stops { stop <= top }
+}
 
 // Whether the car is at work, and facing this floor.
 pub spec fn Car.is_bound_for(self, floor: Floor) -> Bool {
@@ -153,7 +160,18 @@ fn Car.advance(edit self, crowd: Crowd) {
 
 pub fn Car.tick(edit self, edit crowd: Crowd, now: Size) {
   proved require @is_carrying_everyone_onward(crowd.guests)
+  proved require @is_within(roof_suite)
+  claim never panics
   claim @is_carrying_everyone_onward(crowd.guests)
+  claim every top: Floor {
+    if (old self).is_within(top) and old crowd.guests.all(each => each.trip.to <= top) {
+      @is_within(top)
+    }
+  }
+
+  // A car goes one floor at a time, with its doors shut.
+  claim @floor == old @floor
+    or (old @phase == :moving(ticks_per_floor - 1) and @floor == old @floor + old @direction.step)
 
   // Every tick brings each rider closer to getting off.
   claim every i, before in old crowd.guests {

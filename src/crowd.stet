@@ -12,6 +12,10 @@ pub type Crowd { pub readonly guests: List<Guest> = [] }
   claim every each in @guests {
     if each.place is :took_stairs(_) { each.waited >= each.trip.patience() }
   }
+  // Nobody stays in line without any.
+  claim every each in @guests {
+    if each.place is :waiting(_) { each.waited < each.trip.patience() }
+  }
 
 // The spaces that these guests take up in a car.
 pub spec fn load(guests: [Guest], car: Int) -> Int {
@@ -31,6 +35,7 @@ pub fn Crowd.arrive(edit self, trip: Trip) {
 }
 
 pub fn Crowd.pass_tick(edit self, now: Size) {
+  claim never panics
   claim @guests.size == old @guests.size
   claim every i in 0..@guests.size { @guests[i] == (old @guests)[i].after_tick(now) }
 

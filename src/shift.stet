@@ -28,6 +28,8 @@ pub type Shift {
   // Nobody waits on a floor that hasn't been built, or wants to go to one.
   claim every due in @schedule { is_in_hotel(due.trip, @day) }
   claim every id in 0..car_count { @cars[id].id == id }
+  // No car leaves its shaft.
+  claim every car in @cars { car.is_within(@day.top_floor) }
   // Nobody is early or late to the stairs.
   claim every i, each in @crowd.guests { has_waited_by_the_clock(each, @schedule[i].time, @now) }
   // Anyone who is standing by open doors has a true reason.
@@ -108,9 +110,13 @@ pub spec fn is_fair_tick(start: Shift, end: Shift) -> Bool {
 pub fn Shift.tick(edit self) {
   claim is_fair_tick(old self, self)
 
+  // A panic here would come back on every tick, and freeze the game. The exception is for the
+  // clock, which would overflow after millions of years.
+  claim never panics except [Shift.tick]
+
   admit(edit @crowd, @schedule, @now)
   spec before = @crowd.guests
-  run_cars(edit @cars, edit @crowd, @now)
+  run_cars(edit @cars, edit @crowd, @now, proof_only(@day.top_floor))
   spec served = @crowd.guests
   @crowd.pass_tick(@now)
   proof rules.still_knows_why(served, @crowd.guests, @cars)
@@ -150,9 +156,12 @@ spec fn rode_on(before: Guest, after: Guest, were: [Car], cars: [Car]) -> Bool {
     and (before.place is :waiting(_) or cars[id].most_ticks_to(to) < were[id].most_ticks_to(to))
 }
 
-fn run_cars(edit cars: [Car], edit crowd: Crowd, now: Size) {
+fn run_cars(edit cars: [Car], edit crowd: Crowd, now: Size, top: ProofOnly<Floor>) {
   proved require cars.size == car_count and every id, car in cars { car.id == id }
   proved require every car in cars { car.is_carrying_everyone_onward(crowd.guests) }
+  proved require every car in cars { car.is_within(top) }
+  proved require every each in crowd.guests { each.trip.to <= top }
+  claim never panics
   claim every id, car in cars { car.id == id }
   claim every i, before in old crowd.guests { rode_on(before, crowd.guests[i], old cars, cars) }
   claim crowd.guests.size == old crowd.guests.size
@@ -162,11 +171,13 @@ fn run_cars(edit cars: [Car], edit crowd: Crowd, now: Size) {
 
   claim every car in cars { all_boarded_fairly(old crowd.guests, crowd.guests, car) }
   claim everyone_knows_why(crowd.guests, cars)
+  claim every car in cars { car.is_within(top) }
 
   spec start = crowd.guests
   for id in 0..cars.size {
     invariant every other, car in cars { car.id == other }
     invariant crowd.guests.size == start.size
+    invariant every car in cars { car.is_within(top) }
     invariant every later in id..cars.size { cars[later] == (old cars)[later] }
     invariant every car in cars { car.is_carrying_everyone_onward(crowd.guests) }
     invariant every i, before in start {

@@ -21,6 +21,7 @@ const first_return = 20 * ticks_per_minute
 
 // Returns the morning's guests in the order that they come.
 pub fn schedule(day: Day, edit rng: Rng) -> List<Arrival> {
+  claim never panics
   claim every arrival in result { is_in_hotel(arrival.trip, day) }
 
   var arrivals = List<Arrival>()
