@@ -86,5 +86,6 @@ test "surviving Sunday wins, and its score is counted once" {
 test "the report's lines fit on a card, even with a week's score" {
   game = Game { ..survived(:saturday), banked: 99_000 }
   expect report.title(game) == "Saturday at 10:00: you survived, and the hotel gains a floor"
+  expect report.lines(game).last() == "Today 0 + bonus 500 + earlier mornings 99,000 = score 99,500"
   expect report.lines(game).all(line => line.size <= 70)
 }

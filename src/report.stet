@@ -8,9 +8,19 @@ import ./week { clock_text }
 
 data Row { came: Size, where_now: Tally }
 
+spec fn is_counted(each: Guest, kind: Kind?) -> Bool { kind is none or kind == each.trip.kind }
+
 // Counts the guests of one kind, or everyone.
 fn count_row(guests: [Guest], kind: Kind?) -> Row {
-  claim result.came == guests.count(each => kind is none or kind == each.trip.kind)
+  claim result.came == guests.count(each => is_counted(each, kind))
+  claim result.where_now.delivered
+    == guests.count(each => is_counted(each, kind) and each.place is :delivered(_))
+  claim result.where_now.took_stairs
+    == guests.count(each => is_counted(each, kind) and each.place is :took_stairs(_))
+  claim result.where_now.riding
+    == guests.count(each => is_counted(each, kind) and each.place is :riding(_))
+  claim result.where_now.waiting
+    == guests.count(each => is_counted(each, kind) and each.place is :waiting(_))
   claim result.came
     == result.where_now.delivered
       + result.where_now.took_stairs

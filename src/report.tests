@@ -1,3 +1,4 @@
+import ./dispatcher
 import ./game { Command }
 import ./week { closing_time }
 
@@ -21,6 +22,43 @@ test "the printed numbers account for everyone who was due, at any point in any 
     due = state.shift.schedule.filter(arrival => arrival.time < state.shift.now)
     expect rows[i][0] == due.count(arrival => arrival.trip.kind == kind)
   }
+}
+
+test "all through a morning, each row has its own guests in the right columns" {
+  var state = Game.new(3), used = [false; 5]
+  state.apply(:play)
+  while state.stage is :running {
+    if dispatcher.next_order(state.shift) is some((id, floor)) {
+      for command in [Command.choose(id), :toggle_stop(floor)] { state.apply(command) }
+    }
+
+    for _ in 0..130 { state.apply(:tick) }
+    kinds = [
+      ("Regular guests", Kind.regular),
+      ("Executives", :executive),
+      ("Luggage carts", :cart),
+      ("Tourists", :tourist),
+    ]
+    for (name, kind) in kinds {
+      places =
+        state.shift.crowd.guests.filter(each => each.trip.kind == kind).map(each => each.place)
+      counts: List<Int> = [
+        places.size,
+        places.count(place => place is :delivered(_)),
+        places.count(place => place is :took_stairs(_)),
+        places.count(place => place is :riding(_)),
+        places.count(place => place is :waiting(_)),
+      ]
+
+      expect lines(state).filter(line => line.starts_with(name)).map(line => numbers(line))
+        == [counts]
+      for column, count in counts {
+        if count > 0 { used[column] = true }
+      }
+    }
+  }
+
+  expect used == [true; 5]
 }
 
 test "each count is under its own heading" {
