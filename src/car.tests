@@ -44,6 +44,15 @@ test "a car passes guests who are going the other way, and stops for them on the
   expect scene.crowd.guests.all(each => each.place is :delivered(_))
 }
 
+test "a car that lets a rider off beside guests going the other way still comes back for them" {
+  var scene = Scene {}
+  scene.call(0, 2)
+  _ = scene.run(1)
+  scene.call(2, 0)
+  scene.give([2, 4])
+  expect scene.run() == [2, 4, 2, 0]
+}
+
 test "a car doesn't stop for guests unless it's told to" {
   var scene = Scene {}
   scene.call(2, 5)

@@ -53,6 +53,13 @@ test "every floor of every hotel shows its own line" {
   expect_everyone_shown(drawn(morning, size), morning)
 }
 
+test "a guest who gives up is seen on the stairs, from any floor" {
+  arrivals = line_from(each(1..=11), 1, :sunday)
+  var morning = Shift.new(:sunday, arrivals)
+  for _ in 0..arrivals[0].trip.patience() { morning.tick() }
+  expect drawn(morning, (80, 14)).text().lines()[12 - arrivals[0].trip.from].contains("@*!")
+}
+
 test "a line that's squeezed or cut short still shows destinations, moods and reasons" {
   (count, size) = (each(7, 12, 16, 24, 60), each((80, 15), (80, 40), (116, 27)))
   var morning = Shift.new(:sunday, line_from(8, count, :sunday))

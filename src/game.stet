@@ -59,6 +59,12 @@ pub fn Game.apply(edit self, command: Command) {
     or (command is :next_morning and old @stage is :report(_))
     or (@shift.now == old @shift.now and @shift.crowd == old @shift.crowd)
 
+  // A game that isn't running takes no orders.
+  claim if old @stage is not :running and command is not :next_morning {
+    @shift == old @shift and @chosen == old @chosen
+  }
+
+  // A tick is one whole tick of the shift, by its rules.
   claim if command is :tick and old @stage is :running { is_fair_tick(old @shift, @shift) }
 
   // A pause or a resize always stops the game, and it stays stopped until the player says so.

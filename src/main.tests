@@ -49,6 +49,15 @@ test "the game comes back from Ctrl-Z paused, and can carry on" {
   expect run_on_screen(edit state) is :quit and state.shift.now == 40
 }
 
+test "Esc pauses, even if another key follows at once" {
+  run_as_written()
+  var state = Game.new(1)
+  Stdin.after(1s, " ")
+  Stdin.after(2025ms, "\x1b3")
+  Stdin.after(1m, "qq")
+  expect run_on_screen(edit state) is :quit and state.shift.now == 20
+}
+
 test "a resize of the terminal stops the clock" {
   run_as_written()
   var state = Game.new(1)

@@ -25,7 +25,7 @@ test "breakfast gives way to checkout, with its carts" {
 
 test "tourists come together, at checkout" (day: Day, seed: u64) {
   tourists = drawn(day, seed).filter(arrival => arrival.trip.kind is :tourist)
-  expect tourists.size >= 5 * day.groups
+  expect 5 * day.groups <= tourists.size <= 8 * day.groups
   for tourist in tourists {
     expect tourist.time >= checkout_time and tourists.count(other => other == tourist) >= 5
   }

@@ -52,6 +52,15 @@ test "keys choose a car and give it stops, in either case" {
   expect player.screen().contains("[ A  ]") and player.screen().contains("◆ 3  ◆")
 }
 
+test "the car that takes the keys is the one that's shown as chosen" {
+  var player = playing()
+  (key, shown) = each(("a", "[ A  ]"), ("s", "[ S  ]"), ("d", "[ D  ]"), ("f", "[ F  ]"))
+  player.press("{key}134")
+  expect player.screen().count(shown) == 2 and player.screen().count("◆") == 6
+  player.press(each("x", "X", "\x7f"))
+  expect player.screen().count("◆") == 0
+}
+
 test "a moving car is drawn between rows" {
   var player = playing()
   player.press("4")
@@ -66,7 +75,7 @@ test "a pause costs nothing, however long it is" {
 
   // Most of a tick has passed when the key is pressed.
   player.session.advance(49ms)
-  player.press(each(" ", "p", "\x1b", "q"))
+  player.press(each(" ", "p", "P", "\x1b", "q", "Q"))
   player.wait(100)
   player.session.advance(2h)
   expect player.screen().contains("PAUSED")
@@ -88,7 +97,7 @@ test "a resize pauses the game, even if a tick is due" {
 
 test "a window that's too small says what it needs, and the game can't start in it" {
   var player = Player {}
-  player.resize((60, 24))
+  player.resize(each((60, 24), (79, 18), (80, 17)))
   expect player.screen().contains("80 columns and 18 rows")
   player.press(" ")
   expect player.state.stage is :briefing
@@ -114,6 +123,17 @@ test "a guest who gives up is seen on the stairs, and in the complaints" {
   var player = playing()
   while player.state.shift.complaints() == 0 { player.wait(1) }
   expect player.screen().contains("@*!") and player.screen().contains("Complaints !·")
+}
+
+test "the header counts every complaint" {
+  var player = playing()
+  while player.state.stage is :running {
+    count = player.state.shift.complaints()
+    expect player.screen().contains("Complaints {"!".repeat(count)}{"·".repeat(10 - count)}")
+    for _ in 0..20 { player.state.apply(:tick) }
+  }
+
+  expect player.screen().contains("Complaints !!!!!!!!!!")
 }
 
 test "the report stays up until Enter, and fits the smallest window" {
@@ -147,6 +167,9 @@ fn Player.play_morning(edit self, earlier_points: Int) {
       frame = @frame()
       expect_everyone_shown(frame, morning)
       expect frame.text().contains("Score {(earlier_points + score.total(morning)).with_commas()} ")
+      rush = ["Breakfast", "Checkout", "Last guests"][morning.now / checkout_time]
+      expect frame.text().lines()[0].contains(rush)
+      expect frame.text().contains(" {"LB123456789R"[..=morning.day.top_floor]} add/cancel stop")
     }
 
     keys = dispatcher.next_keys(morning)
