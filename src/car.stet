@@ -47,8 +47,7 @@ pub spec fn Car.is_carrying_everyone_onward(self, guests: [Guest]) -> Bool {
   }
 }
 
-// How long the car would take to reach a floor that it's bound for, if it opened at every other
-// one.
+// How long the car would take to reach a floor that it's bound for, opening at each on the way.
 pub spec fn Car.most_ticks_to(self, floor: Floor) -> Int {
   to_next_floor = match @phase {
     :moving(ticks) => ticks_per_floor - ticks

@@ -101,12 +101,7 @@ pub proof fn nobody_jumps_the_line(
   require before[earlier].place is :waiting(_) and before[later].place is :waiting(_)
   claim not was_jumped(after[earlier], after[later])
 
-  if after[later].place is :riding(id) {
-    room_shrinks(before, after, earlier, later, cars[id])
-    prove all_boarded_fairly(before, after, cars[id])
-    prove boarded_fairly(before, after, earlier, cars[id])
-      and boarded_fairly(before, after, later, cars[id])
-  }
+  if after[later].place is :riding(id) { room_shrinks(before, after, earlier, later, cars[id]) }
 }
 
 // Why this trip can't be made in an open car, or none if it can.

@@ -156,6 +156,7 @@ spec fn rode_on(before: Guest, after: Guest, were: [Car], cars: [Car]) -> Bool {
     and (before.place is :waiting(_) or cars[id].most_ticks_to(to) < were[id].most_ticks_to(to))
 }
 
+// Gives each car its turn, in the order A, S, D, F. `top` is the hotel's top floor.
 fn run_cars(edit cars: [Car], edit crowd: Crowd, now: Size, top: ProofOnly<Floor>) {
   proved require cars.size == car_count and every id, car in cars { car.id == id }
   proved require every car in cars { car.is_carrying_everyone_onward(crowd.guests) }
@@ -163,8 +164,8 @@ fn run_cars(edit cars: [Car], edit crowd: Crowd, now: Size, top: ProofOnly<Floor
   proved require every each in crowd.guests { each.trip.to <= top }
   claim never panics
   claim every id, car in cars { car.id == id }
-  claim every i, before in old crowd.guests { rode_on(before, crowd.guests[i], old cars, cars) }
   claim crowd.guests.size == old crowd.guests.size
+  claim every i, before in old crowd.guests { rode_on(before, crowd.guests[i], old cars, cars) }
   claim every i, before in old crowd.guests {
     can_follow(before, crowd.guests[i], cars, now) and only_moved(before, crowd.guests[i])
   }
@@ -175,11 +176,7 @@ fn run_cars(edit cars: [Car], edit crowd: Crowd, now: Size, top: ProofOnly<Floor
 
   spec start = crowd.guests
   for id in 0..cars.size {
-    invariant every other, car in cars { car.id == other }
     invariant crowd.guests.size == start.size
-    invariant every car in cars { car.is_within(top) }
-    invariant every later in id..cars.size { cars[later] == (old cars)[later] }
-    invariant every car in cars { car.is_carrying_everyone_onward(crowd.guests) }
     invariant every i, before in start {
       if crowd.guests[i].place is :riding(done) and done < id {
         rode_on(before, crowd.guests[i], old cars, cars)
@@ -190,13 +187,12 @@ fn run_cars(edit cars: [Car], edit crowd: Crowd, now: Size, top: ProofOnly<Floor
       can_follow(before, crowd.guests[i], cars[..id], now) and only_moved(before, crowd.guests[i])
     }
 
+    // The cars that have had their turn still keep the rules, whatever the later ones do.
     invariant every done in 0..id { all_boarded_fairly(start, crowd.guests, cars[done]) }
     invariant everyone_knows_why(crowd.guests, cars[..id])
 
     spec found = crowd.guests
-    spec earlier_cars = cars[..id]
     cars[id].tick(edit crowd, now)
-    prove cars[..id] == earlier_cars
     proof rules.knows_why_after_turn(found, crowd.guests, cars, id, now)
     proof rules.was_fair_from_start(start, found, crowd.guests, cars[id])
     prove every done in 0..id { all_boarded_fairly(start, crowd.guests, cars[done]) } by {

@@ -9,11 +9,6 @@ spec fn has_same_riders(a: [Guest], b: [Guest], id: CarId) -> Bool {
   }
 }
 
-proof fn same_load(a: [Guest], b: [Guest], id: CarId) {
-  require has_same_riders(a, b, id)
-  claim load(a, id) == load(b, id)
-}
-
 // Nobody has got on or off this car, or any that came before it.
 pub proof fn stays_fair(before: [Guest], served: [Guest], after: [Guest], car: Car) {
   require before.size == served.size and has_same_riders(served, after, car.id)
@@ -24,10 +19,6 @@ pub proof fn stays_fair(before: [Guest], served: [Guest], after: [Guest], car: C
 
   require all_boarded_fairly(before, served, car)
   claim all_boarded_fairly(before, after, car)
-
-  prove every i in 0..served.size { load(served[..i], car.id) == load(after[..i], car.id) } by {
-    same_load(served[..i], after[..i], car.id)
-  }
 }
 
 // The earlier cars have only taken guests from the line, and let off riders of their own.
@@ -58,14 +49,6 @@ pub proof fn still_knows_why(served: [Guest], after: [Guest], cars: [Car]) {
 
   require everyone_knows_why(served, cars)
   claim everyone_knows_why(after, cars)
-
-  prove every car in cars { load(served, car.id) == load(after, car.id) } by {
-    same_load(served, after, car.id)
-  }
-
-  prove every i in 0..after.size { knows_why(after[i], after, cars) } by {
-    prove knows_why(served[i], served, cars)
-  }
 }
 
 // `cars[id]` has just had its turn.
@@ -78,13 +61,7 @@ pub proof fn knows_why_after_turn(found: [Guest], after: [Guest], cars: [Car], i
   require everyone_knows_why(found, cars[..id])
   claim everyone_knows_why(after, cars[..id + 1])
 
-  prove every other in 0..id { load(found, other) == load(after, other) } by {
-    same_load(found, after, cars[other].id)
-  }
-
-  prove every i in 0..after.size { knows_why(after[i], after, cars[..id + 1]) } by {
-    prove knows_why(found[i], found, cars[..id])
-  }
+  prove every other in 0..id { load(found, other) == load(after, other) }
 }
 
 // The room in a car never grows from one turn to a later one.
@@ -97,10 +74,4 @@ proof fn room_shrinks(before: [Guest], after: [Guest], earlier: Int, later: Int,
   }
 
   claim room_at_turn(before, after, later, car) <= room_at_turn(before, after, earlier, car)
-
-  prove load_staying(before[earlier..later], car) <= load(after[earlier..later], car.id)
-  prove load(after[..later], car.id)
-    == load(after[..earlier], car.id) + load(after[earlier..later], car.id)
-  prove load_staying(before[earlier..], car)
-    == load_staying(before[earlier..later], car) + load_staying(before[later..], car)
 }
