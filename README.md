@@ -32,13 +32,29 @@ A guest who got on while green tips the whole fare again, and one who was yellow
 
 ## What's proved
 
-- **Boarding is fair.** When a car takes on guests, each one on its floor gets a turn in arrival order, and gets on exactly if they're going its way and fit. No car is overfilled.
-- **Anyone left behind has a true reason,** on every tick that a car's doors are open, and nobody who could have fitted is left. Drawing the reason is only tested.
-- **Nobody vanishes or is counted twice.** The guests in the game are exactly those whose time has come, once each, and a trip that has ended stays as it ended. Each row of the report adds up to the guests who came. Printing the rows is only tested.
-- **Pausing or resizing costs no patience.** Either one stops the game until you carry on, and during a morning nothing but a tick of a running game changes a guest. Noticing the key or the resize, and the timer that sends the ticks, are only tested.
-- **Only a guest who has waited out their patience complains,** and a shift counts as lost exactly when ten have.
-- **Surviving adds one floor** on every day but Sunday, and nothing else does.
+These hold for every tick that the game runs, with all four cars, whatever orders you give. The proofs stop at the game's state: what reaches the screen, and how a key becomes an order, are only tested.
+
+- **Boarding is fair.** At an open car, each guest on its floor gets a turn in arrival order, and gets on exactly if they're going its way, fit, and weren't taken by an earlier car. So nobody gets on ahead of an earlier guest who is going the same way and needs no more room. No car is overfilled.
+- **Anyone left behind has a true reason,** on every tick that doors are open on their floor, and none of the open cars could have taken them. With several open, it's the last one's reason. Once the doors shut, it stays as it was.
+- **Nobody vanishes or is counted twice.** The guests in the game are exactly those on the morning's schedule whose time has come, once each, on floors that the hotel has. A trip that has ended stays as it ended. Each count in a row of the report is right, and they add up to the guests who came. Laying out and printing the rows is only tested.
+- **Pausing or resizing costs no patience.** Either one stops the game until you carry on, a stopped game takes no orders, and during a morning nothing but a tick of a running game changes a guest. Noticing the key or the resize, and the timer that sends the ticks, are only tested.
+- **A guest complains exactly when they've stood in line for all of their patience,** by the game's clock, and a shift is lost exactly when ten have.
+- **A guest who gets on is taken to their own floor.** They get on only through open doors on their floor, and off only through open doors at their destination. Their car faces that way throughout, and gets them there in at most 2.1 seconds of play for each floor, unless the shift is lost or you quit first.
+- **Every morning ends,** within 54 seconds of play after 10:00. It's survived exactly when it's 10:00 or later, everyone who was due has been delivered or has given up, and it isn't lost. The report comes on the tick that it ends.
+- **Surviving adds one floor and banks the morning's points** on top of the earlier ones, on every day but Sunday, and nothing else does either. What those points come to is only tested.
+- **No car leaves its shaft,** and neither drawing up a schedule nor moving the cars and guests can panic.
+
+The proofs take each kind's spaces and patience from the game's own table, which a test compares with the one above. They count in ticks, and that there are twenty in a second is tested.
 
 ## What's only tested
 
-How cars move, including that every rider gets to their own floor whatever keys are pressed. Also the mix of guests, the score, the keys and the picture. Robot players check that doing nothing loses, that random keys don't last the week, and that every morning can be won. A script plays the built program on a terminal. Indexes and arithmetic that aren't proved safe are checked at run time.
+- **The picture.** Tests read it back, for every size of hotel and for a whole week played by the keys. Everyone in line has to be shown on their own floor with their destination, color and reason, or else counted, and every rider has to be in their car. The doors' sliding, the blinking and the scenery aren't checked.
+- **When cars stop.** With random guests and random keys at all four cars, every stop that's left standing is served. Examples cover the order of a sweep, and which way a car turns.
+- **The mix of guests, the score, the keys and the timer,** and what's printed after `Q` or Ctrl-C.
+- **The difficulty.** Robot players check that doing nothing loses, that random keys don't last the week, and that every morning can be won.
+
+A script plays the built program on a terminal.
+
+## What's checked at run time
+
+Sizes, indexes and arithmetic in the picture, and overflow of the score and the clock.
