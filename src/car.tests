@@ -77,6 +77,22 @@ test "a latecomer gets on while the doors are open" {
   expect scene.run() == [2, 3]
 }
 
+test "a car that's turned around as its doors shut takes the guest who was told 'wrong way'" {
+  var scene = Scene {}
+  scene.call(0, 3)
+  scene.call(3, 0)
+  _ = scene.run(1)
+  scene.give([5])
+  expect scene.run(2 * door_ticks + 3 * ticks_per_floor - 1) == [3]
+  expect scene.car.phase == :open(door_ticks - 1)
+  expect scene.crowd.guests[1].place == :waiting(:wrong_way)
+
+  // The stop above is canceled, and one below is given.
+  scene.give([5, 1])
+  expect scene.run() == [1, 0]
+  expect scene.crowd.guests.all(each => each.place is :delivered(_))
+}
+
 test "clearing a car's stops doesn't strand its riders" {
   var scene = Scene {}
   scene.call(0, 4)
