@@ -5,7 +5,7 @@
 import ./building { CarId, Direction, Floor, lobby, roof_suite }
 import ./crowd { Crowd, everyone_left_knows_why, load }
 import ./guest { Guest }
-import ./rules { all_boarded_fairly, load_staying }
+import ./rules { all_boarded_fairly, leaves_as_shown, load_staying }
 
 pub const ticks_per_floor = 12
 pub const door_ticks = 30
@@ -182,6 +182,7 @@ pub fn Car.tick(edit self, edit crowd: Crowd, now: Size) {
   claim @id == old @id and crowd.guests.size == old crowd.guests.size
   claim every i, before in old crowd.guests { @served(before, crowd.guests[i], now) }
   claim all_boarded_fairly(old crowd.guests, crowd.guests, self)
+  claim leaves_as_shown(old self, self, crowd.guests)
   claim if @phase is not :open(_) { crowd.guests == old crowd.guests }
   claim if @phase is :open(_) {
     everyone_left_knows_why(crowd.guests, @id, @floor, @direction)

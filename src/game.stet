@@ -64,6 +64,12 @@ pub fn Game.apply(edit self, command: Command) {
     @shift == old @shift and @chosen == old @chosen
   }
 
+  // An order changes only a car's stops. Moving it, turning it and working its doors take a tick.
+  claim command is :tick | :next_morning or every id, car in @shift.cars {
+    was = (old @shift.cars)[id]
+    car.floor == was.floor and car.direction == was.direction and car.phase == was.phase
+  }
+
   // A tick is one whole tick of the shift, by its rules.
   claim if command is :tick and old @stage is :running { is_fair_tick(old @shift, @shift) }
 

@@ -127,6 +127,16 @@ pub spec fn everyone_knows_why(guests: [Guest], cars: [Car]) -> Bool {
   every each in guests { knows_why(each, guests, cars) }
 }
 
+// Doors shut on a guest in line only as the car sets off the way that it was showing. So nobody is
+// told "wrong way", and then watches the car go their way or stay where it is.
+pub spec fn leaves_as_shown(was: Car, car: Car, guests: [Guest]) -> Bool {
+  was.phase is not :open(_) or car.phase is :open(_) or every each in guests {
+    if each.place is :waiting(_) and each.trip.from == was.floor {
+      car.phase is :moving(_) and car.direction == was.direction
+    }
+  }
+}
+
 // A ride takes no longer than it would if the car opened at every floor on the way.
 pub spec fn longest_ride(trip: Trip) -> Int {
   (trip.to - trip.from).abs() * (door_ticks + ticks_per_floor)
