@@ -21,6 +21,7 @@
 - A car only stops where it's told to or where a rider gets off, but a car with nothing to do opens for guests on its floor.
 - If everyone at a stop is going the other way, and the car has further to go, it keeps that stop for the way back.
 - At the end of a sweep, the first guest in line decides which way the car goes.
+- A car leaves the way that it was showing. If its last stop ahead is canceled as its doors shut, it holds them for the line.
 - A guest who comes while the doors are open can still get on. If several cars are open, they fill in the order A, S, D, F.
 - A guest who was left behind keeps their place, and shows the last car's reason until they leave.
 - A line that's too long for its hall shows only destinations, and then `+N` for those who still don't fit. Its reasons are always spelled out.

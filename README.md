@@ -35,7 +35,7 @@ A guest who got on while green tips the whole fare again, and one who was yellow
 These hold for every tick that the game runs, with all four cars, whatever orders you give. The proofs stop at the game's state: what reaches the screen, and how a key becomes an order, are only tested.
 
 - **Boarding is fair.** At an open car, each guest on its floor gets a turn in arrival order, and gets on exactly if they're going its way, fit, and weren't taken by an earlier car. So nobody gets on ahead of an earlier guest who is going the same way and needs no more room. No car is overfilled.
-- **Anyone left behind has a true reason,** on every tick that doors are open on their floor, and none of the open cars could have taken them. With several open, it's the last one's reason. Once the doors shut, it stays as it was.
+- **Anyone left behind has a true reason,** on every tick that doors are open on their floor, and none of the open cars could have taken them. With several open, it's the last one's reason. A car only shuts its doors on them to set off the way that it was showing. After that the reason stays as it was, even if you turn the car around.
 - **Nobody vanishes or is counted twice.** The guests in the game are exactly those on the morning's schedule whose time has come, once each, on floors that the hotel has. A trip that has ended stays as it ended. Each count in a row of the report is right, and they add up to the guests who came. Laying out and printing the rows is only tested.
 - **Pausing or resizing costs no patience.** Either one stops the game until you carry on, a stopped game takes no orders, and during a morning nothing but a tick of a running game changes a guest. Noticing the key or the resize, and the timer that sends the ticks, are only tested.
 - **A guest complains exactly when they've stood in line for all of their patience,** by the game's clock, and a shift is lost exactly when ten have.

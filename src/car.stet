@@ -101,6 +101,12 @@ fn Car.should_open(self, crowd: Crowd) -> Bool {
     or (is_idle and not crowd.line_at(@floor).is_empty())
 }
 
+// A car with nowhere further to go doesn't shut its doors on a line. Its last stop ahead may have
+// just been canceled, so that it's no longer going the way that they were told.
+fn Car.should_hold_doors(self, crowd: Crowd) -> Bool {
+  not @has_work_toward(crowd, @direction) and not crowd.line_at(@floor).is_empty()
+}
+
 // The way that an open car will leave. At the end of a sweep, the first guest in line decides.
 fn Car.heading(self, crowd: Crowd) -> Direction {
   if @has_work_toward(crowd, @direction) { return @direction }
@@ -153,7 +159,7 @@ fn Car.advance(edit self, crowd: Crowd) {
       @open_or_depart(crowd)
     }
     :open(ticks) if ticks + 1 < door_ticks => @phase = :open(ticks + 1)
-    :open(_) => @depart(crowd)
+    :open(_) => if not @should_hold_doors(crowd) { @depart(crowd) }
   }
 }
 
