@@ -1,6 +1,7 @@
 // These tests run the real main on a fake terminal. Time is simulated, so waiting takes no time.
 import sockets { FakeSignals }
 import system { FakeEnv, FakeLog, FakeStdin, FakeStdout }
+import tasks
 import unix { FakeTerminal }
 import ./dispatcher
 
@@ -122,4 +123,43 @@ test "leaving before the next morning starts still prints the score" {
   Stdin.after(5m, "\rq")
   expect main() == 0 and expected.stage == :report(:survived)
   expect Stdout.out.ends_with("Score {expected.score().with_commas()}\n")
+}
+
+// How long the terminal will be over each of the game's next frames, as on a bad connection.
+type Delays { left: List<Duration> }
+
+fn Delays.next(edit self) -> Duration {
+  if @left.is_empty() { 0s } else { @left.remove(0) }
+}
+
+shared port Lag = Delays { next }
+
+type SlowOutput { slow_from: MonotonicTime }
+
+SlowOutput is Stdout {
+  forward write, flush
+
+  fn write_unbuffered(self, data: [u8], more_ms: Int) -> Stdout.write_unbuffered {
+    delay = if Clock.monotonic() < @slow_from { 0s } else { Lag.next() }
+    if delay > 0s and tasks.sleep(delay) is not :woke { return :canceled }
+    Stdout.write_unbuffered(data, more_ms)
+  }
+}
+
+// Starts a morning, and quits after this long.
+fn play_with_delays(delays: List<Duration>, length: Duration) -> Game {
+  var state = Game.new(7)
+  Stdin.after(1s, " ")
+  Stdin.after(1s + length, "qq")
+  with Lag = Delays { left: delays }, Stdout = SlowOutput { slow_from: Clock.monotonic() + 1s } {
+    expect run_on_screen(edit state) is :quit
+  }
+
+  state
+}
+
+test "a morning isn't lost while the terminal is frozen" {
+  run_as_written()
+  state = play_with_delays([0s, 1m], 62s)
+  expect state.shift.complaints() == 0 and state.stage == :paused(:quitting)
 }
