@@ -163,3 +163,15 @@ test "a morning isn't lost while the terminal is frozen" {
   state = play_with_delays([0s, 1m], 62s)
   expect state.shift.complaints() == 0 and state.stage == :paused(:quitting)
 }
+
+test "the clock runs for just the time that the terminal keeps up, however it stalls" (
+  lags: [u16],
+) {
+  run_as_written()
+  delays = lags.first_items(8).map(lag => Duration.from_ms(lag))
+  stalled = Duration.from_ms(delays.sum(delay => delay.ms()))
+  state = play_with_delays(delays, stalled + 10025ms)
+
+  // Ten seconds are 200 ticks. Each delay may add the tick that was due in it, and a part of one.
+  expect 200 <= state.shift.now <= 200 + 2 * delays.size
+}
