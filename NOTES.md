@@ -16,7 +16,7 @@
 ## Other rules
 - A paused game takes no orders, so that pausing can't turn it into a game of turns.
 - In a window that's too small, the game stays paused and says what size it needs.
-- If the terminal stalls, the game slows down, and doesn't catch up.
+- While the terminal takes no output, the clock stands still, and it doesn't catch up afterward.
 - Riders lose no patience, and their floors can't be canceled.
 - A car only stops where it's told to or where a rider gets off, but a car with nothing to do opens for guests on its floor.
 - If everyone at a stop is going the other way, and the car has further to go, it keeps that stop for the way back.

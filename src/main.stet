@@ -6,6 +6,7 @@ import io
 import screen_io { ScreenIo }
 import terminal
 import extra/term_ui as ui
+import ./display { Backlog, Drawing, Watched }
 import ./game { Game }
 import ./report
 import ./view
@@ -23,12 +24,18 @@ const time_to_stop = 5s
 // Without `uses_alt: false`, a key that's pressed right after Esc would be lost.
 const screen_options = ui.Options { uses_mouse: false, uses_alt: false }
 
+fn run_view(edit state: Game) -> ui.Ending {
+  with Drawing = Backlog.new(), ScreenIo = Watched {} {
+    ui.run(edit state, screen_options, (edit draft, edit provider) => with ui.View = edit provider {
+      view.show(edit draft, ScreenIo.size(), Drawing.is_behind())
+    })
+  }
+}
+
 // Takes over the terminal, runs the view until it ends, and then puts the terminal back.
 fn run_on_screen(edit state: Game) -> ui.Ending {
   (ending, received) = terminal.full_screen(time_to_stop, screen => with ScreenIo = screen.io() {
-    ui.run(edit state, screen_options, (edit draft, edit provider) => with ui.View = edit provider {
-      view.show(edit draft, ScreenIo.size())
-    })
+    run_view(edit state)
   })
 
   // If a signal stopped the program, it exits by that signal once main has returned.

@@ -21,16 +21,18 @@ fn is_large_enough(size: (Int, Int)) -> Bool { size.0 >= min_columns and size.1 
 // This runs again after every key or timer, so the game changes only inside a handler.
 //
 // The caller passes the terminal's size. `ui.with_size` learns of a resize only after the timers
-// have run, which would let one more tick through.
-pub fn show(edit state: Game, size: (Int, Int)) {
+// have run, which would let one more tick through. `is_behind` says that the terminal hasn't yet
+// taken the last frame.
+pub fn show(edit state: Game, size: (Int, Int), is_behind: Bool) {
   fits = is_large_enough(size)
   if ui.has_changed("size", "{size}") or fits != state.fits_screen { state.apply(:resize(fits)) }
 
   ui.intercept_keys(event => handle_key(edit state, event))
 
-  // The timer exists only while the game runs, so it starts afresh after a pause. It also skips the
-  // beats that it misses, so a stalled terminal slows the game down and drains nobody.
-  if state.stage is :running and ui.every("tick", 1s / ticks_per_second) { state.apply(:tick) }
+  // The timer exists only while the game runs, so it starts afresh after a pause. A beat that the
+  // player wouldn't see is dropped, so a stalled terminal slows the game down and drains nobody.
+  is_due = state.stage is :running and ui.every("tick", 1s / ticks_per_second)
+  if is_due and not is_behind { state.apply(:tick) }
 
   ui.canvas((edit frame) => draw(edit frame, state))
 }

@@ -15,7 +15,9 @@ fn Player.resize(edit self, size: (Int, Int)) {
 }
 
 fn Player.frame(edit self) -> Frame {
-  @session.render((edit provider) => with ui.View = edit provider { show(edit @state, @size) })
+  @session.render((edit provider) => with ui.View = edit provider {
+    show(edit @state, @size, is_behind: false)
+  })
 }
 
 fn Player.screen(edit self) -> Text { @frame().text() }
