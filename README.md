@@ -48,9 +48,9 @@ The proofs take each kind's spaces and patience from the game's own table, which
 
 ## What's only tested
 
-- **The picture.** Tests read it back, for every size of hotel and for a whole week played by the keys. Everyone in line has to be shown on their own floor with their destination, color and reason, or else counted, and every rider has to be in their car. The doors' sliding, the blinking and the scenery aren't checked.
+- **The picture.** Tests read it back, for every size of hotel and for a whole week played by the keys. Everyone in line has to be shown on their own floor with their destination, color and reason, or else counted, and every rider has to be in their car. They also check the blinking, and that open doors are lit. The doors' sliding and the scenery aren't checked.
 - **When cars stop.** With random guests and random keys at all four cars, every stop that's left standing is served. Examples cover the order of a sweep, and which way a car turns.
-- **The mix of guests, the score, the keys and the timer,** which has to wait for a stalled terminal, and what's printed after `Q` or Ctrl-C.
+- **The number and mix of guests, the score, the keys and the timer,** which has to wait for a stalled terminal, and what's printed after `Q` or Ctrl-C.
 - **The difficulty.** Robot players check that doing nothing loses, that random keys don't last the week, and that every morning can be won.
 
 A script plays the built program on a terminal.

@@ -70,6 +70,24 @@ test "a line that's squeezed or cut short still shows destinations, moods and re
   }
 }
 
+// How many columns of the first car are lit.
+fn doorway_width(morning: Shift) -> Int {
+  lobby_row = drawn(morning, (80, 14)).runs()[12]
+  lobby_row.filter(run => run.style == solid(paint.lamp)).sum(run => run.text.char_count())
+}
+
+test "a car's doorway is lit exactly while its doors are open" {
+  var morning = Shift.new(:sunday, [])
+  expect doorway_width(morning) == 0
+  morning.toggle_stop(0, 0)
+  for _ in 0..door_ticks + 5 {
+    morning.tick()
+    expect (doorway_width(morning) > 0) == (morning.cars[0].phase is :open(_))
+  }
+
+  expect morning.cars[0].phase is :parked
+}
+
 test "a car shows each rider's floor and luggage, and its shaft marks their floors" {
   trips = [(Kind.regular, 4), (:cart, 11), (:executive, 1), (:tourist, 4)]
   arrivals = trips.map(((kind, to)) => Arrival { time: 0, trip: Trip { kind, from: 0, to } })

@@ -76,6 +76,14 @@ test "a survived morning banks its score and adds a floor" {
   expect game.stage is :briefing and game.shift.day.top_floor == 6 and game.score() == 500
 }
 
+test "each morning starts with car A chosen" {
+  var lost = under_way()
+  lost.run(week.closing_time)
+  var game = Game { ..each(lost, survived(:monday)), chosen: 2 }
+  game.apply(:next_morning)
+  expect game.stage is :briefing and game.chosen == 0
+}
+
 test "surviving Sunday wins, and its score is counted once" {
   var game = survived(:sunday)
   game.apply(:next_morning)

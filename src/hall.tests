@@ -40,6 +40,20 @@ test "a guest changes color as their patience drains" {
   expect picture(morning, 4).runs()[0][0].style.color == color
 }
 
+test "only a furious guest blinks, twice a second" {
+  trip = Trip { kind: :regular, from: 4, to: 1 }
+  (percent, changes) = each((10, 0), (50, 0), (80, 4))
+  var morning = waiting_upstairs([trip], trip.patience() * percent / 100)
+  var styles = List<Style>()
+  for _ in 0..=ticks_per_second {
+    styles.push(picture(morning, 4).runs()[0][0].style)
+    morning.tick()
+  }
+
+  styles.dedup()
+  expect styles.size == changes + 1
+}
+
 test "a guest who was left behind is marked, and the mark is spelled out" {
   morning = after_boarding([going(:cart, 3), going(:regular, 3), going(:cart, 4)])
   text = picture(morning, lobby).text()

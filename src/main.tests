@@ -104,6 +104,22 @@ test "--seed chooses the guests, and a shift that's ignored is lost" {
   expect Stdout.out.ends_with(printed_report(expected))
 }
 
+// All that's drawn and printed in the first ten seconds of a game.
+fn opening() -> List<u8> {
+  start = Stdout.out.size
+  Stdin.after(1s, " ")
+  Stdin.after(11025ms, "qq")
+  expect main() == 0
+  copy Stdout.out[start..]
+}
+
+test "each game has new guests, unless it's given a seed" {
+  run_as_written()
+  expect opening() != opening()
+  Env.arguments = ["--seed", "7"]
+  expect opening() == opening()
+}
+
 test "leaving before the next morning starts still prints the score" {
   run_as_written()
   var expected = Game.new(7)

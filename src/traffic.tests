@@ -31,6 +31,16 @@ test "tourists come together, at checkout" (day: Day, seed: u64) {
   }
 }
 
+test "as many guests come alone as the briefing expects" (day: Day, seed: u64) {
+  expect drawn(day, seed).count(arrival => arrival.trip.kind is not :tourist) == day.parties
+}
+
+test "guests line up on every floor" {
+  day = each(Day.all)
+  arrivals = drawn(day, 1) + drawn(day, 2)
+  for floor in 0..=day.top_floor { expect arrivals.any(arrival => arrival.trip.from == floor) }
+}
+
 test "the seed decides the morning" {
   expect drawn(:monday, 1) == drawn(:monday, 1) and drawn(:monday, 1) != drawn(:monday, 2)
 }

@@ -47,6 +47,18 @@ test "the clock runs at twenty ticks a second" {
   expect player.state.shift.now == 40 and player.screen().contains("Monday 7:02")
 }
 
+test "every beat of a morning is exactly one tick" {
+  var player = playing(), beats = 0
+  while player.state.stage is :running {
+    if beats % 10 == 0 { player.press(dispatcher.next_keys(player.state.shift)) }
+    player.wait(1)
+    beats += 1
+    expect player.state.shift.now == beats
+  }
+
+  expect beats > closing_time
+}
+
 test "keys choose a car and give it stops, in either case" {
   var player = playing()
   player.press("3s2bD4L9f1xa33")
