@@ -1,8 +1,11 @@
 # Notes
 
 ## Open questions
-- **May a guest board past a luggage cart that doesn't fit?** The spec says that guests "get on in arrival order as long as they fit". Here everyone gets a turn in arrival order, and one who doesn't fit is passed over and keeps their place in line. The other reading stops boarding at the cart, which sends a car away with room in it while people who'd fit are left standing.
+- **May a guest board past a luggage cart that doesn't fit?** The spec says that guests "get on in arrival order as long as they fit". Here everyone gets a turn in arrival order, and one who doesn't fit is passed over and keeps their place in line. The other reading stops boarding at the cart, which sends a car away with room in it while people who'd fit are left standing. In robot play on Sunday, about one cart in twenty was passed over, and over a third of those took the stairs.
 - **Does the hotel grow forever?** Every floor needs a key of its own and a row of a 24-row terminal, so here the game is one week long. Each morning that's survived adds a floor, and surviving Sunday wins.
+- **Should a full car's own floor key call it back?** Here a stop that's given while the doors are open on that floor counts as served, unless everyone there is going the other way. So if six of eight tourists get on and the player presses that floor at once, the car never returns for the other two. The alternative keeps the stop while anyone shows "no room", but then a key that's pressed late costs a wasted trip.
+- **Is it enough to count the guests at the end of a very long line?** The spec says that each guest shows a destination, and why they were left behind. At 80 columns, a line of more than 7 to 17 guests ends in `+N`, which happened on 5 of 60 Sundays in robot play. Well before that, a cart looks like any other guest. The alternative is to require a wider terminal.
+- **Should the game check that the terminal is really showing it?** The clock stops only once the buffers on the way to a frozen terminal are full. That took about 11 seconds of play on a local one, and can take much longer over SSH. The alternative asks the terminal to answer each frame, which makes the game depend on the connection's delay, and on terminals that answer.
 
 ## Rules that must always hold
 1. **Boarding is fair.** When doors open, guests going that way get on in arrival order as long as they fit, and no car is overfilled.
@@ -27,4 +30,5 @@
 - A line that's too long for its hall shows only destinations, and then `+N` for those who still don't fit. Its reasons are always spelled out.
 - Nobody new comes after 10:00, but the shift lasts until the last guest is served or gives up, and those complaints count.
 - A lost morning can be tried again, with new guests and without its points. Nothing is saved between runs.
+- A seed gives the same guests each time only if the same mornings are won and lost, since each new try changes the later mornings too.
 - Ctrl-C also prints the report, and exits with 130.

@@ -44,7 +44,7 @@ These hold for every tick that the game runs, with all four cars, whatever order
 - **Surviving adds one floor and banks the morning's points** on top of the earlier ones, on every day but Sunday, and nothing else does either. What those points come to is only tested.
 - **No car leaves its shaft,** and neither drawing up a schedule nor moving the cars and guests can panic.
 
-The proofs take each kind's spaces and patience from the game's own table, which a test compares with the one above. They count in ticks, and that there are twenty in a second is tested.
+The proofs take their numbers from the game: each kind's spaces and patience, a car's six spaces and its speed, the ten complaints and the closing time. Tests check those numbers, and that there are twenty ticks in a second. No proof says that a car stops for anyone in line, or that an empty one ever shuts its doors.
 
 ## What's only tested
 
