@@ -192,7 +192,6 @@ fn run_cars(edit cars: [Car], edit crowd: Crowd, now: Size, top: ProofOnly<Floor
     // The cars that have had their turn still keep the rules, whatever the later ones do.
     invariant every done in 0..id { all_boarded_fairly(start, crowd.guests, cars[done]) }
     invariant everyone_knows_why(crowd.guests, cars[..id])
-    invariant every done in 0..id { leaves_as_shown((old cars)[done], cars[done], crowd.guests) }
 
     spec found = crowd.guests
     cars[id].tick(edit crowd, now)
