@@ -1,25 +1,22 @@
 # Notes
 
 ## Open questions
-- **May a guest board past a luggage cart that doesn't fit?** The spec says that guests "get on in arrival order as long as they fit". Here everyone gets a turn in arrival order, and one who doesn't fit is passed over and keeps their place in line. The other reading stops boarding at the cart, which sends a car away with room in it while people who'd fit are left standing. In robot play on Sunday, about one cart in twenty was passed over, and over a third of those took the stairs.
-- **Does the hotel grow forever?** Every floor needs a key of its own and a row of a 24-row terminal, so here the game is one week long. Each morning that's survived adds a floor, and surviving Sunday wins.
 - **Should a full car's own floor key call it back?** Here a stop that's given while the doors are open on that floor counts as served, unless everyone there is going the other way. So if six of eight tourists get on and the player presses that floor at once, the car never returns for the other two. The alternative keeps the stop while anyone shows "no room", but then a key that's pressed late costs a wasted trip.
 - **Is it enough to count the guests at the end of a very long line?** The spec says that each guest shows a destination, and why they were left behind. At 80 columns, a line of more than 7 to 17 guests ends in `+N`, which happened on 5 of 60 Sundays in robot play. Well before that, a cart looks like any other guest. The alternative is to require a wider terminal.
-- **Should the game check that the terminal is really showing it?** The clock stops only once the buffers on the way to a frozen terminal are full. That took about 11 seconds of play on a local one, and can take much longer over SSH. The alternative asks the terminal to answer each frame, which makes the game depend on the connection's delay, and on terminals that answer.
 
 ## Rules that must always hold
-1. **Boarding is fair.** When doors open, guests going that way get on in arrival order as long as they fit, and no car is overfilled.
+1. **Boarding is fair.** When doors open, guests going that way get on in arrival order as long as they fit, and no car is overfilled. A guest who fits may board past a cart that doesn't.
 2. **Anyone left behind shows why,** and the reason is true.
 3. **Nobody vanishes or is counted twice.** The closing report accounts for every guest.
 4. **Pausing or resizing never costs anyone patience.**
 5. **Only a guest who has waited out all of their patience complains,** and only too many complaints lose the shift.
 6. **A guest who gets on is taken to their own floor,** whatever keys I press.
-7. **Surviving earns a taller hotel.**
+7. **Surviving earns a taller hotel.** The game is one week long, and surviving Sunday wins.
 
 ## Other rules
 - A paused game takes no orders, so that pausing can't turn it into a game of turns.
 - In a window that's too small, the game stays paused and says what size it needs.
-- While the terminal takes no output, the clock stands still, and it doesn't catch up afterward.
+- While the terminal takes no output, the clock stands still, and it doesn't catch up afterward. The game doesn't ask the terminal to answer its frames.
 - Riders lose no patience, and their floors can't be canceled.
 - A car only stops where it's told to or where a rider gets off, but a car with nothing to do opens for guests on its floor.
 - If everyone at a stop is going the other way, and the car has further to go, it keeps that stop for the way back.

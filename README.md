@@ -6,7 +6,7 @@ Direct four elevators through a hotel's morning rush, in real time, before the g
     tmp/main              # new guests each time
     tmp/main --seed 7     # the same guests each time
 
-It needs a terminal of at least 80 columns and 18 rows, and looks best in a taller one.
+It needs a terminal of at least 80 columns and 18 rows, and looks best in a taller one. If the terminal freezes, play can go on unseen for some seconds, since the clock only stops once the buffers on the way to it are full. That took about 11 seconds on a local terminal, and can take longer over SSH.
 
 ## Playing
 
