@@ -1,3 +1,4 @@
+import ./building
 import ./crowd { Tally }
 import ./guest { Place, Trip }
 
@@ -127,4 +128,133 @@ test "the slowest ride, with a stop at every floor, takes 23.1 seconds" {
   shift.toggle_stop(0, 0)
   shift.run(500)
   expect shift.crowd.guests[0].place == :delivered(462)
+}
+
+// The floor that has this key.
+fn at(key: Char) -> Floor {
+  building.floor_labels.find(key) else panic("there's no floor {key}")
+}
+
+fn tour_group() -> List<Arrival> {
+  List.filled(8, Arrival { time: 0, trip: Trip { kind: :tourist, from: at('3'), to: at('L') } })
+}
+
+// Gives car A each of these keys.
+fn Shift.press(edit self, keys: Str) {
+  for key in keys.chars { @toggle_stop(0, at(key)) }
+}
+
+// Sends car A to a floor, and runs until its doors open there.
+fn Shift.open_at(edit self, key: Char) {
+  @toggle_stop(0, at(key))
+  while @cars[0].floor != at(key) or @cars[0].phase != :open(0) { @tick() }
+}
+
+// Runs until car A parks, and returns the keys of the floors at which it opened.
+fn Shift.openings(edit self) -> Text {
+  var keys = ""
+  while @cars[0].phase is not :parked {
+    @tick()
+    if @cars[0].phase == :open(0) { keys.push_char(building.floor_labels[@cars[0].floor]) }
+  }
+
+  keys
+}
+
+test "a full car that's called back shuts its doors on time, and returns for the rest" {
+  var shift = Shift.new(:monday, tour_group())
+  shift.open_at('3')
+  pressed = each(0, 10, 29)
+  shift.run(pressed)
+  shift.press("3")
+  shift.run(29 - pressed)
+  expect shift.cars[0].stops == [at('3')] and shift.cars[0].phase is :open(_)
+
+  shift.tick()
+  expect shift.cars[0].phase is :moving(_) and shift.openings() == "L3L"
+  expect tally(shift.crowd.guests) == Tally { delivered: 8 }
+}
+
+test "a full car doesn't come back if it isn't called, or the call is canceled" {
+  var shift = Shift.new(:monday, tour_group())
+  shift.open_at('3')
+  shift.run(10)
+  (keys, is_cleared) = each(("", false), ("33", false), ("3", true))
+  for key in keys.chars {
+    shift.toggle_stop(0, at(key))
+    shift.tick()
+  }
+
+  if is_cleared { shift.clear_stops(0) }
+  expect shift.openings() == "L" and shift.finish() == :survived
+  expect tally(shift.crowd.guests) == Tally { delivered: 6, took_stairs: 2 }
+}
+
+test "a call back to a floor with nobody left is gone after the next tick" {
+  var shift = Shift.new(:monday, calling(1, 0, at('3'), at('L')))
+  shift.open_at('3')
+  shift.run(each(0, 10, 29))
+  shift.press("3")
+  shift.tick()
+  expect shift.cars[0].stops.is_empty() and shift.openings() == "L"
+}
+
+test "a car can be called back for a guest who's going the other way" {
+  var shift = Shift.new(:tuesday, calling(1, 0, at('3'), at('L')) + calling(1, 1, at('3'), at('5')))
+  shift.open_at('3')
+  shift.press("3")
+  expect shift.openings() == "L35" and tally(shift.crowd.guests) == Tally { delivered: 2 }
+}
+
+test "a latecomer who gets on doesn't cost the others the stop that's kept for them" {
+  early = calling(1, 0, at('L'), at('2')) + calling(1, 0, at('2'), at('L'))
+  var shift = Shift.new(:monday, early + calling(1, 75, at('2'), at('4')))
+  shift.tick()
+  shift.press("4")
+  shift.open_at('2')
+  expect shift.crowd.guests.map(each => each.place) == [:delivered(66), :waiting(:wrong_way)]
+
+  shift.run(15)
+  expect shift.crowd.guests[2].place == :riding(0) and shift.cars[0].stops.has(at('2'))
+  expect shift.openings() == "42L" and tally(shift.crowd.guests) == Tally { delivered: 3 }
+}
+
+// Car A has been called back for two tourists, who give up this many ticks after its doors opened.
+fn called_back_late(ticks_left: Int, others: [Arrival] = []) -> Shift {
+  var shift = Shift.new(:monday, tour_group() + others)
+  shift.run(599 - 4 * car.ticks_per_floor - ticks_left)
+  shift.open_at('3')
+  shift.run(10)
+  shift.press("3")
+  shift.run(ticks_left - 11)
+  expect shift.cars[0].stops == [at('3')] and shift.complaints() == 0
+
+  shift.tick()
+  expect shift.complaints() == 2
+  shift
+}
+
+test "a call back goes if the line gives up before the doors shut, and not if it does after" {
+  (ticks_left, opened) = each((20, "L"), (29, "L"), (30, "L3"))
+  var shift = called_back_late(ticks_left)
+  expect shift.openings() == opened
+}
+
+test "a call back goes even if the line is empty for only one tick" {
+  var shift = called_back_late(20, calling(1, 600, at('3'), at('L')))
+  expect shift.openings() == "L" and shift.crowd.guests[8].place == :waiting(:no_room)
+}
+
+test "a call back goes when another car takes the rest of the line" {
+  var shift = Shift.new(:monday, tour_group())
+  shift.press("3")
+  shift.run(10)
+  shift.toggle_stop(1, at('3'))
+  shift.run(4 * car.ticks_per_floor - 5)
+  shift.press("3")
+  shift.run(5)
+  expect shift.cars[0].stops == [at('3')]
+
+  shift.tick()
+  expect shift.crowd.riders(1).size == 2 and shift.cars[0].stops.is_empty()
 }
