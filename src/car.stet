@@ -5,7 +5,7 @@
 import ./building { CarId, Direction, Floor, lobby, roof_suite }
 import ./crowd { Crowd, everyone_left_knows_why, load }
 import ./guest { Guest }
-import ./rules { all_boarded_fairly, leaves_as_shown, load_staying }
+import ./rules { all_boarded_fairly, keeps_its_stops, leaves_as_shown, load_staying, shuts_on_time }
 
 pub const ticks_per_floor = 12
 pub const door_ticks = 30
@@ -189,6 +189,8 @@ pub fn Car.tick(edit self, edit crowd: Crowd, now: Size) {
   claim every i, before in old crowd.guests { @served(before, crowd.guests[i], now) }
   claim all_boarded_fairly(old crowd.guests, crowd.guests, self)
   claim leaves_as_shown(old self, self, crowd.guests)
+  claim keeps_its_stops(old self, self, crowd.guests)
+  claim shuts_on_time(old self, self, old crowd.guests)
   claim if @phase is not :open(_) { crowd.guests == old crowd.guests }
   claim if @phase is :open(_) {
     everyone_left_knows_why(crowd.guests, @id, @floor, @direction)

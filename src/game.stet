@@ -70,6 +70,14 @@ pub fn Game.apply(edit self, command: Command) {
     car.floor == was.floor and car.direction == was.direction and car.phase == was.phase
   }
 
+  // Only an order for that very stop, or to clear that car, cancels one.
+  claim command is :tick | :next_morning or every id, was in old @shift.cars {
+    every stop in was.stops {
+      @shift.cars[id].stops.has(stop)
+        or (id == @chosen and (command == :toggle_stop(stop) or command is :clear_stops))
+    }
+  }
+
   // A tick is one whole tick of the shift, by its rules.
   claim if command is :tick and old @stage is :running { is_fair_tick(old @shift, @shift) }
 

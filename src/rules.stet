@@ -3,7 +3,7 @@
 // `before` and `after` are the guests at the two ends of one tick, and `cars` are as it left them.
 part proofs/rules
 
-import ./building { CarId, capacity }
+import ./building { CarId, Floor, capacity }
 import ./car { Car, door_ticks, ticks_per_floor }
 import ./crowd { everyone_left_knows_why, load }
 import ./guest { Guest, Reason, Trip }
@@ -135,6 +135,36 @@ pub spec fn leaves_as_shown(was: Car, car: Car, guests: [Guest]) -> Bool {
       car.phase is :moving(_) and car.direction == was.direction
     }
   }
+}
+
+pub spec fn nobody_waits_at(guests: [Guest], floor: Floor) -> Bool {
+  every each in guests { each.place is not :waiting(_) or each.trip.from != floor }
+}
+
+// A tick adds no stop, and takes one away only as the doors open there. Doors that were already open
+// serve a stop only once nobody is left in line.
+pub spec fn keeps_its_stops(was: Car, car: Car, guests: [Guest]) -> Bool {
+  (every stop in car.stops { was.stops.has(stop) }) and every stop in was.stops {
+    car.stops.has(stop)
+      or (was.phase is not :open(_) and car.is_open_at(stop))
+      or (was.is_open_at(stop) and nobody_waits_at(guests, stop))
+  }
+}
+
+// Open doors don't keep a stop for an empty line.
+pub spec fn has_no_served_stop(car: Car, guests: [Guest]) -> Bool {
+  every stop in car.stops { not (car.is_open_at(stop) and nobody_waits_at(guests, stop)) }
+}
+
+// Doors stay open past their time only for a line, and only if the car is empty and has no stop
+// ahead. So a stop on its own floor makes no difference. Here `guests` are as the car found them.
+pub spec fn shuts_on_time(was: Car, car: Car, guests: [Guest]) -> Bool {
+  :open(ticks) = was.phase else return car.phase is not :open(_) or car.phase == :open(0)
+  if ticks + 1 < door_ticks { return car.phase is :open(next) and next == ticks + 1 }
+  is_held = not nobody_waits_at(guests, was.floor)
+    and (every each in guests { each.place != :riding(was.id) })
+    and every stop in was.stops { not was.is_bound_for(stop) }
+  if is_held { car.phase == was.phase } else { car.phase is not :open(_) }
 }
 
 // A ride takes no longer than it would if the car opened at every floor on the way.

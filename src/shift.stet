@@ -4,8 +4,8 @@ import ./car { Car }
 import ./crowd { Crowd, tally }
 import ./guest { Guest, ticks_per_second }
 import ./rules {
-  all_boarded_fairly, can_follow, everyone_knows_why, has_waited_by_the_clock, is_fair,
-  leaves_as_shown, rides_on_time,
+  all_boarded_fairly, can_follow, everyone_knows_why, has_no_served_stop, has_waited_by_the_clock,
+  is_fair, keeps_its_stops, leaves_as_shown, rides_on_time,
 }
 import ./traffic { Arrival, is_in_hotel }
 import ./week { Day, closing_time }
@@ -104,7 +104,11 @@ pub spec fn is_fair_tick(start: Shift, end: Shift) -> Bool {
     and end.schedule == start.schedule
     and guests.size <= count <= end.schedule.size
     and is_fair(with_newcomers(guests, end.schedule, count), end.crowd.guests, end.cars, start.now)
-    and every id, car in end.cars { leaves_as_shown(start.cars[id], car, end.crowd.guests) }
+    and every id, car in end.cars {
+      leaves_as_shown(start.cars[id], car, end.crowd.guests)
+        and keeps_its_stops(start.cars[id], car, end.crowd.guests)
+        and has_no_served_stop(car, end.crowd.guests)
+    }
 }
 
 // The cars move before patience drains, so doors that open at the last moment are in time.
@@ -174,6 +178,7 @@ fn run_cars(edit cars: [Car], edit crowd: Crowd, now: Size, top: ProofOnly<Floor
   claim every car in cars { all_boarded_fairly(old crowd.guests, crowd.guests, car) }
   claim everyone_knows_why(crowd.guests, cars)
   claim every id, car in cars { leaves_as_shown((old cars)[id], car, crowd.guests) }
+  claim every id, car in cars { keeps_its_stops((old cars)[id], car, crowd.guests) }
   claim every car in cars { car.is_within(top) }
 
   spec start = crowd.guests

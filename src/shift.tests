@@ -58,7 +58,7 @@ test "a car can't be sent above the roof" {
 // With only a few floors in use, the cars often meet.
 type LowFloor = Int where 0 <= it <= 3
 
-type Key = toggle(CarId, Floor) | clear(CarId) | send_all(LowFloor)
+type Key = toggle(CarId, Floor) | clear(CarId) | send_all(LowFloor) | call_back(CarId)
 
 data Party { delay: u8, size: PartySize, trip: Trip, is_low: Bool }
 
@@ -72,10 +72,24 @@ fn arrivals_of(parties: [Party]) -> List<Arrival> {
   })
 }
 
-// Ticks, and follows each rider. Doors stay open for 1.5 s, and a floor takes 0.6 s.
+// Ticks, and follows each stop and each rider. Doors stay open for 1.5 s, and a floor takes 0.6 s.
 fn Shift.watch_tick(edit self, edit ticks_ridden: List<Int>) {
   (before, cars_before) = (@crowd.guests, @cars)
   @tick()
+
+  // A stop is crossed off only by opening there, or by doors that were open on an empty line.
+  for was in cars_before {
+    lift = @cars[was.id]
+    for stop in was.stops.filter(floor => not lift.stops.has(floor)) {
+      expect lift.floor == stop
+      expect if was.phase is :open(_) {
+        @crowd.line_at(stop).is_empty()
+      } else {
+        lift.phase == :open(0)
+      }
+    }
+  }
+
   for i, each in @crowd.guests {
     was = before.get(i)?.place else Place.waiting(none)
     if was is :riding(id) {
@@ -103,21 +117,14 @@ test "whatever keys are pressed, every rider is delivered in time and every stop
       :toggle(id, floor) => shift.toggle_stop(id, floor)
       :clear(id) => shift.clear_stops(id)
       :send_all(floor) => for id in 0..car_count { shift.toggle_stop(id, floor) }
+      :call_back(id) => shift.toggle_stop(id, shift.cars[id].floor)
     }
 
     for _ in 0..pause % 50 { shift.watch_tick(edit ticks_ridden) }
   }
 
-  // A stop is crossed off only by opening there.
-  var owed = shift.cars.map(lift => lift.stops)
-  for _ in 0..1500 {
-    shift.watch_tick(edit ticks_ridden)
-    for lift in shift.cars {
-      if lift.phase is :open(_) { owed[lift.id].retain(stop => stop != lift.floor) }
-    }
-  }
-
-  expect owed.all(stops => stops.is_empty()) and shift.cars.all(lift => lift.phase is :parked)
+  for _ in 0..1500 { shift.watch_tick(edit ticks_ridden) }
+  expect shift.cars.all(lift => lift.stops.is_empty() and lift.phase is :parked)
   expect shift.crowd.guests.size == shift.schedule.size
   expect shift.crowd.guests.all(each => each.place is :delivered(_) | :took_stairs(_))
 }
