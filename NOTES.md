@@ -1,7 +1,6 @@
 # Notes
 
 ## Open questions
-- **Should a full car's own floor key call it back?** Here a stop that's given while the doors are open on that floor counts as served, unless everyone there is going the other way. So if six of eight tourists get on and the player presses that floor at once, the car never returns for the other two. The alternative keeps the stop while anyone shows "no room", but then a key that's pressed late costs a wasted trip.
 - **Is it enough to count the guests at the end of a very long line?** The spec says that each guest shows a destination, and why they were left behind. At 80 columns, a line of more than 7 to 17 guests ends in `+N`, which happened on 5 of 60 Sundays in robot play. Well before that, a cart looks like any other guest. The alternative is to require a wider terminal.
 
 ## Rules that must always hold
@@ -12,6 +11,8 @@
 5. **Only a guest who has waited out all of their patience complains,** and only too many complaints lose the shift.
 6. **A guest who gets on is taken to their own floor,** whatever keys I press.
 7. **Surviving earns a taller hotel.** The game is one week long, and surviving Sunday wins.
+8. **A car never forgets a stop that I gave while its doors were open on that floor,** unless I cancel it, the line there empties, or the car has come back.
+9. **Calling a car back never holds its doors,** and never carries a rider away from their floor.
 
 ## Other rules
 - A paused game takes no orders, so that pausing can't turn it into a game of turns.
@@ -19,7 +20,8 @@
 - While the terminal takes no output, the clock stands still, and it doesn't catch up afterward. The game doesn't ask the terminal to answer its frames.
 - Riders lose no patience, and their floors can't be canceled.
 - A car only stops where it's told to or where a rider gets off, but a car with nothing to do opens for guests on its floor.
-- If everyone at a stop is going the other way, and the car has further to go, it keeps that stop for the way back.
+- If everyone at a stop is going the other way, and the car has further to go, it keeps that stop for the way back. Otherwise a stop that was given before the doors opened is served by that opening, even if the car fills.
+- A stop that's kept for the way back, or given while the doors are open there, goes on any tick that they're open and nobody is left in that line. Once they've shut, it stands even if the line empties.
 - At the end of a sweep, the first guest in line decides which way the car goes.
 - A car leaves the way that it was showing. If its last stop ahead is canceled as its doors shut, it holds them for the line.
 - A guest who comes while the doors are open can still get on. If several cars are open, they fill in the order A, S, D, F.

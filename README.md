@@ -19,7 +19,7 @@ It needs a terminal of at least 80 columns and 18 rows, and looks best in a tall
 | Enter | Leave the closing report |
 | `Q` | Quit, and print the report. Press it twice if the game is running |
 
-A guest's tag, such as `B▼`, shows where they're going. It turns from green to yellow to blinking red as they wait. Send a car to their floor, and they'll press their own button. A car has six spaces, and sweeps through its stops (`◆`) and its riders' floors (`◇`) in one direction before it turns. Anyone it leaves behind is marked `×` for no room, or `↕` for the wrong way.
+A guest's tag, such as `B▼`, shows where they're going. It turns from green to yellow to blinking red as they wait. Send a car to their floor, and they'll press their own button. A car has six spaces, and sweeps through its stops (`◆`) and its riders' floors (`◇`) in one direction before it turns. Anyone it leaves behind is marked `×` for no room, or `↕` for the wrong way. To call it back for them, press their floor while its doors are still open, or any time after.
 
 | Guest | Spaces | Patience | Fare |
 |-|-|-|-|
@@ -40,16 +40,18 @@ These hold for every tick that the game runs, with all four cars, whatever order
 - **Pausing or resizing costs no patience.** Either one stops the game until you carry on, a stopped game takes no orders, and during a morning nothing but a tick of a running game changes a guest. Noticing the key or the resize, and the timer that sends the ticks, are only tested.
 - **A guest complains exactly when they've stood in line for all of their patience,** by the game's clock, and a shift is lost exactly when ten have.
 - **A guest who gets on is taken to their own floor.** They get on only through open doors on their floor, and off only through open doors at their destination. Their car faces that way throughout, and gets them there in at most 2.1 seconds of play for each floor, unless the shift is lost or you quit first.
+- **A car doesn't forget a stop.** During a morning, a stop goes only when you cancel it, when that car's doors open there, or when they were already open there and nobody is left in line. No tick ends with a stop kept at open doors for an empty line. That the car does come back is only tested.
+- **Calling a car back doesn't hold its doors.** They shut 1.5 seconds after they opened, unless someone is in line and the car is empty with no stop ahead. A stop on its own floor makes no difference.
 - **Every morning ends,** within 54 seconds of play after 10:00. It's survived exactly when it's 10:00 or later, everyone who was due has been delivered or has given up, and it isn't lost. The report comes on the tick that it ends.
 - **Surviving adds one floor and banks the morning's points** on top of the earlier ones, on every day but Sunday, and nothing else does either. What those points come to is only tested.
 - **No car leaves its shaft,** and neither drawing up a schedule nor moving the cars and guests can panic.
 
-The proofs take their numbers from the game: each kind's spaces and patience, a car's six spaces and its speed, the ten complaints and the closing time. Tests check those numbers, and that there are twenty ticks in a second. No proof says that a car stops for anyone in line, or that an empty one ever shuts its doors.
+The proofs take their numbers from the game: each kind's spaces and patience, a car's six spaces, its speed and its doors' time, the ten complaints and the closing time. Tests check those numbers, and that there are twenty ticks in a second. No proof says that a car stops for anyone in line.
 
 ## What's only tested
 
 - **The picture.** Tests read it back, for every size of hotel and for a whole week played by the keys. Everyone in line has to be shown on their own floor with their destination, color and reason, or else counted, and every rider has to be in their car. They also check the blinking, and that open doors are lit. The doors' sliding and the scenery aren't checked.
-- **When cars stop.** With random guests and random keys at all four cars, every stop that's left standing is served. Examples cover the order of a sweep, and which way a car turns.
+- **When cars stop.** With random guests and random keys at all four cars, every stop that's left standing is served. Examples cover the order of a sweep, which way a car turns, and which stops an opening keeps for the way back.
 - **The number and mix of guests, the score, the keys and the timer,** which has to wait for a stalled terminal, and what's printed after `Q` or Ctrl-C.
 - **The difficulty.** Robot players check that doing nothing loses, that random keys don't last the week, and that every morning can be won.
 

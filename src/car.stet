@@ -5,7 +5,10 @@
 import ./building { CarId, Direction, Floor, lobby, roof_suite }
 import ./crowd { Crowd, everyone_left_knows_why, load }
 import ./guest { Guest }
-import ./rules { all_boarded_fairly, keeps_its_stops, leaves_as_shown, load_staying, shuts_on_time }
+import ./rules {
+  all_boarded_fairly, keeps_its_stops, leaves_as_shown, load_staying, nobody_waits_at,
+  shuts_on_time,
+}
 
 pub const ticks_per_floor = 12
 pub const door_ticks = 30
@@ -77,6 +80,17 @@ pub fn Car.clear_stops(edit self) { @stops.clear() }
 
 fn Car.drop_stop(edit self, floor: Floor) { @stops.retain(stop => stop != floor) }
 
+// A stop that was given or kept once the doors had opened stands while anyone is left in line.
+pub fn Car.drop_stop_if_served(edit self, crowd: Crowd) {
+  claim every floor: Floor {
+    @stops.has(floor)
+      == ((old @stops).has(floor)
+        and not (@is_open_at(floor) and nobody_waits_at(crowd.guests, floor)))
+  }
+
+  if @phase is :open(_) and crowd.line_at(@floor).is_empty() { @drop_stop(@floor) }
+}
+
 pub fn Car.has_rider_for(self, crowd: Crowd, floor: Floor) -> Bool {
   crowd.riders(@id).any(rider => rider.trip.to == floor)
 }
@@ -131,7 +145,7 @@ fn Car.exchange_guests(edit self, edit crowd: Crowd, now: Size) {
   }
 
   @direction = @heading(crowd)
-  if not @is_saving_stop(crowd) { @drop_stop(@floor) }
+  if @phase == :open(0) and not @is_saving_stop(crowd) { @drop_stop(@floor) }
   crowd.board(@id, @floor, @direction)
 }
 
@@ -196,6 +210,8 @@ pub fn Car.tick(edit self, edit crowd: Crowd, now: Size) {
     everyone_left_knows_why(crowd.guests, @id, @floor, @direction)
   }
 
+  // The stop may have been given since the last tick, and the doors may be about to shut.
+  @drop_stop_if_served(crowd)
   @advance(crowd)
   if @phase is :open(_) { @exchange_guests(edit crowd, now) }
 }

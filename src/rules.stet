@@ -1,4 +1,5 @@
-// What may happen to the guests in a shift. Nothing here runs, and src/shift is proved against it.
+// What may happen to the guests and the cars. Nothing here runs, and src/shift is proved against
+// it.
 //
 // `before` and `after` are the guests at the two ends of one tick, and `cars` are as it left them.
 part proofs/rules
@@ -141,8 +142,8 @@ pub spec fn nobody_waits_at(guests: [Guest], floor: Floor) -> Bool {
   every each in guests { each.place is not :waiting(_) or each.trip.from != floor }
 }
 
-// A tick adds no stop, and takes one away only as the doors open there. Doors that were already open
-// serve a stop only once nobody is left in line.
+// A tick adds no stop, and takes one away only as the doors open there. Doors that were already
+// open serve a stop only once nobody is left in line.
 pub spec fn keeps_its_stops(was: Car, car: Car, guests: [Guest]) -> Bool {
   (every stop in car.stops { was.stops.has(stop) }) and every stop in was.stops {
     car.stops.has(stop)

@@ -5,7 +5,7 @@ import ./crowd { Crowd, tally }
 import ./guest { Guest, ticks_per_second }
 import ./rules {
   all_boarded_fairly, can_follow, everyone_knows_why, has_no_served_stop, has_waited_by_the_clock,
-  is_fair, keeps_its_stops, leaves_as_shown, rides_on_time,
+  is_fair, keeps_its_stops, leaves_as_shown, nobody_waits_at, rides_on_time,
 }
 import ./traffic { Arrival, is_in_hotel }
 import ./week { Day, closing_time }
@@ -129,7 +129,25 @@ pub fn Shift.tick(edit self) {
     rules.stays_fair(before, served, @crowd.guests, car)
   }
 
+  prove every id, car in @cars { keeps_its_stops((old @cars)[id], car, @crowd.guests) }
+  drop_served_stops(edit @cars, @crowd)
+  prove every id, car in @cars { keeps_its_stops((old @cars)[id], car, @crowd.guests) }
+  prove every car in @cars { has_no_served_stop(car, @crowd.guests) }
   @now += 1
+}
+
+// This comes last in a tick, since a line can empty after a car's turn, into a later car or down
+// the stairs.
+fn drop_served_stops(edit cars: [Car], crowd: Crowd) {
+  claim every id, was in old cars {
+    every floor: Floor {
+      cars[id].stops.has(floor)
+        == (was.stops.has(floor)
+          and not (was.is_open_at(floor) and nobody_waits_at(crowd.guests, floor)))
+    }
+  }
+
+  for edit car in cars { car.drop_stop_if_served(crowd) }
 }
 
 // Adds the guests who are due by `now` and haven't come yet.
