@@ -79,3 +79,35 @@ test "points appear where a guest gets off" {
   while morning.crowd.guests[0].place is :riding(_) { morning.tick() }
   expect picture(morning, 1).text().contains("+40")
 }
+
+fn checking_out(tourists: Size, others: [Kind]) -> List<Trip> {
+  (List.filled(tourists, Kind.tourist) + others).map(kind => Trip { kind, from: 4, to: lobby })
+}
+
+// A car has come for these guests, and has filled up with six others who were ahead of them.
+fn left_behind(trips: [Trip]) -> Shift {
+  var morning = waiting_upstairs(checking_out(6, []) + trips)
+  morning.toggle_stop(0, 4)
+  while morning.cars[0].stops.has(4) { morning.tick() }
+  morning
+}
+
+test "the words don't repeat the mark, and give way before the tags do" {
+  (tourists, shown) = each((2, "&L▼×&L▼×###L▼× no room"), (6, "&L▼×&L▼×&L▼×&L▼×&L▼×&L▼×###L▼×"))
+  expect picture(left_behind(checking_out(tourists, [:cart])), 4).text().trim() == shown
+}
+
+test "a squeezed line still shows who's a cart or an executive" {
+  morning = waiting_upstairs(checking_out(8, [:cart, :executive]))
+  expect picture(morning, 4).text().trim() == "L L L L L L L L #L $L"
+}
+
+test "a count has the worst color among the guests that it counts" {
+  (seconds, color) = each((2, paint.green), (7, paint.gold), (10, paint.red))
+  frame = picture(waiting_upstairs(checking_out(19, [:executive]), seconds * ticks_per_second), 4)
+  expect frame.text().trim() == "L ".repeat(16) + "+4"
+
+  runs = frame.runs()[0]
+  expect runs.filter(run => run.text == "+4").map(run => run.style.color) == [color]
+  expect runs.count(run => run.text == "L" and run.style.color == paint.green) == 16
+}

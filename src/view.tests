@@ -211,3 +211,27 @@ test "a whole week shows every guest, grows the hotel and adds up its mornings" 
 
   expect player.state.is_won() and player.state.score() == points
 }
+
+test "the legend explains the colors, the kinds and the marks, at every stage and size" {
+  var player = Player {}
+  player.resize((each(80..=90), each(min_rows, 19, 24)))
+  for keys in ["", " ", "p", "p"] {
+    player.press(keys)
+    player.expect_legend()
+  }
+
+  for _ in 0..closing_time { player.state.apply(:tick) }
+  expect player.state.stage is :report(_)
+  player.expect_legend()
+}
+
+fn Player.expect_legend(edit self) {
+  legend = @screen().lines()[@size.1 - 2].words().list().join(" ")
+  expect legend == "calm restless furious $ executive ### cart & tourist × no room ↕ wrong way"
+}
+
+test "Monday's briefing explains the marks in a shaft, even in the smallest window" {
+  var player = Player {}
+  player.resize((min_columns, min_rows))
+  expect player.screen().contains("◆ marks a stop that you gave, and ◇ a rider's floor")
+}
