@@ -70,6 +70,43 @@ test "a line that's squeezed or cut short still shows destinations, moods and re
   }
 }
 
+type Columns = Int where 80 <= it <= 120
+
+// Guests of one kind who come to floor 3 together.
+data Party { time: u8, size: PartySize, kind: Kind, to: Floor } where to != 4
+
+type PartySize = Int where 1 <= it <= 12
+
+test "any line is drawn in the best form that fits, with everyone shown or counted" (
+  parties: [Party],
+  columns: Columns,
+  called_at: u8,
+) {
+  var morning = Shift.new(:sunday, parties.first_items(12).flat_map(party => {
+    trip = Trip { kind: party.kind, from: 4, to: party.to }
+    List.filled(party.size, Arrival { time: Int(party.time), trip })
+  }))
+
+  for now in 0..500 {
+    if now == called_at { morning.toggle_stop(0, 4) }
+    morning.tick()
+    if now % 50 == 0 {
+      size = if now % 100 == 0 { (80, 15) } else { (columns, 40) }
+      expect_everyone_shown(drawn(morning, size), morning)
+    }
+  }
+}
+
+test "a line of every length is drawn in the best form that fits" {
+  (kind, columns) = (each(Kind.tourist, :cart), each(80, 81, 82))
+  arrivals = List.filled_by(30, time => Arrival { time, trip: Trip { kind, from: 4, to: 0 } })
+  var morning = Shift.new(:monday, arrivals)
+  for _ in arrivals {
+    morning.tick()
+    expect_everyone_shown(drawn(morning, (columns, 8)), morning)
+  }
+}
+
 // How many columns of the first car are lit.
 fn doorway_width(morning: Shift) -> Int {
   lobby_row = drawn(morning, (80, 14)).runs()[12]

@@ -42,9 +42,15 @@ fn bands_of(rows: [List<Cell>]) -> List<Band> {
 }
 
 // All that a guest in line has to show, however little room there is.
-data Tag { to: Char, color: Color, mark: Char }
+data Tag { badge: Char, to: Char, color: Color, mark: Char }
 
 fn tag_of(waiting: Guest) -> Tag {
+  badge = match waiting.trip.kind {
+    :cart => '#'
+    :executive => '$'
+    :regular | :tourist => ' '
+  }
+
   color = match waiting.waited * 100 / waiting.trip.patience() {
     0..=39 => paint.green
     40..=69 => paint.gold
@@ -57,38 +63,80 @@ fn tag_of(waiting: Guest) -> Tag {
     else => ' '
   }
 
-  Tag { to: label(waiting.trip.to), color, mark }
+  Tag { badge, to: label(waiting.trip.to), color, mark }
 }
 
-fn read_tags(hall: [Cell]) -> List<Tag> {
-  var tags = List<Tag>()
+// Returns the tags, and the cells that come after the last one's mark.
+fn read_tags(hall: [Cell]) -> (List<Tag>, [Cell]) {
+  var tags = List<Tag>(), end = 0
   for at, cell in hall {
     is_blinking = cell.style.bold and cell.style.color == paint.red
-    if (cell.style.reverse or is_blinking) and labels.contains("{cell.char}") {
-      mark = hall[at + 1..].first_where(next => next.char is not '▲' | '▼')?.char else ' '
-      tags.push(Tag { to: cell.char, color: cell.style.color, mark })
+    is_counting = hall[end].char == '+'
+    if (cell.style.reverse or is_blinking) and labels.contains("{cell.char}") and not is_counting {
+      badge = if at > 0 and hall[at - 1].char is '#' | '$' { hall[at - 1].char } else { ' ' }
+      mark_at = at + if hall[at + 1].char is '▲' | '▼' { 2 } else { 1 }
+      tags.push(Tag { badge, to: cell.char, color: cell.style.color, mark: hall[mark_at].char })
+      end = mark_at + 1
+      if end == hall.size { break }
     }
   }
 
-  tags
+  (tags, hall[end..])
 }
 
-// The N in `+N`.
-fn read_overflow(hall: [Cell]) -> Int {
-  text = text_of(hall.filter(cell => cell.style.bold and cell.style.color == paint.chalk))
-  if text.is_empty() { 0 } else { text.to_int() else panic("it isn't a count: {text}") }
+// The N in `+N`, and its color.
+fn read_count(rest: [Cell]) -> (Int, Color?) {
+  text = text_of(rest).trim_end()
+  if not text.starts_with("+") { return (0, none) }
+  (text.to_int() else panic("it isn't a count: {text}"), rest[0].style.color)
+}
+
+// Every way to write a line, from the best to the worst.
+fn forms_of(line: [Guest]) -> List<Text> {
+  var full = "", squeezed = List<Text>()
+  for each in line {
+    Tag { badge, to, mark, .. } = tag_of(each)
+    kind = [" ", "$", "###", "&"][Int(each.trip.kind)]
+    full.add("{kind}{to}{if each.trip.to > each.trip.from { "▲" } else { "▼" }}{mark}")
+    squeezed.push("{"{badge}".trim()}{to}{mark}")
+  }
+
+  words = match (full.contains("↕"), full.contains("×")) {
+    (true, true) => " wrong way, no room"
+    (true, false) => " wrong way"
+    (false, true) => " no room"
+    (false, false) => ""
+  }
+
+  var forms: List<Text> = [full + words, full, squeezed.join("")]
+  for counted in 1..=line.size {
+    forms.push("{squeezed[..line.size - counted].join("")}+{counted}")
+  }
+
+  forms
 }
 
 fn expect_line(rows: [List<Cell>], band: Band, line: [Guest]) {
-  hall = rows[band.top..=band.bottom].flat_map(row => copy row[band.key_column + 2..])
-  (tags, text) = (read_tags(hall), text_of(hall))
-  expect tags == line.first_items(tags.size).map(each => tag_of(each))
-  expect tags.size + read_overflow(hall) == line.size
+  // The tags are above the guests' heads and bodies, and the hall ends at the stairs.
+  (row, left) = (rows[max(band.top, band.bottom - 2)], band.key_column + 3)
+  width = row[left..].find_where(cell => cell.char is '▔' | '▁' | '@') else panic("no stairs")
+  hall = row[left..left + width]
 
-  // The narrowest hall holds seven guests beside both reasons, or five and a count.
-  expect tags.size == line.size or (line.size > 7 and tags.size >= 5)
-  expect text.contains("↕wrong way") == line.any(each => each.place == :waiting(:wrong_way))
-  expect text.contains("×no room") == line.any(each => each.place == :waiting(:no_room))
+  (tags, rest) = read_tags(hall)
+  in_all_rows = rows[band.top..=band.bottom].sum(each => read_tags(each[left..left + width]).0.size)
+  expect in_all_rows == tags.size
+  (count, color) = read_count(rest)
+  expect tags.size + count == line.size
+  expect tags == line[..tags.size].map(each => tag_of(each))
+  hidden = line[tags.size..].map(each => tag_of(each).color)
+  expect color == [paint.red, paint.gold, paint.green].filter(each => hidden.has(each)).first()
+
+  form = forms_of(line).filter(text => text.char_count() <= hall.size)[0]
+  expect text_of(hall).starts_with(form)
+
+  // After that there's only the room's name, or points that were just paid.
+  beyond = hall[form.char_count()..].filter(cell => cell.style.color != paint.faint)
+  expect beyond.is_empty() or (count == 0 and text_of(beyond).to_int() is not none)
 }
 
 fn expect_car(rows: [List<Cell>], bands: [Band], lift: Car, riders: [Guest]) {
