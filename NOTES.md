@@ -1,7 +1,7 @@
 # Notes
 
 ## Open questions
-- **Is it enough to count the guests at the end of a very long line?** The spec says that each guest shows a destination, and why they were left behind. At 80 columns, a line of more than 7 to 17 guests ends in `+N`, which happened on 5 of 60 Sundays in robot play. Well before that, a cart looks like any other guest. The alternative is to require a wider terminal.
+None.
 
 ## Rules that must always hold
 1. **Boarding is fair.** When doors open, guests going that way get on in arrival order as long as they fit, and no car is overfilled. A guest who fits may board past a cart that doesn't.
@@ -13,6 +13,7 @@
 7. **Surviving earns a taller hotel.** The game is one week long, and surviving Sunday wins.
 8. **A car never forgets a stop that I gave while its doors were open on that floor,** unless I cancel it, the line there empties, or the car has come back.
 9. **Calling a car back never holds its doors,** and never carries a rider away from their floor.
+10. **However long a line is, everyone in it is shown or counted,** and a cart that's shown looks like a cart.
 
 ## Other rules
 - A paused game takes no orders, so that pausing can't turn it into a game of turns.
@@ -26,7 +27,8 @@
 - A car leaves the way that it was showing. If its last stop ahead is canceled as its doors shut, it holds them for the line.
 - A guest who comes while the doors are open can still get on. If several cars are open, they fill in the order A, S, D, F.
 - A guest who was left behind keeps their place, and shows the last car's reason until they leave.
-- A line that's too long for its hall shows only destinations, and then `+N` for those who still don't fit. Its reasons are always spelled out.
+- A line is drawn in the first of these forms that fits its hall: full tags and then the reasons in words, full tags alone, squeezed tags, or as many squeezed tags as fit and then `+N`. Each tag keeps a column for its mark, even while it has none.
+- The legend always explains the colors, the kinds of guests, `×` and `↕`, even in the smallest window. Monday's briefing explains `◆` and `◇`.
 - Nobody new comes after 10:00, but the shift lasts until the last guest is served or gives up, and those complaints count.
 - A lost morning can be tried again, with new guests and without its points. Nothing is saved between runs.
 - A seed gives the same guests each time only if the same mornings are won and lost, since each new try changes the later mornings too.

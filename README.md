@@ -21,6 +21,8 @@ It needs a terminal of at least 80 columns and 18 rows, and looks best in a tall
 
 A guest's tag, such as `B▼`, shows where they're going. It turns from green to yellow to blinking red as they wait. Send a car to their floor, and they'll press their own button. A car has six spaces, and sweeps through its stops (`◆`) and its riders' floors (`◇`) in one direction before it turns. Anyone it leaves behind is marked `×` for no room, or `↕` for the wrong way. To call it back for them, press their floor while its doors are still open, or any time after.
 
+A long line is squeezed down to its destinations and marks, with `#` before a cart's and `$` before an executive's. Those who still don't fit are counted as `+N`, which has the worst color among them, and doesn't blink.
+
 | Guest | Spaces | Patience | Fare |
 |-|-|-|-|
 | Regular | 1 | 20 s | 10 |
@@ -50,7 +52,7 @@ The proofs take their numbers from the game: each kind's spaces and patience, a 
 
 ## What's only tested
 
-- **The picture.** Tests read it back, for every size of hotel and for a whole week played by the keys. Everyone in line has to be shown on their own floor with their destination, color and reason, or else counted, and every rider has to be in their car. They also check the blinking, and that open doors are lit. The doors' sliding and the scenery aren't checked.
+- **The picture.** Tests read it back, for every size of hotel and for a whole week played by the keys. Everyone in line has to be shown on their own floor with their destination, color, reason and any `#` or `$`, or else counted in the right color, and every rider has to be in their car. Random lines have to take the best form that fits. They also check the legend, the blinking, and that open doors are lit. The doors' sliding and the scenery aren't checked.
 - **When cars stop.** With random guests and random keys at all four cars, every stop that's left standing is served. Examples cover the order of a sweep, which way a car turns, and which stops an opening keeps for the way back.
 - **The number and mix of guests, the score, the keys and the timer,** which has to wait for a stalled terminal, and what's printed after `Q` or Ctrl-C.
 - **The difficulty.** Robot players check that doing nothing loses, that random keys don't last the week, and that every morning can be won.

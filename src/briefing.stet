@@ -2,18 +2,17 @@
 import ./shift { max_complaints }
 import ./week { Day }
 
+// One more line would cover the legend in the smallest window.
 const how_to_play: List<Text> = [
   "It's seven o'clock, and the whole hotel wants breakfast.",
   "",
-  "  A S D F     choose a car",
-  "  L B 1 2 …   send it to a floor, or cancel that stop",
-  "  X           clear its stops",
-  "  Space       pause",
+  "  A S D F     choose a car                 X       clear its stops",
+  "  L B 1 2 …   give it a stop, or cancel    Space   pause",
   "",
   "Each guest's tag shows where they're going, and turns from green to",
   "red as they wait. Send a car for them: once they're in, they press",
   "their own button. A car has 6 spaces, and a luggage cart takes 3.",
-  "",
+  "In a shaft, ◆ marks a stop that you gave, and ◇ a rider's floor.",
   "Anyone who waits too long takes the stairs and complains.",
   "Finish the morning with under {max_complaints} complaints to earn a new floor.",
 ]

@@ -13,7 +13,7 @@ pub table Kind | title: Str       | space: Space | patience: Seconds | fare: Int
   tourist      | "Tourists"       | 1            | 30                | 10
 }
 
-// `tip` is a percentage of the fare.
+// From best to worst. `tip` is a percentage of the fare.
 pub table Mood | tip: Int {
   calm         | 100
   restless     | 50

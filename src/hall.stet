@@ -19,6 +19,12 @@ table badge(kind: Kind) -> Str {
   :tourist   => "&"
 }
 
+table squeezed_badge(kind: Kind) -> Str {
+  :executive           => "$"
+  :cart                => "#"
+  :regular or :tourist => ""
+}
+
 // A guest's head and body. The pose shows the mood even where there's no color.
 table figure(kind: Kind, mood: Mood) -> [Str; 2] {
   :cart | :calm     => ["▗▄ o ", `o═/|\`]
@@ -46,13 +52,7 @@ table room_name(floor: Floor) -> Str {
 }
 
 pub fn draw(edit frame: Frame, area: Area, wall: Color, morning: Shift, floor: Floor) {
-  line = morning.crowd.line_at(floor)
-
-  // Room is set aside for the reasons, so that no line is too long to show them.
-  reasons = reasons_text(line)
-  rest = Area { ..area, width: area.width - reasons.char_count() }
-  line_end = draw_line(edit frame, rest, wall, line, morning.now)
-  frame.put(line_end, tag_row(area), reasons, bold(paint.lamp, wall))
+  line_end = draw_line(edit frame, area, wall, morning.crowd.line_at(floor), morning.now)
 
   paid = recent_points(morning, floor)
   (sign, style) = if paid > 0 {
@@ -62,15 +62,15 @@ pub fn draw(edit frame: Frame, area: Area, wall: Color, morning: Shift, floor: F
   }
 
   left = area.right() - sign.char_count() - 1
-  if left > line_end + reasons.char_count() { frame.put(left, area.bottom_row(), sign, style) }
+  if left > line_end { frame.put(left, area.bottom_row(), sign, style) }
 }
 
 // Spells out each mark that a guest in this line is showing.
 fn reasons_text(line: [Guest]) -> Text {
   Reason.all
     .filter(reason => line.any(each => each.place == :waiting(reason)))
-    .map(reason => " {mark(reason)}{explanation(reason)}")
-    .join("")
+    .map(reason => " {explanation(reason)}")
+    .join(",")
 }
 
 fn recent_points(morning: Shift, floor: Floor) -> Int {
@@ -82,30 +82,55 @@ fn recent_points(morning: Shift, floor: Floor) -> Int {
 
 fn tag(waiting: Guest, is_squeezed: Bool) -> Text {
   (trip, label) = (waiting.trip, floor_labels[waiting.trip.to])
-  if is_squeezed { "{label}" } else { "{badge(trip.kind)}{label}{trip.direction().arrow}" }
+  if is_squeezed { return "{squeezed_badge(trip.kind)}{label}" }
+  "{badge(trip.kind)}{label}{trip.direction().arrow}"
 }
 
-// Draws as much of a line as fits, and returns the column after it. A long line is squeezed down to
-// its destinations, and if that isn't enough, the rest of it is counted.
+// A tag is followed by a column for its mark.
+fn tag_width(waiting: Guest, is_squeezed: Bool) -> Int {
+  tag(waiting, is_squeezed).char_count() + 1
+}
+
+// Draws a line in the first form that fits, and returns the column after it. The reasons' words
+// give way first. Then the tags are squeezed, and if that isn't enough, the rest of the line is
+// counted.
 fn draw_line(edit frame: Frame, area: Area, wall: Color, line: [Guest], now: Size) -> Int {
-  is_squeezed = line.sum(each => tag(each, false).char_count() + 1) > area.width
-  is_cut = 2 * line.size > area.width
-  shown = if is_cut { (area.width - "+{line.size}".size) / 2 } else { line.size }
+  full_width = line.sum(each => tag_width(each, false))
+  is_squeezed = full_width > area.width
+  is_cut = line.sum(each => tag_width(each, true)) > area.width
+  shown = if is_cut { tags_before_count(line, area.width) } else { line.size }
 
   var left = area.left
   for each in line[..shown] {
-    left += draw_guest(edit frame, Area { ..area, left }, wall, each, is_squeezed, now)
+    draw_guest(edit frame, Area { ..area, left }, wall, each, is_squeezed, now)
+    left += tag_width(each, is_squeezed)
   }
 
-  if not is_cut { return left }
-  frame.put(left, tag_row(area), "+{line.size - shown}", bold(paint.chalk, wall))
-  area.right()
+  if line[shown..].map(each => each.mood()).max_by(mood => Int(mood)) is some(worst) {
+    frame.put(left, tag_row(area), "+{line.size - shown}", bold(mood_color(worst), wall))
+    return area.right()
+  }
+
+  reasons = reasons_text(line)
+  if full_width + reasons.size > area.width { return left }
+  frame.put(left, tag_row(area), reasons, bold(paint.lamp, wall))
+  left + reasons.size
+}
+
+// How many squeezed tags fit, with room after them to count the rest.
+fn tags_before_count(line: [Guest], width: Size) -> Size {
+  var used = 0
+  for at, each in line {
+    used += tag_width(each, true)
+    if used + "+{line.size - at - 1}".size > width { return at }
+  }
+
+  line.size
 }
 
 // A guest is up to three rows tall: the tag, the head and the body.
 fn tag_row(area: Area) -> Int { max(area.top, area.bottom_row() - 2) }
 
-// Returns the number of columns used.
 fn draw_guest(
   edit frame: Frame,
   area: Area,
@@ -113,7 +138,7 @@ fn draw_guest(
   waiting: Guest,
   is_squeezed: Bool,
   now: Size,
-) -> Int {
+) {
   (row, text, mood) = (tag_row(area), tag(waiting, is_squeezed), waiting.mood())
   color = mood_color(mood)
   is_blinking = mood is :furious and now / 5 % 2 == 1
@@ -126,14 +151,21 @@ fn draw_guest(
   for i, part in parts[..area.bottom_row() - row] {
     frame.put(area.left, row + 1 + i, part, ink(color, wall))
   }
-
-  text.char_count() + 1
 }
 
 pub fn draw_legend(edit frame: Frame, row: Int) {
   var runs = Mood.all.map(mood => Run { text: " {mood.name} ", style: solid(mood_color(mood)) })
-  for kind in [Kind.executive, :cart, :tourist] {
-    runs.push(Run { text: "   {badge(kind)} {kind.name}", style: ink(paint.steel) })
+  signs = [Kind.executive, :cart, :tourist].map(kind => (badge(kind), kind.name))
+    + [Reason.no_room, :wrong_way].map(reason => (mark(reason), explanation(reason)))
+
+  // The gaps close up in a narrow window.
+  spare = frame.columns
+    - tui.row_width(runs)
+    - signs.sum(((sign, meaning)) => "{sign} {meaning}".char_count())
+  gap = " ".repeat(min(spare / signs.size, 3))
+  for (sign, meaning) in signs {
+    runs.push(Run { text: "{gap}{sign}", style: bold(paint.lamp) })
+    runs.push(Run { text: " {meaning}", style: ink(paint.steel) })
   }
 
   frame.put_row((frame.columns - tui.row_width(runs)) / 2, row, runs)

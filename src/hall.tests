@@ -57,10 +57,10 @@ test "only a furious guest blinks, twice a second" {
 test "a guest who was left behind is marked, and the mark is spelled out" {
   morning = after_boarding([going(:cart, 3), going(:regular, 3), going(:cart, 4)])
   text = picture(morning, lobby).text()
-  expect text.contains("###3▲×") and text.contains("×no room") and not text.contains("wrong way")
+  expect text.contains("###3▲×") and text.contains("× no room") and not text.contains("wrong way")
 }
 
-test "however long a line is, everyone is shown or counted, and both reasons can be read" {
+test "however long a line is, everyone is shown with their mark or counted" {
   (extra, height) = (each(1..120), each(1, 3))
   down = Trip { kind: :regular, from: 1, to: lobby }
   up = Trip { kind: :regular, from: 1, to: 11 }
@@ -69,9 +69,9 @@ test "however long a line is, everyone is shown or counted, and both reasons can
   for _ in 0..20 { morning.tick() }
 
   text = picture(morning, 1, height).text()
-  expect text.contains(" ↕wrong way ×no room")
+  expect text.contains(" wrong way, no room") == (extra <= 3)
   counted = if text.cut('+').1 is some(rest) { rest.words().first()?.to_int() else 0 } else { 0 }
-  expect text.count("↕") - 1 + text.count("×") - 1 + counted == extra + 1
+  expect text.count("↕") + text.count("×") + counted == extra + 1
 }
 
 test "points appear where a guest gets off" {
