@@ -42,8 +42,8 @@ These hold for every tick that the game runs, with all four cars, whatever order
 - **Pausing or resizing costs no patience.** Either one stops the game until you carry on, a stopped game takes no orders, and during a morning nothing but a tick of a running game changes a guest. Noticing the key or the resize, and the timer that sends the ticks, are only tested.
 - **A guest complains exactly when they've stood in line for all of their patience,** by the game's clock, and a shift is lost exactly when ten have.
 - **A guest who gets on is taken to their own floor.** They get on only through open doors on their floor, and off only through open doors at their destination. Their car faces that way throughout, and gets them there in at most 2.1 seconds of play for each floor, unless the shift is lost or you quit first.
-- **A car doesn't forget a stop.** During a morning, a stop goes only when you cancel it, when that car's doors open there, or when they were already open there and nobody is left in line. No tick ends with a stop kept at open doors for an empty line. That the car does come back is only tested.
-- **Calling a car back doesn't hold its doors.** They shut 1.5 seconds after they opened, unless someone is in line and the car is empty with no stop ahead. A stop on its own floor makes no difference.
+- **A car doesn't forget a stop.** A running game takes any stop in the hotel, and during a morning it goes only when you cancel it, when that car's doors open there, or when they were already open there and nobody is left in line. No tick ends with a stop kept at open doors for an empty line. That the car does come back is only tested.
+- **Calling a car back doesn't hold its doors.** They shut 1.5 seconds after they opened, unless someone is in line and the car is empty with no stop ahead. A stop on its own floor makes no difference. That's proved of a car's turn, and it's only tested that nothing else in a tick touches its doors.
 - **Every morning ends,** within 54 seconds of play after 10:00. It's survived exactly when it's 10:00 or later, everyone who was due has been delivered or has given up, and it isn't lost. The report comes on the tick that it ends.
 - **Surviving adds one floor and banks the morning's points** on top of the earlier ones, on every day but Sunday, and nothing else does either. What those points come to is only tested.
 - **No car leaves its shaft,** and neither drawing up a schedule nor moving the cars and guests can panic.

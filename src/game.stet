@@ -70,6 +70,13 @@ pub fn Game.apply(edit self, command: Command) {
     car.floor == was.floor and car.direction == was.direction and car.phase == was.phase
   }
 
+  // A floor's key gives the chosen car that stop, or cancels it, whatever the car is doing.
+  claim if command is :toggle_stop(floor)
+      and old @stage is :running
+      and floor <= @shift.day.top_floor {
+    @shift.cars[@chosen].stops.has(floor) != (old @shift.cars)[@chosen].stops.has(floor)
+  }
+
   // Only an order for that very stop, or to clear that car, cancels one.
   claim command is :tick | :next_morning or every id, was in old @shift.cars {
     every stop in was.stops {
