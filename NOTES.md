@@ -14,10 +14,19 @@ None.
 8. **A car never forgets a stop that I gave while its doors were open on that floor,** unless I cancel it, the line there empties, or the car has come back.
 9. **Calling a car back never holds its doors,** and never carries a rider away from their floor.
 10. **However long a line is, everyone in it is shown or counted,** and a cart that's shown looks like a cart.
+11. **The till never goes below zero,** and the till plus the price of my refits always equals my earlier mornings' points. Spending never lowers my score.
+12. **Refits change only in the workshop,** which is the briefing from Tuesday on, in a window that's large enough. They last the week, and the hotel has one attendant at most.
+13. **Shopping never changes which guests come,** and rules 1 to 10 hold however the cars are refitted.
+14. **The attendant never cancels a stop, never orders another car,** and never adds a stop while its car has a stop or a rider.
+15. **Furniture never hides or resembles a guest.**
 
 ## Other rules
 - A paused game takes no orders, so that pausing can't turn it into a game of turns.
 - In a window that's too small, the game stays paused and says what size it needs.
+- The workshop opens with A chosen, and says how short the till was until the next car or refit is chosen. In a window that's too small, it takes none of its keys. A second try at Monday has no workshop either.
+- The attendant sees the hotel as the last tick left it, just as I do, and its car sets off on the next tick. So it isn't sent for a guest who gets on another car as they come.
+- If I cancel the attendant's stop, the car parks at the next floor, and the attendant may choose the same stop again.
+- A guest who's turned away on the very tick that they give up is counted by that car's reason.
 - While the terminal takes no output, the clock stands still, and it doesn't catch up afterward. The game doesn't ask the terminal to answer its frames.
 - Riders lose no patience, and their floors can't be canceled.
 - A car only stops where it's told to or where a rider gets off, but a car with nothing to do opens for guests on its floor.
@@ -29,6 +38,8 @@ None.
 - A guest who was left behind keeps their place, and shows the last car's reason until they leave.
 - A line is drawn in the first of these forms that fits its hall: full tags and then the reasons in words, full tags alone, squeezed tags, or as many squeezed tags as fit and then `+N`. Each tag keeps a column for its mark, even while it has none.
 - The legend always explains the colors, the kinds of guests, `×` and `↕`, even in the smallest window. Monday's briefing explains `◆` and `◇`.
+- Every stop shows at all times. Where its car is in front of it, a `◆` takes the car's left edge, and the arrow on the right stays.
+- A piece of furniture is drawn whole or not at all. It gives way to the line, the reasons' words and points that were just paid.
 - Nobody new comes after 10:00, but the shift lasts until the last guest is served or gives up, and those complaints count.
 - A lost morning can be tried again, with new guests and without its points. Nothing is saved between runs.
 - A seed gives the same guests each time only if the same mornings are won and lost, since each new try changes the later mornings too.
