@@ -2,6 +2,7 @@
 import random
 import ./building { CarId }
 import ./dispatcher { next_order }
+import ./score
 import ./shift { Shift }
 import ./traffic
 
@@ -45,4 +46,10 @@ test "pressing keys at random doesn't last the week" { expect wins(:masher(5), :
 
 test "an order every second can win each morning" {
   expect wins(:dispatcher(20), each(Day.all)) >= 3
+}
+
+// These scores were taken before there were any refits.
+test "without refits, each morning plays as it always has" {
+  expect Day.all.map(day => score.total(play(:dispatcher(30), day, 1)))
+    == [3260, 3565, 3665, 3835, 3900, 3925, 2085]
 }
