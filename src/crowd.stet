@@ -10,7 +10,7 @@ pub type Crowd { pub readonly guests: List<Guest> = [] }
   claim every car in 0..car_count { load(@guests, car) <= capacity }
   // Nobody takes the stairs while they have patience left.
   claim every each in @guests {
-    if each.place is :took_stairs(_) { each.waited >= each.trip.patience() }
+    if each.place is :took_stairs(_, _) { each.waited >= each.trip.patience() }
   }
   // Nobody stays in line without any.
   claim every each in @guests {
@@ -169,7 +169,7 @@ pub data Tally { delivered: Size = 0, took_stairs: Size = 0, riding: Size = 0, w
 pub fn tally(guests: [Guest]) -> Tally {
   claim result.delivered + result.took_stairs + result.riding + result.waiting == guests.size
   claim result.delivered == guests.count(each => each.place is :delivered(_))
-  claim result.took_stairs == guests.count(each => each.place is :took_stairs(_))
+  claim result.took_stairs == guests.count(each => each.place is :took_stairs(_, _))
   claim result.riding == guests.count(each => each.place is :riding(_))
   claim result.waiting == guests.count(each => each.place is :waiting(_))
 
@@ -177,7 +177,7 @@ pub fn tally(guests: [Guest]) -> Tally {
   for each in guests {
     match each.place {
       :delivered(_) => counts.delivered += 1
-      :took_stairs(_) => counts.took_stairs += 1
+      :took_stairs(_, _) => counts.took_stairs += 1
       :riding(_) => counts.riding += 1
       :waiting(_) => counts.waiting += 1
     }

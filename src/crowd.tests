@@ -22,7 +22,7 @@ test "a guest takes the stairs on the tick that their patience runs out" {
 
   crowd.pass_tick(trip.patience())
   crowd.pass_tick(trip.patience() + 1)
-  expect crowd.guests[0].place == :took_stairs(trip.patience())
+  expect crowd.guests[0].place == :took_stairs(trip.patience(), none)
   expect tally(crowd.guests) == Tally { took_stairs: 1 } and crowd.line_at(3).is_empty()
 }
 
@@ -65,4 +65,13 @@ test "a rider loses no patience" {
   crowd.board(0, 3, :down)
   for now in 0..2000 { crowd.pass_tick(now) }
   expect crowd.guests[0].waited == 0 and places(crowd) == [:riding(0)]
+}
+
+test "a guest leaves with the last mark that they showed" {
+  trip = going(:regular, 3, 0)
+  var crowd = crowd_of(List.filled(7, trip))
+  crowd.board(0, 3, :down)
+  crowd.board(1, 3, :up)
+  for now in 1..=trip.patience() { crowd.pass_tick(now) }
+  expect crowd.guests[6].place == :took_stairs(trip.patience(), :wrong_way)
 }

@@ -111,7 +111,7 @@ const ticks_per_flight = 24
 
 // A guest who has given up stomps to their floor, cursing.
 fn draw_on_stairs(edit frame: Frame, plan: Plan, walker: Guest, now: Size) {
-  :took_stairs(since) = walker.place else return
+  :took_stairs(since, _) = walker.place else return
   (trip, elapsed) = (walker.trip, now - since)
   duration = (trip.to - trip.from).abs() * ticks_per_flight
   if elapsed >= duration { return }

@@ -1,4 +1,6 @@
+import ./guest { Trip }
 import ./report
+import ./traffic { Arrival }
 
 fn Game.run(edit self, ticks: Int) {
   for _ in 0..ticks { @apply(:tick) }
@@ -96,4 +98,16 @@ test "the report's lines fit on a card, even with a week's score" {
   expect report.title(game) == "Saturday at 10:00: you survived, and the hotel gains a floor"
   expect report.lines(game).last() == "Today 0 + bonus 500 + earlier mornings 99,000 = score 99,500"
   expect report.lines(game).all(line => line.size <= 70)
+}
+
+test "the report counts those who gave up by the mark that they left with" {
+  trips = List.filled(8, Trip { kind: :tourist, from: 4, to: 0 })
+    + [Trip { kind: :regular, from: 4, to: 6 }, Trip { kind: :executive, from: 2, to: 0 }]
+  shift = Shift.new(:tuesday, trips.map(trip => Arrival { time: 0, trip }))
+  var game = Game { rng: random.new(1), shift, stage: :running }
+  game.apply(:toggle_stop(4))
+  game.run(31 * 20)
+  lines = report.lines(game)
+  expect lines.has("Everyone               10          6          4          0          0")
+  expect lines.has("Gave up: 1 no car, 2 no room, 1 wrong way")
 }

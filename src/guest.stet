@@ -23,8 +23,9 @@ pub table Mood | tip: Int {
 // Why a guest didn't get on the last car that opened at their floor.
 pub type Reason = wrong_way | no_room
 
-// The last two cases hold the tick at which the trip ended.
-pub type Place = waiting(Reason?) | riding(CarId) | delivered(Size) | took_stairs(Size)
+// The last two cases hold the tick at which the trip ended. A guest who gives up keeps the reason
+// that they were showing.
+pub type Place = waiting(Reason?) | riding(CarId) | delivered(Size) | took_stairs(Size, Reason?)
 
 pub data Trip { kind: Kind, from: Floor, to: Floor } where from != to
 
@@ -55,16 +56,17 @@ pub fn Guest.mood(self) -> Mood {
 pub fn Guest.after_tick(self, now: Size) -> Guest {
   claim result.trip == @trip
   claim if @place is not :waiting(_) { result == self }
-  claim if @place is :waiting(_) {
+  claim if @place is :waiting(shown) {
     result.waited == @waited + 1
-      and result.place == if result.waited >= @trip.patience() { :took_stairs(now) } else { @place }
+      and result.place
+        == if result.waited >= @trip.patience() { :took_stairs(now, shown) } else { @place }
   }
 
-  if @place is not :waiting(_) { return self }
+  :waiting(reason) = @place else return self
   waited = @waited + 1
   Guest {
     ..self,
     waited,
-    place: if waited < @trip.patience() { @place } else { :took_stairs(now) },
+    place: if waited < @trip.patience() { @place } else { :took_stairs(now, reason) },
   }
 }

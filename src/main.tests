@@ -85,7 +85,7 @@ test "quitting in the middle of a shift prints the report, and so does Ctrl-C" {
   Stdin.after(11025ms, keys)
   expect main() == exit_code and Terminal.mode is :normal
   expect Stdout.out.contains("Monday at 7:12: you clocked out early\n")
-  expect Stdout.out.contains("\nEveryone ")
+  expect Stdout.out.contains("\nEveryone ") and Stdout.out.contains("\nGave up: 0 no car, ")
 
   // It comes last, or it would be lost along with the game's screen.
   expect Stdout.out.ends_with(printed_report(expected))

@@ -2,7 +2,7 @@
 // when the player quits.
 import ./crowd { Tally, tally }
 import ./game { Game }
-import ./guest { Guest, Kind }
+import ./guest { Guest, Kind, Reason }
 import ./score
 import ./week { clock_text }
 
@@ -16,7 +16,7 @@ fn count_row(guests: [Guest], kind: Kind?) -> Row {
   claim result.where_now.delivered
     == guests.count(each => is_counted(each, kind) and each.place is :delivered(_))
   claim result.where_now.took_stairs
-    == guests.count(each => is_counted(each, kind) and each.place is :took_stairs(_))
+    == guests.count(each => is_counted(each, kind) and each.place is :took_stairs(_, _))
   claim result.where_now.riding
     == guests.count(each => is_counted(each, kind) and each.place is :riding(_))
   claim result.where_now.waiting
@@ -29,6 +29,27 @@ fn count_row(guests: [Guest], kind: Kind?) -> Row {
 
   these = guests.filter(each => kind is none or kind == each.trip.kind)
   Row { came: these.size, where_now: tally(these) }
+}
+
+data GaveUp { no_car: Size, no_room: Size, wrong_way: Size }
+
+spec fn left_showing(each: Guest, mark: Reason?) -> Bool {
+  each.place is :took_stairs(_, shown) and shown == mark
+}
+
+// Counts those who took the stairs, by the mark that they showed as they left.
+fn count_gave_up(guests: [Guest]) -> GaveUp {
+  claim result.no_car == guests.count(each => left_showing(each, none))
+  claim result.no_room == guests.count(each => left_showing(each, :no_room))
+  claim result.wrong_way == guests.count(each => left_showing(each, :wrong_way))
+  claim result.no_car + result.no_room + result.wrong_way
+    == guests.count(each => each.place is :took_stairs(_, _))
+
+  GaveUp {
+    no_car: guests.count(each => each.place is :took_stairs(_, none)),
+    no_room: guests.count(each => each.place is :took_stairs(_, some(:no_room))),
+    wrong_way: guests.count(each => each.place is :took_stairs(_, some(:wrong_way))),
+  }
 }
 
 fn table_line(name: Str, cells: [Text]) -> Text {
@@ -58,7 +79,9 @@ pub fn lines(state: Game) -> List<Text> {
 
   bonus = score.bonus(state.shift)
   fares = score.total(state.shift) - bonus
+  GaveUp { no_car, no_room, wrong_way } = count_gave_up(guests)
   text.push("")
+  text.push("Gave up: {no_car} no car, {no_room} no room, {wrong_way} wrong way")
   text.push(
     "Today {fares.with_commas()} + bonus {bonus} + earlier mornings {state.banked.with_commas()} = score {state.score().with_commas()}"
   )

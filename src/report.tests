@@ -18,6 +18,7 @@ test "the printed numbers account for everyone who was due, at any point in any 
   rows = lines(state)[1..6].map(line => numbers(line))
   for row in rows { expect row.size == 5 and row[0] == row[1..].sum() }
   for column in 0..5 { expect rows[..4].sum(row => row[column]) == rows[4][column] }
+  expect numbers(lines(state)[7]).sum() == rows[4][2]
   for i, kind in Kind.all {
     due = state.shift.schedule.filter(arrival => arrival.time < state.shift.now)
     expect rows[i][0] == due.count(arrival => arrival.trip.kind == kind)
@@ -45,7 +46,7 @@ test "all through a morning, each row has its own guests in the right columns" {
       counts: List<Int> = [
         places.size,
         places.count(place => place is :delivered(_)),
-        places.count(place => place is :took_stairs(_)),
+        places.count(place => place is :took_stairs(_, _)),
         places.count(place => place is :riding(_)),
         places.count(place => place is :waiting(_)),
       ]
@@ -75,4 +76,8 @@ test "the title says how the shift ended" {
   state.apply(:play)
   for _ in 0..closing_time { state.apply(:tick) }
   expect title(state).ends_with("too many complaints, so the shift is over")
+}
+
+test "if nobody has given up, the line has three zeros" {
+  expect lines(Game.new(1)).has("Gave up: 0 no car, 0 no room, 0 wrong way")
 }

@@ -24,8 +24,7 @@ pub spec fn is_fair(before: [Guest], after: [Guest], cars: [Car], now: Size) -> 
 // ended.
 pub spec fn can_follow(before: Guest, after: Guest, cars: [Car], now: Size) -> Bool {
   after.trip == before.trip and match (before.place, after.place) {
-    (:waiting(_), :took_stairs(_)) => true
-    (:waiting(was), :waiting(reason)) => reason == was
+    (:waiting(was), :waiting(reason) | :took_stairs(_, reason)) => reason == was
       or any car in cars { car.is_open_at(before.trip.from) }
     (:waiting(_), :riding(id)) => id < cars.size and cars[id].is_open_at(before.trip.from)
     (:riding(id), :delivered(time)) => {
@@ -40,7 +39,7 @@ pub spec fn can_follow(before: Guest, after: Guest, cars: [Car], now: Size) -> B
 pub spec fn has_waited_by_the_clock(each: Guest, came: Int, now: Int) -> Bool {
   match each.place {
     :waiting(_) => each.waited == now - came and each.waited < each.trip.patience()
-    :took_stairs(time) => each.waited == time + 1 - came == each.trip.patience() and time < now
+    :took_stairs(time, _) => each.waited == time + 1 - came == each.trip.patience() and time < now
     :riding(_) | :delivered(_) => each.waited < min(now - came, each.trip.patience())
   }
 }
@@ -181,6 +180,6 @@ pub spec fn rides_on_time(each: Guest, came: Int, now: Int, cars: [Car]) -> Bool
       and cars[id].is_bound_for(each.trip.to)
       and now + cars[id].most_ticks_to(each.trip.to) <= deadline + 1
     :delivered(time) => time <= deadline
-    :waiting(_) | :took_stairs(_) => true
+    :waiting(_) | :took_stairs(_, _) => true
   }
 }

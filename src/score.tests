@@ -11,7 +11,7 @@ test "the tip shrinks at 40% and at 70% of a guest's patience" {
 }
 
 test "only a delivered guest pays" {
-  place = each(Place.waiting(none), Place.riding(0), Place.took_stairs(0))
+  place = each(Place.waiting(none), Place.riding(0), Place.took_stairs(0, none))
   expect points(Guest { trip, place }) == 0
 }
 

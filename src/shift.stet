@@ -63,11 +63,11 @@ pub type Outcome = survived | lost
 // Returns none while the shift is still on. After closing, the last guests are still served.
 pub fn Shift.outcome(self) -> Outcome? {
   claim (result == :lost)
-    == (@crowd.guests.count(each => each.place is :took_stairs(_)) >= max_complaints)
+    == (@crowd.guests.count(each => each.place is :took_stairs(_, _)) >= max_complaints)
   claim (result == :survived)
     == (result != :lost
       and @now >= closing_time
-      and @crowd.guests.all(each => each.place is :delivered(_) | :took_stairs(_)))
+      and @crowd.guests.all(each => each.place is :delivered(_) | :took_stairs(_, _)))
 
   // Everyone who was due has come.
   claim if result == :survived { @crowd.guests.size == @schedule.size }
@@ -167,7 +167,7 @@ fn admit(edit crowd: Crowd, schedule: [Arrival], now: Size) {
 // A car costs nobody patience, and sends nobody to the stairs.
 spec fn only_moved(before: Guest, after: Guest) -> Bool {
   after.waited == before.waited
-    and (after.place is :took_stairs(_)) == (before.place is :took_stairs(_))
+    and (after.place is :took_stairs(_, _)) == (before.place is :took_stairs(_, _))
 }
 
 // A rider's car is still bound for their floor, and is nearer to it unless they've just got on.

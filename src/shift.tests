@@ -126,7 +126,7 @@ test "whatever keys are pressed, every rider is delivered in time and every stop
   for _ in 0..1500 { shift.watch_tick(edit ticks_ridden) }
   expect shift.cars.all(lift => lift.stops.is_empty() and lift.phase is :parked)
   expect shift.crowd.guests.size == shift.schedule.size
-  expect shift.crowd.guests.all(each => each.place is :delivered(_) | :took_stairs(_))
+  expect shift.crowd.guests.all(each => each.place is :delivered(_) | :took_stairs(_, _))
 }
 
 test "the slowest ride, with a stop at every floor, takes 23.1 seconds" {
