@@ -5,19 +5,18 @@
 import ./building { CarId, Direction, Floor, lobby, roof_suite }
 import ./crowd { Crowd, everyone_left_knows_why, load }
 import ./guest { Guest }
+import ./refit { Fleet, Refits, standard_door_ticks, standard_floor_ticks }
 import ./rules {
   all_boarded_fairly, keeps_its_stops, leaves_as_shown, load_staying, nobody_waits_at,
   shuts_on_time,
 }
-
-pub const ticks_per_floor = 12
-pub const door_ticks = 30
 
 // `moving` and `open` count the ticks since the car left its floor or opened its doors.
 pub type Phase = parked | moving(Size) | open(Size)
 
 pub type Car {
   pub readonly id: CarId,
+  pub readonly refits: Refits = Refits.new(),
   // While the car is moving, this is the floor that it last left.
   pub readonly floor: Floor = lobby,
   pub readonly direction: Direction = :up,
@@ -25,10 +24,10 @@ pub type Car {
   // The stops that the player gave. Riders' floors aren't kept here, so they can't be canceled.
   pub readonly stops: List<Floor> = [],
 }
-  claim if @phase is :moving(ticks) { ticks < ticks_per_floor }
-  claim if @phase is :open(ticks) { ticks < door_ticks }
+  claim if @phase is :moving(ticks) { ticks < @refits.ticks_per_floor() }
+  claim if @phase is :open(ticks) { ticks < @refits.door_ticks() }
 
-pub fn Car.new(id: CarId) -> Car { Car { id } }
+pub fn Car.new(id: CarId, fleet: Fleet) -> Car { Car { id, refits: fleet.cars[id] } }
 
 pub spec fn Car.is_open_at(self, floor: Floor) -> Bool { @phase is :open(_) and @floor == floor }
 
@@ -51,14 +50,15 @@ pub spec fn Car.is_carrying_everyone_onward(self, guests: [Guest]) -> Bool {
 }
 
 // How long the car would take to reach a floor that it's bound for, opening at each on the way.
+// A refit can only make it sooner.
 pub spec fn Car.most_ticks_to(self, floor: Floor) -> Int {
   to_next_floor = match @phase {
-    :moving(ticks) => ticks_per_floor - ticks
-    :open(ticks) => door_ticks - ticks + ticks_per_floor
-    :parked => ticks_per_floor
+    :moving(ticks) => standard_floor_ticks - ticks
+    :open(ticks) => standard_door_ticks - ticks + standard_floor_ticks
+    :parked => standard_floor_ticks
   }
 
-  to_next_floor + ((floor - @floor).abs() - 1) * (door_ticks + ticks_per_floor)
+  to_next_floor + ((floor - @floor).abs() - 1) * (standard_door_ticks + standard_floor_ticks)
 }
 
 // All that one car can do to a guest in a tick: offer them a ride, or let them off at their floor.
@@ -167,12 +167,12 @@ fn Car.open_or_depart(edit self, crowd: Crowd) {
 fn Car.advance(edit self, crowd: Crowd) {
   match @phase {
     :parked => @open_or_depart(crowd)
-    :moving(ticks) if ticks + 1 < ticks_per_floor => @phase = :moving(ticks + 1)
+    :moving(ticks) if ticks + 1 < @refits.ticks_per_floor() => @phase = :moving(ticks + 1)
     :moving(_) => {
       @floor += @direction.step
       @open_or_depart(crowd)
     }
-    :open(ticks) if ticks + 1 < door_ticks => @phase = :open(ticks + 1)
+    :open(ticks) if ticks + 1 < @refits.door_ticks() => @phase = :open(ticks + 1)
     :open(_) => if not @should_hold_doors(crowd) { @depart(crowd) }
   }
 }
@@ -190,7 +190,8 @@ pub fn Car.tick(edit self, edit crowd: Crowd, now: Size) {
 
   // A car goes one floor at a time, with its doors shut.
   claim @floor == old @floor
-    or (old @phase == :moving(ticks_per_floor - 1) and @floor == old @floor + old @direction.step)
+    or (old @phase == :moving(@refits.ticks_per_floor() - 1)
+      and @floor == old @floor + old @direction.step)
 
   // Every tick brings each rider closer to getting off.
   claim every i, before in old crowd.guests {
@@ -199,7 +200,7 @@ pub fn Car.tick(edit self, edit crowd: Crowd, now: Size) {
     }
   }
 
-  claim @id == old @id and crowd.guests.size == old crowd.guests.size
+  claim @id == old @id and @refits == old @refits and crowd.guests.size == old crowd.guests.size
   claim every i, before in old crowd.guests { @served(before, crowd.guests[i], now) }
   claim all_boarded_fairly(old crowd.guests, crowd.guests, self)
   claim leaves_as_shown(old self, self, crowd.guests)

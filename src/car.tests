@@ -1,6 +1,6 @@
 import ./guest { Place, Trip }
 
-type Scene { car: Car = Car.new(0), crowd: Crowd = Crowd.new() }
+type Scene { car: Car = Car { id: 0 }, crowd: Crowd = Crowd.new() }
 
 fn Scene.call(edit self, from: Floor, to: Floor) {
   @crowd.arrive(Trip { kind: :regular, from, to })
@@ -31,7 +31,7 @@ test "stops are served in a sweep, whatever order they were given in" {
 test "a stop that's given twice is canceled, and the car parks at the next floor" {
   var scene = Scene {}
   scene.give([5])
-  _ = scene.run(ticks_per_floor + 3)
+  _ = scene.run(standard_floor_ticks + 3)
   scene.give([5])
   expect scene.run().is_empty() and scene.car.floor == 2
 }
@@ -72,7 +72,7 @@ test "a parked car opens for guests on its floor, and the first in line chooses 
 test "a latecomer gets on while the doors are open" {
   var scene = Scene {}
   scene.call(0, 2)
-  _ = scene.run(door_ticks - 1)
+  _ = scene.run(standard_door_ticks - 1)
   scene.call(0, 3)
   expect scene.run() == [2, 3]
 }
@@ -83,8 +83,8 @@ test "a car that's turned around as its doors shut takes the guest who was told 
   scene.call(3, 0)
   _ = scene.run(1)
   scene.give([5])
-  expect scene.run(2 * door_ticks + 3 * ticks_per_floor - 1) == [3]
-  expect scene.car.phase == :open(door_ticks - 1)
+  expect scene.run(2 * standard_door_ticks + 3 * standard_floor_ticks - 1) == [3]
+  expect scene.car.phase == :open(standard_door_ticks - 1)
   expect scene.crowd.guests[1].place == :waiting(:wrong_way)
 
   // The stop above is canceled, and one below is given.
@@ -123,6 +123,6 @@ test "whatever the player does, riders are carried toward their floors and get t
 
   // The longest ride stops at every floor.
   riding = scene.crowd.guests.map(each => each.place is :riding(_))
-  _ = scene.run(11 * (ticks_per_floor + door_ticks))
+  _ = scene.run(11 * (standard_floor_ticks + standard_door_ticks))
   for i, each in scene.crowd.guests { expect not riding[i] or each.place is :delivered(_) }
 }

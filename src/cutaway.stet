@@ -2,7 +2,7 @@
 // the stairs.
 import extra/tui { Color, Frame, Style }
 import ./building { CarId, Floor, capacity, car_labels, floor_labels }
-import ./car { Car, door_ticks, ticks_per_floor }
+import ./car { Car }
 import ./crowd { Crowd }
 import ./guest { Guest }
 import ./hall
@@ -166,7 +166,7 @@ fn Plan.car_edge(self, lift: Car, above: Int) -> Int {
   var eighths = start * 8
   if lift.phase is :moving(ticks) {
     end = @rows_below(lift.floor + above + lift.direction.step)
-    eighths += (end - start) * 8 * ticks / ticks_per_floor
+    eighths += (end - start) * 8 * ticks / lift.refits.ticks_per_floor()
   }
 
   @ground * 8 - eighths
@@ -190,7 +190,7 @@ fn draw_car(edit frame: Frame, plan: Plan, guests: Crowd, lift: Car, is_chosen: 
 
   var window = bold(paint.chalk, :numbered(239))
   if lift.phase is :open(ticks) {
-    slid = min(min(ticks + 1, door_ticks - ticks), capacity / 2)
+    slid = min(min(ticks + 1, lift.refits.door_ticks() - ticks), capacity / 2)
     gap = Area { left: left + car_width / 2 - slid, top, width: 2 * slid, height }
     window = solid(paint.lamp)
     fill(edit frame, gap, window)

@@ -1,3 +1,4 @@
+import ./fleets { fleet_of }
 import ./guest { Kind, Trip }
 import ./picture { expect_everyone_shown }
 import ./traffic { Arrival }
@@ -114,10 +115,10 @@ fn doorway_width(morning: Shift) -> Int {
 }
 
 test "a car's doorway is lit exactly while its doors are open" {
-  var morning = Shift.new(:sunday, [])
+  var morning = Shift.new(:sunday, [], each(fleet_of([]), fleet_of([(0, :quick_doors)])))
   expect doorway_width(morning) == 0
   morning.toggle_stop(0, 0)
-  for _ in 0..door_ticks + 5 {
+  for _ in 0..35 {
     morning.tick()
     expect (doorway_width(morning) > 0) == (morning.cars[0].phase is :open(_))
   }
@@ -134,5 +135,15 @@ test "a car shows each rider's floor and luggage, and its shaft marks their floo
   expect lines[12].starts_with(" ▲3R##B3▲")
   for floor in 1..=11 {
     expect lines[12 - floor].contains("◇    ◇") == [1, 4, 11].has(floor)
+  }
+}
+
+test "a car with a fast motor glides evenly through a floor" {
+  plan = Plan.new(Area { left: 0, top: 0, width: 80, height: 14 }, 11)
+  var morning = Shift.new(:sunday, [], fleet_of([(0, :fast_motor)]))
+  morning.toggle_stop(0, 2)
+  for eighths in 0..=16 {
+    morning.tick()
+    expect plan.car_edge(morning.cars[0], 0) == plan.ground * 8 - eighths
   }
 }

@@ -5,9 +5,10 @@
 part proofs/rules
 
 import ./building { CarId, Floor, capacity }
-import ./car { Car, door_ticks, ticks_per_floor }
+import ./car { Car }
 import ./crowd { everyone_left_knows_why, load }
 import ./guest { Guest, Reason, Trip }
+import ./refit { standard_door_ticks, standard_floor_ticks }
 
 // The rules for one tick.
 pub spec fn is_fair(before: [Guest], after: [Guest], cars: [Car], now: Size) -> Bool {
@@ -160,16 +161,16 @@ pub spec fn has_no_served_stop(car: Car, guests: [Guest]) -> Bool {
 // ahead. So a stop on its own floor makes no difference. Here `guests` are as the car found them.
 pub spec fn shuts_on_time(was: Car, car: Car, guests: [Guest]) -> Bool {
   :open(ticks) = was.phase else return car.phase is not :open(_) or car.phase == :open(0)
-  if ticks + 1 < door_ticks { return car.phase is :open(next) and next == ticks + 1 }
+  if ticks + 1 < was.refits.door_ticks() { return car.phase is :open(next) and next == ticks + 1 }
   is_held = not nobody_waits_at(guests, was.floor)
     and (every each in guests { each.place != :riding(was.id) })
     and every stop in was.stops { not was.is_bound_for(stop) }
   if is_held { car.phase == was.phase } else { car.phase is not :open(_) }
 }
 
-// A ride takes no longer than it would if the car opened at every floor on the way.
+// A ride takes no longer than it would if a car with no refits opened at every floor on the way.
 pub spec fn longest_ride(trip: Trip) -> Int {
-  (trip.to - trip.from).abs() * (door_ticks + ticks_per_floor)
+  (trip.to - trip.from).abs() * (standard_door_ticks + standard_floor_ticks)
 }
 
 // A rider's car is heading for their floor, and they get off within `longest_ride` of getting on.

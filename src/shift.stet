@@ -3,6 +3,7 @@ import ./building { CarId, Floor, car_count }
 import ./car { Car }
 import ./crowd { Crowd, tally }
 import ./guest { Guest, ticks_per_second }
+import ./refit { Fleet }
 import ./rules {
   all_boarded_fairly, can_follow, everyone_knows_why, has_no_served_stop, has_waited_by_the_clock,
   is_fair, keeps_its_stops, leaves_as_shown, nobody_waits_at, rides_on_time,
@@ -43,16 +44,17 @@ spec fn is_in_order(schedule: [Arrival]) -> Bool {
   }
 }
 
-pub fn Shift.new(day: Day, arrivals: [Arrival]) -> Shift {
+pub fn Shift.new(day: Day, arrivals: [Arrival], fleet: Fleet = Fleet.new()) -> Shift {
   proved require every arrival in arrivals { is_in_hotel(arrival.trip, day) }
   claim result.day == day and result.now == 0 and result.crowd.guests.is_empty()
   claim is_permutation(result.schedule, arrivals)
+  claim every id, car in result.cars { car.refits == fleet.cars[id] }
 
   Shift {
     day,
     schedule: arrivals.sorted_by(arrival => arrival.time),
     crowd: Crowd.new(),
-    cars: [Car.new(0), Car.new(1), Car.new(2), Car.new(3)],
+    cars: [Car.new(0, fleet), Car.new(1, fleet), Car.new(2, fleet), Car.new(3, fleet)],
   }
 }
 
@@ -105,7 +107,8 @@ pub spec fn is_fair_tick(start: Shift, end: Shift) -> Bool {
     and guests.size <= count <= end.schedule.size
     and is_fair(with_newcomers(guests, end.schedule, count), end.crowd.guests, end.cars, start.now)
     and every id, car in end.cars {
-      leaves_as_shown(start.cars[id], car, end.crowd.guests)
+      car.refits == start.cars[id].refits
+        and leaves_as_shown(start.cars[id], car, end.crowd.guests)
         and keeps_its_stops(start.cars[id], car, end.crowd.guests)
         and has_no_served_stop(car, end.crowd.guests)
     }

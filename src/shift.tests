@@ -1,6 +1,8 @@
 import ./building
 import ./crowd { Tally }
+import ./fleets { fleet_of }
 import ./guest { Place, Trip }
+import ./refit { Refit, standard_floor_ticks }
 
 fn calling(count: Size, time: Size, from: Floor, to: Floor) -> List<Arrival> {
   List.filled(count, Arrival { time, trip: Trip { kind: :regular, from, to } })
@@ -35,7 +37,7 @@ test "the shift goes on after closing until the last guest is delivered" {
 test "cars that open together share a line, and nobody gets on two" {
   var shift = Shift.new(:monday, calling(14, 0, 3, 1))
   for car in 0..car_count { shift.toggle_stop(car, 3) }
-  shift.run(3 * car.ticks_per_floor + 1)
+  shift.run(3 * standard_floor_ticks + 1)
   expect shift.cars.map(each => shift.crowd.riders(each.id).size) == [6, 6, 2, 0]
   expect shift.finish() == :survived and tally(shift.crowd.guests) == Tally { delivered: 14 }
 }
@@ -43,7 +45,7 @@ test "cars that open together share a line, and nobody gets on two" {
 test "doors that open on a guest's last tick are in time" {
   var shift = Shift.new(:monday, calling(1, 0, 1, 0))
   lateness = each(0, 1)
-  shift.run(shift.schedule[0].trip.patience() - car.ticks_per_floor - 1 + lateness)
+  shift.run(shift.schedule[0].trip.patience() - standard_floor_ticks - 1 + lateness)
   shift.toggle_stop(0, 1)
   expect shift.finish() == :survived and shift.complaints() == lateness
 }
@@ -72,7 +74,7 @@ fn arrivals_of(parties: [Party]) -> List<Arrival> {
   })
 }
 
-// Ticks, and follows each stop and each rider. Doors stay open for 1.5 s, and a floor takes 0.6 s.
+// Ticks, and follows each stop and each rider. At most, doors take 1.5 s and a floor 0.6 s.
 fn Shift.watch_tick(edit self, edit ticks_ridden: List<Int>) {
   (before, cars_before) = (@crowd.guests, @cars)
   @tick()
@@ -109,8 +111,9 @@ fn Shift.watch_tick(edit self, edit ticks_ridden: List<Int>) {
 test "whatever keys are pressed, every rider is delivered in time and every stop is served" (
   parties: [Party],
   keys: [(Key, u8)],
+  refits: [(CarId, Refit)],
 ) {
-  var shift = Shift.new(:sunday, arrivals_of(parties.first_items(12)))
+  var shift = Shift.new(:sunday, arrivals_of(parties.first_items(12)), fleet_of(refits))
   var ticks_ridden = List.filled(shift.schedule.size, 0)
   for (key, pause) in keys.first_items(30) {
     match key {
@@ -229,7 +232,7 @@ test "a latecomer who gets on doesn't cost the others the stop that's kept for t
 // Car A has been called back for two tourists, who give up this many ticks after its doors opened.
 fn called_back_late(ticks_left: Int, others: [Arrival] = []) -> Shift {
   var shift = Shift.new(:monday, tour_group() + others)
-  shift.run(599 - 4 * car.ticks_per_floor - ticks_left)
+  shift.run(599 - 4 * standard_floor_ticks - ticks_left)
   shift.open_at('3')
   shift.run(10)
   shift.press("3")
@@ -257,11 +260,27 @@ test "a call back goes when another car takes the rest of the line" {
   shift.press("3")
   shift.run(10)
   shift.toggle_stop(1, at('3'))
-  shift.run(4 * car.ticks_per_floor - 5)
+  shift.run(4 * standard_floor_ticks - 5)
   shift.press("3")
   shift.run(5)
   expect shift.cars[0].stops == [at('3')]
 
   shift.tick()
   expect shift.crowd.riders(1).size == 2 and shift.cars[0].stops.is_empty()
+}
+
+test "quick doors and a fast motor speed up their own car, and no other" {
+  (refits, on_3_ms, at_lobby_ms): (List<(CarId, Refit)>, Int, Int) = each(
+    ([(0, :quick_doors), (0, :fast_motor)], 1600, 4200),
+    ([(1, :quick_doors), (1, :fast_motor)], 2400, 6300),
+    ([(0, :quick_doors)], 2400, 5800),
+    ([(0, :fast_motor)], 1600, 4700),
+  )
+
+  var shift = Shift.new(:monday, calling(1, 0, at('3'), at('L')), fleet_of(refits))
+  shift.open_at('3')
+
+  // The car set off on tick 0.
+  expect (shift.now - 1) * 50 == on_3_ms
+  expect shift.openings() == "L" and shift.crowd.guests[0].place == :delivered(at_lobby_ms / 50)
 }

@@ -1,0 +1,37 @@
+// What can be bought for a car, and what each car has.
+import ./building { CarId, car_count }
+
+pub table Refit | title: Str    | price: Size | effect: Str {
+  quick_doors   | "Quick doors" | 1_500       | "Open for 1 s, not 1.5 s"
+  fast_motor    | "Fast motor"  | 2_500       | "0.4 s a floor, not 0.6 s"
+}
+
+// One car's refits, in the order of the table.
+pub type Refits { fitted: [Bool; 2] = [false; 2] }
+
+pub fn Refits.new() -> Refits { Refits {} }
+
+pub fn Refits.has(self, refit: Refit) -> Bool { @fitted[Int(refit)] }
+
+pub const standard_door_ticks = 30
+pub const standard_floor_ticks = 12
+
+pub fn Refits.door_ticks(self) -> Size {
+  if @has(:quick_doors) { 20 } else { standard_door_ticks }
+}
+
+pub fn Refits.ticks_per_floor(self) -> Size {
+  if @has(:fast_motor) { 8 } else { standard_floor_ticks }
+}
+
+// The refits of all four cars.
+pub type Fleet { pub readonly cars: [Refits; car_count] }
+
+pub fn Fleet.new() -> Fleet { Fleet { cars: [Refits.new(); car_count] } }
+
+// The fleet with this refit put in, or taken out if the car has it.
+pub fn Fleet.toggled(self, car: CarId, refit: Refit) -> Fleet {
+  var cars = @cars
+  cars[car].fitted[Int(refit)] = not @cars[car].has(refit)
+  Fleet { cars }
+}
