@@ -16,9 +16,6 @@ pub type CarId = Int where 0 <= it < car_count
 
 pub const car_labels: [Char; car_count] = ['A', 'S', 'D', 'F']
 
-// The spaces in a car.
-pub const capacity = 6
-
 pub table Direction | step: Int | arrow: Str {
   up                | 1         | "▲"
   down              | -1        | "▼"

@@ -7,8 +7,8 @@ import ./crowd { Crowd, everyone_left_knows_why, load }
 import ./guest { Guest }
 import ./refit { Fleet, Refits, standard_door_ticks, standard_floor_ticks }
 import ./rules {
-  all_boarded_fairly, keeps_its_stops, leaves_as_shown, load_staying, nobody_waits_at,
-  shuts_on_time,
+  all_boarded_fairly, holds_its_load, keeps_its_stops, leaves_as_shown, load_staying,
+  nobody_waits_at, shuts_on_time,
 }
 
 // `moving` and `open` count the ticks since the car left its floor or opened its doors.
@@ -130,11 +130,12 @@ fn Car.heading(self, crowd: Crowd) -> Direction {
 
 // This runs on every tick that the doors are open, so that a latecomer can still get on.
 fn Car.exchange_guests(edit self, edit crowd: Crowd, now: Size) {
-  proved require @phase is :open(_)
+  proved require @phase is :open(_) and holds_its_load(self, crowd.guests)
+  claim holds_its_load(self, crowd.guests)
   claim crowd.guests.size == old crowd.guests.size
   claim every i, before in old crowd.guests { @served(before, crowd.guests[i], now) }
   claim all_boarded_fairly(old crowd.guests, crowd.guests, self)
-  claim everyone_left_knows_why(crowd.guests, @id, @floor, @direction)
+  claim everyone_left_knows_why(crowd.guests, @id, @refits.capacity(), @floor, @direction)
 
   spec before = crowd.guests
   crowd.let_off(@id, @floor, now)
@@ -146,7 +147,7 @@ fn Car.exchange_guests(edit self, edit crowd: Crowd, now: Size) {
 
   @direction = @heading(crowd)
   if @phase == :open(0) and not @is_saving_stop(crowd) { @drop_stop(@floor) }
-  crowd.board(@id, @floor, @direction)
+  crowd.board(@id, @refits.capacity(), @floor, @direction)
 }
 
 fn Car.depart(edit self, crowd: Crowd) {
@@ -179,8 +180,9 @@ fn Car.advance(edit self, crowd: Crowd) {
 
 pub fn Car.tick(edit self, edit crowd: Crowd, now: Size) {
   proved require @is_carrying_everyone_onward(crowd.guests)
-  proved require @is_within(roof_suite)
+  proved require @is_within(roof_suite) and holds_its_load(self, crowd.guests)
   claim never panics
+  claim holds_its_load(self, crowd.guests)
   claim @is_carrying_everyone_onward(crowd.guests)
   claim every top: Floor {
     if (old self).is_within(top) and old crowd.guests.all(each => each.trip.to <= top) {
@@ -208,7 +210,7 @@ pub fn Car.tick(edit self, edit crowd: Crowd, now: Size) {
   claim shuts_on_time(old self, self, old crowd.guests)
   claim if @phase is not :open(_) { crowd.guests == old crowd.guests }
   claim if @phase is :open(_) {
-    everyone_left_knows_why(crowd.guests, @id, @floor, @direction)
+    everyone_left_knows_why(crowd.guests, @id, @refits.capacity(), @floor, @direction)
   }
 
   // The stop may have been given since the last tick, and the doors may be about to shut.

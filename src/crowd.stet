@@ -2,12 +2,10 @@
 //
 // There's one list, in arrival order, and nobody is ever taken out of it. A floor's line and a
 // car's load are views of that list, so a guest can't be in two places, or in none.
-import ./building { CarId, Direction, Floor, capacity, car_count }
+import ./building { CarId, Direction, Floor, car_count }
 import ./guest { Guest, Place, Trip }
 
 pub type Crowd { pub readonly guests: List<Guest> = [] }
-  // No car is overfilled.
-  claim every car in 0..car_count { load(@guests, car) <= capacity }
   // Nobody takes the stairs while they have patience left.
   claim every each in @guests {
     if each.place is :took_stairs(_, _) { each.waited >= each.trip.patience() }
@@ -51,7 +49,7 @@ pub fn Crowd.riders(self, car: CarId) -> List<Guest> {
   @guests.filter(each => each.place == :riding(car))
 }
 
-pub fn Crowd.room_in(self, car: CarId) -> Int {
+pub fn Crowd.room_in(self, car: CarId, capacity: Size) -> Int {
   claim result == capacity - load(@guests, car)
 
   capacity - @guests.sum(each => if each.place == :riding(car) { each.trip.kind.space } else { 0 })
@@ -79,6 +77,7 @@ spec fn had_fair_turn(
   floor: Floor,
   direction: Direction,
   car: CarId,
+  capacity: Size,
 ) -> Bool {
   room = capacity - load(before, car) - (load(after[..i], car) - load(before[..i], car))
   after[i] == Guest { ..before[i], place: fair_place(before[i], floor, direction, car, room) }
@@ -88,6 +87,7 @@ spec fn had_fair_turn(
 pub spec fn everyone_left_knows_why(
   guests: [Guest],
   car: CarId,
+  capacity: Size,
   floor: Floor,
   direction: Direction,
 ) -> Bool {
@@ -103,15 +103,17 @@ pub spec fn everyone_left_knows_why(
 }
 
 // Offers a car whose doors are open to each guest on its floor, in arrival order.
-pub fn Crowd.board(edit self, car: CarId, floor: Floor, direction: Direction) {
+pub fn Crowd.board(edit self, car: CarId, capacity: Size, floor: Floor, direction: Direction) {
+  proved require load(@guests, car) <= capacity
+  claim load(@guests, car) <= capacity
   claim @guests.size == old @guests.size
   claim every i in 0..@guests.size {
-    had_fair_turn(old @guests, @guests, i, floor, direction, car)
+    had_fair_turn(old @guests, @guests, i, floor, direction, car, capacity)
   }
 
-  claim everyone_left_knows_why(@guests, car, floor, direction)
+  claim everyone_left_knows_why(@guests, car, capacity, floor, direction)
 
-  var room = @room_in(car), after = List<Guest>()
+  var room = @room_in(car, capacity), after = List<Guest>()
   for at, next in @guests {
     invariant after.size == at
     invariant room >= 0
@@ -121,7 +123,10 @@ pub fn Crowd.board(edit self, car: CarId, floor: Floor, direction: Direction) {
     }
 
     // Everyone ahead in the list has had a fair turn.
-    invariant every i in 0..at { had_fair_turn(@guests, after, i, floor, direction, car) }
+    invariant every i in 0..at {
+      had_fair_turn(@guests, after, i, floor, direction, car, capacity)
+    }
+
     invariant every left in after {
       if left.is_waiting_at(floor) and left.trip.direction() == direction {
         left.trip.kind.space > room

@@ -30,39 +30,39 @@ fn places(crowd: Crowd) -> List<Place> { crowd.guests.map(each => each.place) }
 
 test "the first six get on, and the seventh shows that there's no room" {
   var crowd = crowd_of(List.filled(7, going(:regular, 3, 1)))
-  crowd.board(2, 3, :down)
+  crowd.board(2, 6, 3, :down)
   expect places(crowd) == List.filled(6, Place.riding(2)) + [:waiting(:no_room)]
 }
 
 test "a guest who's going the other way says so, and other floors aren't touched" {
   var crowd = crowd_of([going(:regular, 3, 5), going(:regular, 3, 0), going(:regular, 2, 0)])
-  crowd.board(0, 3, :down)
+  crowd.board(0, 6, 3, :down)
   expect places(crowd) == [:waiting(:wrong_way), :riding(0), :waiting(none)]
 }
 
 test "a cart that doesn't fit is passed over, and is first onto the next car" {
   (single, cart) = (going(:regular, 3, 0), going(:cart, 3, 0))
   var crowd = crowd_of([cart, single, cart, single, single, single])
-  crowd.board(0, 3, :down)
+  crowd.board(0, 6, 3, :down)
   expect places(crowd)
     == [:riding(0), :riding(0), :waiting(:no_room), :riding(0), :riding(0), :waiting(:no_room)]
 
-  crowd.board(1, 3, :down)
+  crowd.board(1, 6, 3, :down)
   expect crowd.riders(1).map(each => each.trip) == [cart, single]
 }
 
 test "riders get off at their own floor, which makes room" {
   var crowd = crowd_of([going(:cart, 3, 1), going(:cart, 3, 0), going(:cart, 1, 0)])
-  crowd.board(0, 3, :down)
+  crowd.board(0, 6, 3, :down)
   crowd.let_off(1, 1, 8)
   crowd.let_off(0, 1, 9)
-  crowd.board(0, 1, :down)
+  crowd.board(0, 6, 1, :down)
   expect places(crowd) == [:delivered(9), :riding(0), :riding(0)]
 }
 
 test "a rider loses no patience" {
   var crowd = crowd_of([going(:executive, 3, 0)])
-  crowd.board(0, 3, :down)
+  crowd.board(0, 6, 3, :down)
   for now in 0..2000 { crowd.pass_tick(now) }
   expect crowd.guests[0].waited == 0 and places(crowd) == [:riding(0)]
 }
@@ -70,8 +70,8 @@ test "a rider loses no patience" {
 test "a guest leaves with the last mark that they showed" {
   trip = going(:regular, 3, 0)
   var crowd = crowd_of(List.filled(7, trip))
-  crowd.board(0, 3, :down)
-  crowd.board(1, 3, :up)
+  crowd.board(0, 6, 3, :down)
+  crowd.board(1, 6, 3, :up)
   for now in 1..=trip.patience() { crowd.pass_tick(now) }
   expect crowd.guests[6].place == :took_stairs(trip.patience(), :wrong_way)
 }

@@ -1,7 +1,7 @@
 // The picture of the hotel: from left to right, the four shafts, the floors' keys, the halls and
 // the stairs.
 import extra/tui { Color, Frame, Style }
-import ./building { CarId, Floor, capacity, car_labels, floor_labels }
+import ./building { CarId, Floor, car_labels, floor_labels }
 import ./car { Car }
 import ./crowd { Crowd }
 import ./guest { Guest }
@@ -10,19 +10,20 @@ import ./paint { Area, bold, fill, ink, solid }
 import ./shift { Shift }
 import ./week { closing_time }
 
-const car_width = capacity + 2
-const shafts_width = 4 * (car_width + 1)
 const label_width = 3
 const stairs_width = 4
 const max_width = 116
 const max_floor_rows = 4
 
+// A column for each space, and one for the arrow on either side.
+fn car_width(lift: Car) -> Size { lift.refits.capacity() + 2 }
+
 // Where the hotel stands. `ground` is the row below the lobby, and `rows` is all of the floors'.
-type Plan { left: Int, width: Size, ground: Int, floors: Size, rows: Size }
+type Plan { left: Int, width: Size, ground: Int, floors: Size, rows: Size, car_widths: List<Size> }
 
 // The roof and the ground take a row each.
-fn Plan.new(area: Area, top_floor: Floor) -> Plan {
-  (width, floors) = (min(area.width, max_width), top_floor + 1)
+fn Plan.new(area: Area, morning: Shift) -> Plan {
+  (width, floors) = (min(area.width, max_width), morning.day.top_floor + 1)
   rows = min(area.height - 2, floors * max_floor_rows)
   Plan {
     left: area.left + (area.width - width) / 2,
@@ -30,6 +31,7 @@ fn Plan.new(area: Area, top_floor: Floor) -> Plan {
     ground: area.bottom_row(),
     floors,
     rows,
+    car_widths: morning.cars.map(lift => car_width(lift)),
   }
 }
 
@@ -44,17 +46,20 @@ fn Plan.height(self, floor: Floor) -> Size { @rows_below(floor + 1) - @rows_belo
 
 fn Plan.middle_row(self, floor: Floor) -> Int { @hall_area(floor).middle_row() }
 
-fn Plan.shaft_left(self, id: CarId) -> Int { @left + 1 + id * (car_width + 1) }
+// Each shaft has a wall on its left.
+fn Plan.shaft_left(self, id: CarId) -> Int { @left + 1 + id + @car_widths[..id].sum() }
+
+fn Plan.shafts_right(self) -> Int { @left + @car_widths.size + @car_widths.sum() }
 
 fn Plan.stairs_left(self) -> Int { @left + @width - 1 - stairs_width }
 
 fn Plan.hall_area(self, floor: Floor) -> Area {
-  left = @left + shafts_width + label_width + 1
+  left = @shafts_right() + label_width + 1
   Area { left, top: @top_row(floor), width: @stairs_left() - left, height: @height(floor) }
 }
 
 pub fn draw(edit frame: Frame, area: Area, morning: Shift, chosen: CarId) {
-  plan = Plan.new(area, morning.day.top_floor)
+  plan = Plan.new(area, morning)
   draw_sky(edit frame, area, morning.now)
   draw_shell(edit frame, plan, morning.day.top_floor)
   for floor in 0..=morning.day.top_floor { draw_floor(edit frame, plan, morning, floor) }
@@ -100,7 +105,7 @@ fn draw_floor(edit frame: Frame, plan: Plan, morning: Shift, floor: Floor) {
   hall.draw(edit frame, area, wallpaper(floor), morning, floor)
 
   key = " {floor_labels[floor]} "
-  frame.put(plan.left + shafts_width, area.middle_row(), key, bold(paint.lamp, paint.brick))
+  frame.put(plan.shafts_right(), area.middle_row(), key, bold(paint.lamp, paint.brick))
   for row in area.top..=area.bottom_row() {
     steps = if (plan.ground - row) % 2 == 0 { "▔▀▄▁" } else { "▁▄▀▔" }
     frame.put(plan.stairs_left(), row, steps, ink(:numbered(238)))
@@ -129,30 +134,42 @@ fn shaft_color(is_chosen: Bool) -> Color {
   if is_chosen { :numbered(23) } else { paint.night }
 }
 
+fn centered(text: Str, width: Size) -> Text {
+  (" ".repeat((width - text.char_count()) / 2) + text).pad_end(width)
+}
+
+fn between(mark: Str, text: Str, width: Size) -> Text { "{mark}{centered(text, width - 2)}{mark}" }
+
 // Draws a car's shaft, with its stops, and with its key at both ends.
 fn draw_shaft(edit frame: Frame, plan: Plan, morning: Shift, lift: Car, is_chosen: Bool) {
   (left, top) = (plan.shaft_left(lift.id), plan.top_row(morning.day.top_floor))
   background = shaft_color(is_chosen)
-  shaft = Area { left, top, width: car_width, height: plan.ground - top }
+  spaces = lift.refits.capacity()
+  shaft = Area { left, top, width: car_width(lift), height: plan.ground - top }
   fill(edit frame, shaft, ink(paint.faint, background))
 
   for floor in 0..=morning.day.top_floor {
     row = plan.middle_row(floor)
     if lift.stops.has(floor) {
-      frame.put(left + 1, row, "◆ {floor_labels[floor]}  ◆", bold(paint.gold, background))
+      frame.put(
+        left + 1,
+        row,
+        between("◆", "{floor_labels[floor]}", spaces),
+        bold(paint.gold, background),
+      )
     } else if lift.has_rider_for(morning.crowd, floor) {
-      frame.put(left + 1, row, "◇    ◇", ink(paint.chalk, background))
+      frame.put(left + 1, row, between("◇", "", spaces), ink(paint.chalk, background))
     } else {
-      frame.put(left + 1, row, "·    ·", ink(paint.faint, background))
+      frame.put(left + 1, row, between("·", "", spaces), ink(paint.faint, background))
     }
   }
 
   label = car_labels[lift.id]
   for row in [top - 1, plan.ground] {
     if is_chosen {
-      frame.put(left, row, " [ {label}  ] ", solid(paint.aqua))
+      frame.put(left, row, centered("[ {label}  ]", shaft.width), solid(paint.aqua))
     } else {
-      frame.put(left + 3, row, "{label}", bold(paint.chalk, paint.brick))
+      frame.put(left + spaces / 2, row, "{label}", bold(paint.chalk, paint.brick))
     }
   }
 }
@@ -175,39 +192,40 @@ fn Plan.car_edge(self, lift: Car, above: Int) -> Int {
 fn draw_car(edit frame: Frame, plan: Plan, guests: Crowd, lift: Car, is_chosen: Bool) {
   (upper, lower) = (plan.car_edge(lift, 1), plan.car_edge(lift, 0))
   (left, top, height) = (plan.shaft_left(lift.id), upper / 8, lower / 8 - upper / 8)
+  (width, spaces) = (car_width(lift), lift.refits.capacity())
   body = solid(car_color(is_chosen))
-  fill(edit frame, Area { left, top, width: car_width, height }, body)
+  fill(edit frame, Area { left, top, width, height }, body)
 
   edge = ink(car_color(is_chosen), shaft_color(is_chosen))
   if upper % 8 > 0 {
-    frame.put(left, top, lower_blocks[upper % 8].repeat(car_width), edge)
+    frame.put(left, top, lower_blocks[upper % 8].repeat(width), edge)
   }
 
   if lower % 8 > 0 {
-    blocks = lower_blocks[lower % 8].repeat(car_width)
+    blocks = lower_blocks[lower % 8].repeat(width)
     frame.put(left, top + height, blocks, Style { ..edge, reverse: true })
   }
 
   var window = bold(paint.chalk, :numbered(239))
   if lift.phase is :open(ticks) {
-    slid = min(min(ticks + 1, lift.refits.door_ticks() - ticks), capacity / 2)
-    gap = Area { left: left + car_width / 2 - slid, top, width: 2 * slid, height }
+    slid = min(min(ticks + 1, lift.refits.door_ticks() - ticks), spaces / 2)
+    gap = Area { left: left + width / 2 - slid, top, width: 2 * slid, height }
     window = solid(paint.lamp)
     fill(edit frame, gap, window)
   }
 
   row = (upper + lower - 1) / 16
   arrow = if lift.phase is :parked { " " } else { lift.direction.arrow }
-  frame.put(left, row, "{arrow}{" ".repeat(capacity)}{arrow}", body)
-  frame.put(left + 1, row, riders_text(guests, lift.id), window)
+  frame.put(left, row, between(arrow, "", width), body)
+  frame.put(left + 1, row, riders_text(guests, lift), window)
 }
 
 // One character for each space in the car: a rider's floor, a piece of luggage, or a dot.
-fn riders_text(guests: Crowd, id: CarId) -> Text {
+fn riders_text(guests: Crowd, lift: Car) -> Text {
   var text = ""
-  for rider in guests.riders(id) {
+  for rider in guests.riders(lift.id) {
     text.add("{floor_labels[rider.trip.to]}".pad_end(rider.trip.kind.space, '#'))
   }
 
-  text + "·".repeat(guests.room_in(id))
+  text + "·".repeat(guests.room_in(lift.id, lift.refits.capacity()))
 }

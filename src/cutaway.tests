@@ -1,12 +1,13 @@
 import ./fleets { fleet_of }
 import ./guest { Kind, Trip }
 import ./picture { expect_everyone_shown }
+import ./refit { Refit }
 import ./traffic { Arrival }
 import ./week { Day }
 
 test "a taller hotel never looks shorter, and every floor has a row" {
   area = Area { left: 0, top: 1, width: 80, height: each(15..60) }
-  plans = Day.all.map(day => Plan.new(area, day.top_floor))
+  plans = Day.all.map(day => Plan.new(area, Shift.new(day, [])))
   expect plans.map(plan => plan.rows).is_sorted()
   for plan in plans {
     expect plan.top_row(plan.floors - 1) == plan.ground - plan.rows > area.top
@@ -17,7 +18,7 @@ test "a taller hotel never looks shorter, and every floor has a row" {
 test "a car glides to the roof and back, half a row at most in a tick, and stops level" {
   (day, height) = (each(Day.monday, :sunday), each(15, 21, 32, 60))
   area = Area { left: 0, top: 0, width: 80, height }
-  plan = Plan.new(area, day.top_floor)
+  plan = Plan.new(area, Shift.new(day, []))
   var morning = Shift.new(day, []), frame = Frame.new((80, height))
   for floor in [day.top_floor, 0] {
     morning.toggle_stop(0, floor)
@@ -82,12 +83,14 @@ test "any line is drawn in the best form that fits, with everyone shown or count
   parties: [Party],
   columns: Columns,
   called_at: u8,
+  refits: [(CarId, Refit)],
 ) {
-  var morning = Shift.new(:sunday, parties.first_items(12).flat_map(party => {
+  arrivals = parties.first_items(12).flat_map(party => {
     trip = Trip { kind: party.kind, from: 4, to: party.to }
     List.filled(party.size, Arrival { time: Int(party.time), trip })
-  }))
+  })
 
+  var morning = Shift.new(:sunday, arrivals, fleet_of(refits))
   for now in 0..500 {
     if now == called_at { morning.toggle_stop(0, 4) }
     morning.tick()
@@ -139,11 +142,41 @@ test "a car shows each rider's floor and luggage, and its shaft marks their floo
 }
 
 test "a car with a fast motor glides evenly through a floor" {
-  plan = Plan.new(Area { left: 0, top: 0, width: 80, height: 14 }, 11)
   var morning = Shift.new(:sunday, [], fleet_of([(0, :fast_motor)]))
+  plan = Plan.new(Area { left: 0, top: 0, width: 80, height: 14 }, morning)
   morning.toggle_stop(0, 2)
   for eighths in 0..=16 {
     morning.tick()
     expect plan.car_edge(morning.cars[0], 0) == plan.ground * 8 - eighths
+  }
+}
+
+// Three carts and three regular guests wait on 3, and car A has just opened there.
+fn big_cabin_on_3() -> Shift {
+  kinds = List.filled(3, Kind.cart) + List.filled(3, Kind.regular)
+  arrivals = kinds.map(kind => Arrival { time: 0, trip: Trip { kind, from: 4, to: 0 } })
+  var morning = Shift.new(:sunday, arrivals, fleet_of([(0, :big_cabin)]))
+  morning.toggle_stop(0, 4)
+  while morning.cars[0].phase is not :open(_) { morning.tick() }
+  morning
+}
+
+test "a big cabin takes eight spaces' worth, in arrival order, and shows them all" {
+  morning = big_cabin_on_3()
+  expect morning.crowd.guests.map(each => each.place)
+    == [:riding(0), :riding(0), :waiting(:no_room), :riding(0), :riding(0), :waiting(:no_room)]
+
+  frame = drawn(morning, (80, 15))
+  expect frame.text().contains("▼L##L##LL▼") and frame.text().contains("###L▼× L▼× no room")
+  expect_everyone_shown(frame, morning)
+}
+
+test "lines of every length fit beside four big cabins in the smallest window" {
+  fleet = fleet_of([(0, :big_cabin), (1, :big_cabin), (2, :big_cabin), (3, :big_cabin)])
+  var morning = Shift.new(:sunday, line_from(8, 40, :sunday), fleet)
+  morning.toggle_stop(3, 8)
+  for _ in 0..60 {
+    for _ in 0..3 { morning.tick() }
+    expect_everyone_shown(drawn(morning, (80, 15)), morning)
   }
 }

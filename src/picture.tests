@@ -139,18 +139,23 @@ fn expect_line(rows: [List<Cell>], band: Band, line: [Guest]) {
   expect beyond.is_empty() or (count == 0 and text_of(beyond).to_int() is not none)
 }
 
-fn expect_car(rows: [List<Cell>], bands: [Band], lift: Car, riders: [Guest]) {
-  left = bands[0].key_column - 35 + 9 * lift.id
+fn spaces_in(lift: Car) -> Int {
+  if lift.refits.has(:big_cabin) { 8 } else { 6 }
+}
+
+// `left` is the column of the car's first space.
+fn expect_car(rows: [List<Cell>], bands: [Band], left: Int, lift: Car, riders: [Guest]) {
+  spaces = spaces_in(lift)
   inside = riders
     .map(each => "{label(each.trip.to)}{if each.trip.kind is :cart { "##" } else { "" }}")
     .join("")
-  shaft = rows.map(row => text_of(row[left..left + 6]))
-  expect shaft.count(text => text == inside + "·".repeat(6 - inside.size)) == 1
+  shaft = rows.map(row => text_of(row[left..left + spaces]))
+  expect shaft.count(text => text == inside + "·".repeat(spaces - inside.size)) == 1
 
   // A moving car is somewhere between two floors.
   next = lift.floor + if lift.phase is :moving(_) { lift.direction.step } else { 0 }
   (top, bottom) = (bands[max(lift.floor, next)].top, bands[min(lift.floor, next)].bottom)
-  expect shaft[top..=bottom].has(inside + "·".repeat(6 - inside.size))
+  expect shaft[top..=bottom].has(inside + "·".repeat(spaces - inside.size))
 }
 
 // Everyone who is waiting is shown or counted on their own floor, and every rider in their car.
@@ -165,6 +170,7 @@ pub fn expect_everyone_shown(frame: Frame, morning: Shift) {
   }
 
   for lift in morning.cars {
-    expect_car(rows, bands, lift, guests.filter(each => each.place == :riding(lift.id)))
+    left = bands[0].key_column + 1 - morning.cars[lift.id..].sum(each => spaces_in(each) + 3)
+    expect_car(rows, bands, left, lift, guests.filter(each => each.place == :riding(lift.id)))
   }
 }

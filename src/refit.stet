@@ -4,10 +4,11 @@ import ./building { CarId, car_count }
 pub table Refit | title: Str    | price: Size | effect: Str {
   quick_doors   | "Quick doors" | 1_500       | "Open for 1 s, not 1.5 s"
   fast_motor    | "Fast motor"  | 2_500       | "0.4 s a floor, not 0.6 s"
+  big_cabin     | "Big cabin"   | 2_500       | "Eight spaces, not six"
 }
 
 // One car's refits, in the order of the table.
-pub type Refits { fitted: [Bool; 2] = [false; 2] }
+pub type Refits { fitted: [Bool; 3] = [false; 3] }
 
 pub fn Refits.new() -> Refits { Refits {} }
 
@@ -22,6 +23,11 @@ pub fn Refits.door_ticks(self) -> Size {
 
 pub fn Refits.ticks_per_floor(self) -> Size {
   if @has(:fast_motor) { 8 } else { standard_floor_ticks }
+}
+
+// The spaces in the car.
+pub fn Refits.capacity(self) -> Size {
+  if @has(:big_cabin) { 8 } else { 6 }
 }
 
 // The refits of all four cars.

@@ -4,7 +4,7 @@
 // `before` and `after` are the guests at the two ends of one tick, and `cars` are as it left them.
 part proofs/rules
 
-import ./building { CarId, Floor, capacity }
+import ./building { CarId, Floor }
 import ./car { Car }
 import ./crowd { everyone_left_knows_why, load }
 import ./guest { Guest, Reason, Trip }
@@ -45,6 +45,10 @@ pub spec fn has_waited_by_the_clock(each: Guest, came: Int, now: Int) -> Bool {
   }
 }
 
+pub spec fn holds_its_load(car: Car, guests: [Guest]) -> Bool {
+  load(guests, car.id) <= car.refits.capacity()
+}
+
 // The spaces taken by those of a car's riders who aren't getting off here.
 pub spec fn load_staying(guests: [Guest], car: Car) -> Int {
   guests.sum(each => if each.place == :riding(car.id) and each.trip.to != car.floor {
@@ -58,7 +62,7 @@ pub spec fn load_staying(guests: [Guest], car: Car) -> Int {
 // earlier and got on, and nobody who arrived later.
 pub spec fn room_at_turn(before: [Guest], after: [Guest], i: Int, car: Car) -> Int {
   if not 0 <= i <= min(before.size, after.size) { return 0 }
-  capacity - load(after[..i], car.id) - load_staying(before[i..], car)
+  car.refits.capacity() - load(after[..i], car.id) - load_staying(before[i..], car)
 }
 
 // Guest `i` got on this car exactly if it was open for them, going their way and had room at their
@@ -108,7 +112,7 @@ pub proof fn nobody_jumps_the_line(
 // Why this trip can't be made in an open car, or none if it can.
 spec fn true_reason(trip: Trip, car: Car, guests: [Guest]) -> Reason? {
   if (car.direction is :up) != (trip.to > trip.from) { return :wrong_way }
-  if trip.kind.space > capacity - load(guests, car.id) { :no_room } else { none }
+  if trip.kind.space > car.refits.capacity() - load(guests, car.id) { :no_room } else { none }
 }
 
 // No car that's open for a guest in line could take them, and they show the last one's reason.

@@ -6,7 +6,7 @@ import ./guest { Guest, ticks_per_second }
 import ./refit { Fleet }
 import ./rules {
   all_boarded_fairly, can_follow, everyone_knows_why, has_no_served_stop, has_waited_by_the_clock,
-  is_fair, keeps_its_stops, leaves_as_shown, nobody_waits_at, rides_on_time,
+  holds_its_load, is_fair, keeps_its_stops, leaves_as_shown, nobody_waits_at, rides_on_time,
 }
 import ./traffic { Arrival, is_in_hotel }
 import ./week { Day, closing_time }
@@ -31,6 +31,8 @@ pub type Shift {
   claim every id in 0..car_count { @cars[id].id == id }
   // No car leaves its shaft.
   claim every car in @cars { car.is_within(@day.top_floor) }
+  // No car is overfilled.
+  claim every car in @cars { holds_its_load(car, @crowd.guests) }
   // Nobody is early or late to the stairs.
   claim every i, each in @crowd.guests { has_waited_by_the_clock(each, @schedule[i].time, @now) }
   // Anyone who is standing by open doors has a true reason.
@@ -188,7 +190,9 @@ fn run_cars(edit cars: [Car], edit crowd: Crowd, now: Size, top: ProofOnly<Floor
   proved require every car in cars { car.is_carrying_everyone_onward(crowd.guests) }
   proved require every car in cars { car.is_within(top) }
   proved require every each in crowd.guests { each.trip.to <= top }
+  proved require every car in cars { holds_its_load(car, crowd.guests) }
   claim never panics
+  claim every car in cars { holds_its_load(car, crowd.guests) }
   claim every id, car in cars { car.id == id }
   claim crowd.guests.size == old crowd.guests.size
   claim every i, before in old crowd.guests { rode_on(before, crowd.guests[i], old cars, cars) }
@@ -205,6 +209,7 @@ fn run_cars(edit cars: [Car], edit crowd: Crowd, now: Size, top: ProofOnly<Floor
   spec start = crowd.guests
   for id in 0..cars.size {
     invariant crowd.guests.size == start.size
+    invariant every car in cars { holds_its_load(car, crowd.guests) }
     invariant every i, before in start {
       if crowd.guests[i].place is :riding(done) and done < id {
         rode_on(before, crowd.guests[i], old cars, cars)

@@ -92,6 +92,11 @@ fn Shift.watch_tick(edit self, edit ticks_ridden: List<Int>) {
     }
   }
 
+  for lift in @cars {
+    load = @crowd.riders(lift.id).sum(rider => rider.trip.kind.space)
+    expect load <= if lift.refits.has(:big_cabin) { 8 } else { 6 }
+  }
+
   for i, each in @crowd.guests {
     was = before.get(i)?.place else Place.waiting(none)
     if was is :riding(id) {
@@ -283,4 +288,12 @@ test "quick doors and a fast motor speed up their own car, and no other" {
   // The car set off on tick 0.
   expect (shift.now - 1) * 50 == on_3_ms
   expect shift.openings() == "L" and shift.crowd.guests[0].place == :delivered(at_lobby_ms / 50)
+}
+
+test "cars that open together each fill to their own size" {
+  var shift = Shift.new(:monday, calling(30, 0, 3, 1), fleet_of([(1, :big_cabin), (2, :big_cabin)]))
+  for car in 0..car_count { shift.toggle_stop(car, 3) }
+  shift.run(3 * standard_floor_ticks + 1)
+  expect shift.cars.map(each => shift.crowd.riders(each.id).size) == [6, 8, 8, 6]
+  expect shift.crowd.line_at(3).map(each => each.place) == List.filled(2, Place.waiting(:no_room))
 }

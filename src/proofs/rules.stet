@@ -57,7 +57,13 @@ pub proof fn knows_why_after_turn(found: [Guest], after: [Guest], cars: [Car], i
   require every other, car in cars { car.id == other }
   require every i in 0..found.size { cars[id].served(found[i], after[i], now) }
   require cars[id].phase is not :open(_)
-    or everyone_left_knows_why(after, cars[id].id, cars[id].floor, cars[id].direction)
+    or everyone_left_knows_why(
+      after,
+      cars[id].id,
+      cars[id].refits.capacity(),
+      cars[id].floor,
+      cars[id].direction,
+    )
   require everyone_knows_why(found, cars[..id])
   claim everyone_knows_why(after, cars[..id + 1])
 
