@@ -8,7 +8,7 @@ import ./guest { Guest }
 import ./refit { Fleet, Refits, standard_door_ticks, standard_floor_ticks }
 import ./rules {
   all_boarded_fairly, holds_its_load, keeps_its_stops, leaves_as_shown, load_staying,
-  nobody_waits_at, shuts_on_time,
+  nobody_waits_at, sets_off_at_once, shuts_on_time,
 }
 
 // `moving` and `open` count the ticks since the car left its floor or opened its doors.
@@ -207,6 +207,7 @@ pub fn Car.tick(edit self, edit crowd: Crowd, now: Size) {
   claim all_boarded_fairly(old crowd.guests, crowd.guests, self)
   claim leaves_as_shown(old self, self, crowd.guests)
   claim keeps_its_stops(old self, self, crowd.guests)
+  claim sets_off_at_once(old self, self)
   claim shuts_on_time(old self, self, old crowd.guests)
   claim if @phase is not :open(_) { crowd.guests == old crowd.guests }
   claim if @phase is :open(_) {

@@ -5,10 +5,11 @@ pub table Refit | title: Str    | price: Size | effect: Str {
   quick_doors   | "Quick doors" | 1_500       | "Open for 1 s, not 1.5 s"
   fast_motor    | "Fast motor"  | 2_500       | "0.4 s a floor, not 0.6 s"
   big_cabin     | "Big cabin"   | 2_500       | "Eight spaces, not six"
+  attendant     | "Attendant"   | 6_000       | "Finds its own work"
 }
 
 // One car's refits, in the order of the table.
-pub type Refits { fitted: [Bool; 3] = [false; 3] }
+pub type Refits { fitted: [Bool; 4] = [false; 4] }
 
 pub fn Refits.new() -> Refits { Refits {} }
 
@@ -32,12 +33,29 @@ pub fn Refits.capacity(self) -> Size {
 
 // The refits of all four cars.
 pub type Fleet { pub readonly cars: [Refits; car_count] }
+  claim @cars.count(car => car.has(:attendant)) <= 1
 
 pub fn Fleet.new() -> Fleet { Fleet { cars: [Refits.new(); car_count] } }
 
-// The fleet with this refit put in, or taken out if the car has it.
+// The fleet with this refit put in, or taken out if the car has it. There's only one attendant,
+// who leaves any other car.
 pub fn Fleet.toggled(self, car: CarId, refit: Refit) -> Fleet {
+  claim every id, was in @cars {
+    every other: Refit {
+      result.cars[id].has(other)
+        == if id == car and other == refit {
+          not was.has(other)
+        } else {
+          was.has(other) and not (other is :attendant and refit is :attendant)
+        }
+    }
+  }
+
   var cars = @cars
+  if refit is :attendant {
+    for edit each in cars { each.fitted[Int(refit)] = false }
+  }
+
   cars[car].fitted[Int(refit)] = not @cars[car].has(refit)
   Fleet { cars }
 }

@@ -146,8 +146,45 @@ pub spec fn nobody_waits_at(guests: [Guest], floor: Floor) -> Bool {
   every each in guests { each.place is not :waiting(_) or each.trip.from != floor }
 }
 
-// A tick adds no stop, and takes one away only as the doors open there. Doors that were already
-// open serve a stop only once nobody is left in line.
+// Whether a guest is in line on a floor where no car has a stop.
+spec fn needs_a_car(each: Guest, cars: [Car]) -> Bool {
+  each.place is :waiting(_) and every car in cars { not car.stops.has(each.trip.from) }
+}
+
+// The car is parked with no stops and nobody in line on its floor, and someone needs a car.
+pub spec fn has_work_to_find(car: Car, cars: [Car], guests: [Guest]) -> Bool {
+  car.phase is :parked
+    and car.stops.is_empty()
+    and nobody_waits_at(guests, car.floor)
+    and any each in guests { needs_a_car(each, cars) }
+}
+
+spec fn time_left(each: Guest) -> Int { each.trip.patience() - each.waited }
+
+// Of those who need a car, the one with the least time left is on this floor, and any who tie with
+// them are no lower.
+pub spec fn is_most_urgent(floor: Floor, cars: [Car], guests: [Guest]) -> Bool {
+  any urgent in guests {
+    needs_a_car(urgent, cars) and urgent.trip.from == floor and every other in guests {
+      if needs_a_car(other, cars) {
+        time_left(urgent) < time_left(other)
+          or (time_left(urgent) == time_left(other) and floor <= other.trip.from)
+      }
+    }
+  }
+}
+
+// A parked car sets off as soon as it has somewhere else to go.
+pub spec fn sets_off_at_once(was: Car, car: Car) -> Bool {
+  if was.phase is :parked and not was.stops.is_empty() and not was.stops.has(was.floor) {
+    car.phase == :moving(0) and car.stops == was.stops
+  } else {
+    true
+  }
+}
+
+// A car's turn adds no stop, and takes one away only as the doors open there. Doors that were
+// already open serve a stop only once nobody is left in line.
 pub spec fn keeps_its_stops(was: Car, car: Car, guests: [Guest]) -> Bool {
   (every stop in car.stops { was.stops.has(stop) }) and every stop in was.stops {
     car.stops.has(stop)

@@ -1,4 +1,5 @@
 // One morning's work: the guests, the four cars and the clock.
+import ./attendant
 import ./building { CarId, Floor, car_count }
 import ./car { Car }
 import ./crowd { Crowd, tally }
@@ -6,7 +7,8 @@ import ./guest { Guest, ticks_per_second }
 import ./refit { Fleet }
 import ./rules {
   all_boarded_fairly, can_follow, everyone_knows_why, has_no_served_stop, has_waited_by_the_clock,
-  holds_its_load, is_fair, keeps_its_stops, leaves_as_shown, nobody_waits_at, rides_on_time,
+  has_work_to_find, holds_its_load, is_fair, is_most_urgent, sets_off_at_once, keeps_its_stops,
+  leaves_as_shown, nobody_waits_at, rides_on_time,
 }
 import ./traffic { Arrival, is_in_hotel }
 import ./week { Day, closing_time }
@@ -29,6 +31,7 @@ pub type Shift {
   // Nobody waits on a floor that hasn't been built, or wants to go to one.
   claim every due in @schedule { is_in_hotel(due.trip, @day) }
   claim every id in 0..car_count { @cars[id].id == id }
+  claim @cars.count(car => car.refits.has(:attendant)) <= 1
   // No car leaves its shaft.
   claim every car in @cars { car.is_within(@day.top_floor) }
   // No car is overfilled.
@@ -100,6 +103,18 @@ spec fn with_newcomers(guests: [Guest], schedule: [Arrival], count: Int) -> [Gue
   guests + schedule[guests.size..count].map(due => Guest { trip: due.trip })
 }
 
+// If the attendant's car has work to find, it sets off with that one stop. No other tick adds a
+// stop to any car.
+spec fn has_the_right_stops(start: Shift, was: Car, car: Car, guests: [Guest]) -> Bool {
+  if was.refits.has(:attendant) and has_work_to_find(was, start.cars, start.crowd.guests) {
+    car.phase == :moving(0)
+      and car.stops.size == 1
+      and is_most_urgent(car.stops[0], start.cars, start.crowd.guests)
+  } else {
+    keeps_its_stops(was, car, guests)
+  }
+}
+
 // Whether `end` is one tick after `start`, and that tick kept the rules.
 pub spec fn is_fair_tick(start: Shift, end: Shift) -> Bool {
   (guests, count) = (start.crowd.guests, end.crowd.guests.size)
@@ -111,9 +126,31 @@ pub spec fn is_fair_tick(start: Shift, end: Shift) -> Bool {
     and every id, car in end.cars {
       car.refits == start.cars[id].refits
         and leaves_as_shown(start.cars[id], car, end.crowd.guests)
-        and keeps_its_stops(start.cars[id], car, end.crowd.guests)
+        and has_the_right_stops(start, start.cars[id], car, end.crowd.guests)
         and has_no_served_stop(car, end.crowd.guests)
     }
+}
+
+// The harm that an attendant could do, said without the rule for choosing a floor.
+pub proof fn attendant_never_meddles(start: Shift, end: Shift, id: CarId, floor: Floor) {
+  require is_fair_tick(start, end)
+
+  spec was = start.cars[id]
+  claim if end.cars[id].stops.has(floor) and not was.stops.has(floor) {
+    was.refits.has(:attendant)
+      and was.stops.is_empty()
+      and every each in start.crowd.guests { each.place != :riding(id) }
+  }
+
+  claim if was.stops.has(floor) and not end.cars[id].stops.has(floor) {
+    was.is_open_at(floor) or end.cars[id].is_open_at(floor)
+  }
+}
+
+// The attendant goes first, and so sees what the player saw, and gives a stop just as a key would.
+fn Shift.attend(edit self) {
+  id = @cars.find_where(car => car.refits.has(:attendant)) else return
+  if attendant.next_stop(@cars[id], @cars, @crowd) is some(floor) { @toggle_stop(id, floor) }
 }
 
 // The cars move before patience drains, so doors that open at the last moment are in time.
@@ -124,6 +161,8 @@ pub fn Shift.tick(edit self) {
   // clock, which would overflow after millions of years.
   claim never panics except [Shift.tick]
 
+  @attend()
+  spec ordered = @cars
   admit(edit @crowd, @schedule, @now)
   spec before = @crowd.guests
   run_cars(edit @cars, edit @crowd, @now, proof_only(@day.top_floor))
@@ -134,9 +173,9 @@ pub fn Shift.tick(edit self) {
     rules.stays_fair(before, served, @crowd.guests, car)
   }
 
-  prove every id, car in @cars { keeps_its_stops((old @cars)[id], car, @crowd.guests) }
+  prove every id, car in @cars { keeps_its_stops(ordered[id], car, @crowd.guests) }
   drop_served_stops(edit @cars, @crowd)
-  prove every id, car in @cars { keeps_its_stops((old @cars)[id], car, @crowd.guests) }
+  prove every id, car in @cars { keeps_its_stops(ordered[id], car, @crowd.guests) }
   prove every car in @cars { has_no_served_stop(car, @crowd.guests) }
   @now += 1
 }
@@ -204,6 +243,7 @@ fn run_cars(edit cars: [Car], edit crowd: Crowd, now: Size, top: ProofOnly<Floor
   claim everyone_knows_why(crowd.guests, cars)
   claim every id, car in cars { leaves_as_shown((old cars)[id], car, crowd.guests) }
   claim every id, car in cars { keeps_its_stops((old cars)[id], car, crowd.guests) }
+  claim every id, car in cars { sets_off_at_once((old cars)[id], car) }
   claim every car in cars { car.is_within(top) }
 
   spec start = crowd.guests

@@ -74,10 +74,36 @@ fn arrivals_of(parties: [Party]) -> List<Arrival> {
   })
 }
 
+// The stop that the attendant should give this car, found by looking at each floor from the ground
+// up.
+fn Shift.attendants_choice(self, lift: Car) -> List<Floor> {
+  if not lift.refits.has(:attendant) or lift.phase is not :parked { return [] }
+  if not lift.stops.is_empty() or not @crowd.line_at(lift.floor).is_empty() { return [] }
+  var best: List<Floor> = [], least = Int.max_value()
+  for floor in 0..=@day.top_floor {
+    if @cars.any(other => other.stops.has(floor)) { continue }
+    for waiting in @crowd.line_at(floor) {
+      left = waiting.trip.patience() - waiting.waited
+      if left < least {
+        best = [floor]
+        least = left
+      }
+    }
+  }
+
+  best
+}
+
 // Ticks, and follows each stop and each rider. At most, doors take 1.5 s and a floor 0.6 s.
 fn Shift.watch_tick(edit self, edit ticks_ridden: List<Int>) {
   (before, cars_before) = (@crowd.guests, @cars)
+  choices = @cars.map(lift => @attendants_choice(lift))
   @tick()
+
+  for id, lift in @cars {
+    expect lift.stops.filter(stop => not cars_before[id].stops.has(stop)) == choices[id]
+    if not choices[id].is_empty() { expect lift.phase == :moving(0) }
+  }
 
   // A stop is crossed off only by opening there, or by doors that were open on an empty line.
   for was in cars_before {
