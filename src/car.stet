@@ -72,6 +72,12 @@ pub spec fn Car.served(self, before: Guest, after: Guest, now: Size) -> Bool {
   }
 }
 
+pub fn Car.refit(edit self, fleet: Fleet) {
+  proved require @phase is :parked
+
+  @refits = fleet.cars[@id]
+}
+
 pub fn Car.toggle_stop(edit self, floor: Floor) {
   if @stops.has(floor) { @drop_stop(floor) } else { @stops.push(floor) }
 }

@@ -2,6 +2,7 @@
 // no ports here. Time passes only when `apply` is given a tick.
 import random { Rng }
 import ./building { CarId, Floor }
+import ./refit { Fleet, Refit }
 import ./score
 import ./shift { Outcome, Shift, is_fair_tick }
 import ./traffic
@@ -16,6 +17,8 @@ pub type Command =
   | choose(CarId)
   | toggle_stop(Floor)
   | clear_stops
+  // Buys the chosen car this refit, or sells it back.
+  | trade(Refit)
   | pause(PauseCause)
   // Starts the morning, or carries on after a pause.
   | play
@@ -31,8 +34,16 @@ pub type Game {
   pub readonly chosen: CarId = 0,
   // The score from the mornings that were survived before this one.
   pub readonly banked: Int = 0,
+  pub readonly fleet: Fleet = Fleet.new(),
+  // How short the till was, if the last thing that was tried in the workshop cost too much.
+  pub readonly shortfall: Int? = none,
   pub readonly fits_screen: Bool = true,
 }
+  // The till never goes below zero.
+  claim @fleet.price() <= @banked
+  // The cars have just the refits that were paid for.
+  claim every id, car in @shift.cars { car.refits == @fleet.cars[id] }
+  claim @stage is not :briefing or @shift.now == 0
   // The clock never runs while the player can't see the hotel.
   claim @fits_screen or @stage is not :running
   // The report comes as soon as the shift has ended, and says how it really did.
@@ -41,15 +52,28 @@ pub type Game {
 pub fn Game.new(seed: u64) -> Game {
   claim result.stage is :briefing and result.banked == 0
   claim result.shift.day is :monday and result.shift.now == 0
+  claim result.fleet.price() == 0
 
   var rng = random.new(seed)
-  first = new_shift(:monday, edit rng)
+  first = new_shift(:monday, Fleet.new(), edit rng)
   Game { rng, shift: first }
 }
 
-fn new_shift(day: Day, edit rng: Rng) -> Shift { Shift.new(day, traffic.schedule(day, edit rng)) }
+fn new_shift(day: Day, fleet: Fleet, edit rng: Rng) -> Shift {
+  Shift.new(day, traffic.schedule(day, edit rng), fleet)
+}
 
 pub fn Game.score(self) -> Int { @banked + score.total(@shift) }
+
+pub fn Game.till(self) -> Int {
+  claim result >= 0 and result + @fleet.price() == @banked
+
+  @banked - @fleet.price()
+}
+
+pub fn Game.is_in_workshop(self) -> Bool {
+  @stage is :briefing and @shift.day is not :monday and @fits_screen
+}
 
 pub fn Game.is_won(self) -> Bool { @stage == :report(:survived) and @shift.day.next() is none }
 
@@ -59,9 +83,29 @@ pub fn Game.apply(edit self, command: Command) {
     or (command is :next_morning and old @stage is :report(_))
     or (@shift.now == old @shift.now and @shift.crowd == old @shift.crowd)
 
-  // A game that isn't running takes no orders.
+  // A game that isn't running takes no orders. All that it may do is choose and refit a car.
+  spec is_shopping = old @stage is :briefing and old @shift.day is not :monday and old @fits_screen
   claim if old @stage is not :running and command is not :next_morning {
-    @shift == old @shift and @chosen == old @chosen
+    (every id, car in @shift.cars { car.stops == (old @shift.cars)[id].stops })
+      and (@shift == old @shift or (is_shopping and command is :trade(_)))
+      and (@chosen == old @chosen
+        or (is_shopping and command is :choose(_))
+        or (old @stage is :briefing and @stage is :running))
+  }
+
+  claim if old @stage is :briefing and @stage is :running { @chosen == 0 }
+
+  // In the workshop, a trade goes through exactly if it can be paid for. Nothing else changes a
+  // refit.
+  claim if command is :trade(refit) and is_shopping {
+    wanted = (old @fleet).toggled(@chosen, refit)
+    if wanted.price() <= @banked {
+      @fleet == wanted and @shortfall is none
+    } else {
+      @fleet == old @fleet and @shortfall is some(short) and short == wanted.price() - @banked
+    }
+  } else {
+    @fleet == old @fleet
   }
 
   // An order changes only a car's stops. Moving it, turning it and working its doors take a tick.
@@ -100,11 +144,11 @@ pub fn Game.apply(edit self, command: Command) {
   claim @shift.day.top_floor == old @shift.day.top_floor + if moves_on { 1 } else { 0 }
   claim @banked == old @banked + if moves_on { score.total(old @shift) } else { 0 }
 
-  // Every morning starts from the beginning, and nothing else changes who is due.
+  // Every morning starts from the beginning, and nothing else changes who is due, today or later.
   claim if moves_on or (command is :next_morning and old @stage == :report(:lost)) {
     @stage is :briefing and @shift.now == 0
   } else {
-    @shift.schedule == old @shift.schedule
+    @shift.schedule == old @shift.schedule and identical(@rng, old @rng)
   }
 
   match (command, @stage) {
@@ -113,7 +157,13 @@ pub fn Game.apply(edit self, command: Command) {
     (:toggle_stop(floor), :running) => @shift.toggle_stop(@chosen, floor)
     (:clear_stops, :running) => @shift.clear_stops(@chosen)
     (:pause(cause), :running | :paused(_)) => @stage = :paused(cause)
-    (:play, :briefing | :paused(_)) if @fits_screen => @stage = :running
+    (:choose(car), _) if @is_in_workshop() => @choose(car)
+    (:trade(refit), _) if @is_in_workshop() => @trade(refit)
+    (:play, :briefing) if @fits_screen => {
+      @choose(0)
+      @stage = :running
+    }
+    (:play, :paused(_)) if @fits_screen => @stage = :running
     (:next_morning, :report(outcome)) => @begin_morning_after(outcome)
     (:resize(fits), _) => {
       if @stage is :running { @stage = :paused(:resized) }
@@ -121,6 +171,26 @@ pub fn Game.apply(edit self, command: Command) {
     }
     else => {}
   }
+}
+
+fn Game.choose(edit self, car: CarId) {
+  @chosen = car
+  @shortfall = none
+}
+
+// The till follows from what's owned, so selling refunds in full and moving the attendant is free.
+fn Game.trade(edit self, refit: Refit) {
+  proved require @stage is :briefing
+
+  wanted = @fleet.toggled(@chosen, refit)
+  if wanted.price() > @banked {
+    @shortfall = wanted.price() - @banked
+    return
+  }
+
+  @fleet = wanted
+  @shift.refit(wanted)
+  @shortfall = none
 }
 
 fn Game.tick(edit self) {
@@ -138,7 +208,7 @@ fn Game.begin_morning_after(edit self, outcome: Outcome) {
     @banked = @score()
   }
 
-  @shift = new_shift(day, edit @rng)
+  @shift = new_shift(day, @fleet, edit @rng)
   @stage = :briefing
   @chosen = 0
 }

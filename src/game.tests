@@ -1,3 +1,4 @@
+import ./fleets { fleet_of }
 import ./guest { Trip }
 import ./report
 import ./traffic { Arrival }
@@ -110,4 +111,129 @@ test "the report counts those who gave up by the mark that they left with" {
   lines = report.lines(game)
   expect lines.has("Everyone               10          6          4          0          0")
   expect lines.has("Gave up: 1 no car, 2 no room, 1 wrong way")
+}
+
+fn Game.apply_all(edit self, commands: [Command]) {
+  for command in commands { @apply(command) }
+}
+
+// Plays this morning to its report, with other guests. Each of `fares` gets on at once and pays 20,
+// and each of `ignored` complains.
+fn Game.play_through(edit self, fares: Size, ignored: Size) {
+  paying = List.filled_by(fares, i => {
+    Arrival { time: 125 * (i / 6), trip: Trip { kind: :regular, from: 0, to: 1 } }
+  })
+
+  late = Arrival { time: 2870, trip: Trip { kind: :regular, from: 5, to: 0 } }
+  @shift = Shift.new(@shift.day, paying + List.filled(ignored, late), @fleet)
+  @apply(:play)
+  while @stage is :running {
+    if @shift.now % 125 == 50 { @apply_all([:choose(0), :toggle_stop(0)]) }
+    @apply(:tick)
+  }
+}
+
+fn workshop_with(banked: Int) -> Game {
+  Game { rng: random.new(1), shift: Shift.new(:tuesday, []), banked }
+}
+
+test "a refit is bought from the till, refused if that's short, and sold back in full" {
+  var game = workshop_with(2950)
+  game.apply_all([:choose(1), :trade(:fast_motor)])
+  expect game.till() == 450 and game.score() == 2950 and game.fleet == fleet_of([(1, :fast_motor)])
+  expect game.shift.cars.map(car => car.refits.has(:fast_motor)) == [false, true, false, false]
+
+  before = (game.shift, game.fleet, game.till())
+  game.apply(:trade(:quick_doors))
+  expect (game.shift, game.fleet, game.till()) == before and game.shortfall == 1050
+
+  game.apply(:trade(:fast_motor))
+  expect game.till() == 2950 and game.fleet == Fleet.new() and game.shortfall is none
+}
+
+test "each refit costs what the player is told, and a car can have all four" {
+  var game = workshop_with(12_500), tills = List<Int>()
+  for refit in Refit.all {
+    game.apply(:trade(refit))
+    tills.push(game.till())
+  }
+
+  expect tills == [11_000, 8500, 6000, 0]
+  expect Refit.all.all(refit => game.shift.cars[0].refits.has(refit))
+}
+
+test "there's one attendant, who moves for free" {
+  var game = workshop_with(6000)
+  game.apply_all([:choose(3), :trade(:attendant)])
+  expect game.till() == 0 and game.fleet == fleet_of([(3, :attendant)])
+
+  game.apply_all([:choose(0), :trade(:attendant)])
+  expect game.till() == 0 and game.shortfall is none
+  expect game.shift.cars.map(car => car.refits.has(:attendant)) == [true, false, false, false]
+
+  game.apply(:trade(:attendant))
+  expect game.till() == 6000 and game.fleet == Fleet.new()
+}
+
+test "refits last through a lost morning, and only survived ones fill the till" {
+  var game = workshop_with(2950)
+  game.apply_all([:choose(1), :trade(:fast_motor)])
+  game.play_through(40, 10)
+  expect game.stage == :report(:lost) and game.score() == 2950 + 800
+
+  game.apply(:next_morning)
+  expect game.is_in_workshop() and game.till() == 450
+  expect game.shift.cars[1].refits.has(:fast_motor)
+
+  game.play_through(130, 0)
+  game.apply(:next_morning)
+  expect game.shift.day is :wednesday and game.till() == 3550 and game.score() == 6050
+  expect game.shift.cars[1].refits.has(:fast_motor)
+}
+
+test "a morning starts with A chosen, whichever car was in the workshop" {
+  var game = workshop_with(0)
+  game.apply_all([:choose(2), :trade(:big_cabin), :play])
+  expect game.stage is :running and game.chosen == 0 and game.shortfall is none
+}
+
+test "nothing is bought or sold outside the workshop" {
+  var game = workshop_with(9000)
+  game.apply(:trade(:fast_motor))
+  match each("running", "paused", "report", "too small", "Monday") {
+    "running" => game.apply(:play)
+    "paused" => game.apply_all([:play, :pause(:asked)])
+    "report" => game.play_through(0, each(0, 10))
+    "too small" => game.apply(:resize(false))
+    else => game.shift = Shift.new(:monday, [], game.fleet)
+  }
+
+  before = (game.shift, game.fleet, game.till())
+  game.apply(:trade(each(Refit.all)))
+  expect (game.shift, game.fleet, game.till()) == before and game.shortfall is none
+}
+
+test "shopping never changes who comes, on this morning or the next" (trades: [(CarId, Refit)]) {
+  var plain = workshop_with(20_000)
+  plain.shift = Shift.new(:tuesday, traffic.schedule(:tuesday, edit plain.rng))
+  var shopper = copy plain
+  for (car, refit) in trades { shopper.apply_all([:choose(car), :trade(refit)]) }
+  expect shopper.shift.schedule == plain.shift.schedule
+
+  plain.begin_morning_after(:lost)
+  shopper.begin_morning_after(:lost)
+  expect shopper.shift.schedule == plain.shift.schedule
+}
+
+test "however I shop, the till is my points less the price of what I own" (
+  points: u16,
+  trades: [(CarId, Refit)],
+) {
+  var game = workshop_with(Int(points))
+  for (car, refit) in trades {
+    game.apply_all([:choose(car), :trade(refit)])
+    owned = Refit.all.map(kind => game.shift.cars.count(lift => lift.refits.has(kind)))
+    spent = 1500 * owned[0] + 2500 * owned[1] + 2500 * owned[2] + 6000 * owned[3]
+    expect game.till() == points - spent >= 0 and game.score() == points and owned[3] <= 1
+  }
 }

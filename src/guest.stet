@@ -6,7 +6,7 @@ pub const ticks_per_second = 20
 type Space = Int where 1 <= it <= 3
 type Seconds = Int where 1 <= it <= 60
 
-pub table Kind | title: Str       | space: Space | patience: Seconds | fare: Int {
+pub table Kind | title: Str       | space: Space | patience: Seconds | fare: Size {
   regular      | "Regular guests" | 1            | 20                | 10
   executive    | "Executives"     | 1            | 14                | 20
   cart         | "Luggage carts"  | 3            | 25                | 30

@@ -15,6 +15,10 @@ pub fn Refits.new() -> Refits { Refits {} }
 
 pub fn Refits.has(self, refit: Refit) -> Bool { @fitted[Int(refit)] }
 
+fn Refits.price(self) -> Size {
+  Refit.all.sum(refit => if @has(refit) { refit.price } else { 0 })
+}
+
 pub const standard_door_ticks = 30
 pub const standard_floor_ticks = 12
 
@@ -36,6 +40,8 @@ pub type Fleet { pub readonly cars: [Refits; car_count] }
   claim @cars.count(car => car.has(:attendant)) <= 1
 
 pub fn Fleet.new() -> Fleet { Fleet { cars: [Refits.new(); car_count] } }
+
+pub fn Fleet.price(self) -> Size { @cars.sum(car => car.price()) }
 
 // The fleet with this refit put in, or taken out if the car has it. There's only one attendant,
 // who leaves any other car.

@@ -16,5 +16,7 @@ pub fn bonus(morning: Shift) -> Int {
 }
 
 pub fn total(morning: Shift) -> Int {
+  claim result >= 0
+
   morning.crowd.guests.sum(each => points(each)) + bonus(morning)
 }

@@ -32,6 +32,7 @@ pub type Shift {
   claim every due in @schedule { is_in_hotel(due.trip, @day) }
   claim every id in 0..car_count { @cars[id].id == id }
   claim @cars.count(car => car.refits.has(:attendant)) <= 1
+  claim @now > 0 or every car in @cars { car.phase is :parked }
   // No car leaves its shaft.
   claim every car in @cars { car.is_within(@day.top_floor) }
   // No car is overfilled.
@@ -89,6 +90,13 @@ pub proof fn ends_soon_after_closing(morning: Shift) {
   // That's the longest wait, and then the longest ride.
   require morning.now >= closing_time + 54 * ticks_per_second
   claim morning.outcome() is not none
+}
+
+// Cars can only be refitted before the morning starts.
+pub fn Shift.refit(edit self, fleet: Fleet) {
+  proved require @now == 0
+
+  for edit car in @cars { car.refit(fleet) }
 }
 
 // The key for a floor that hasn't been built yet does nothing.

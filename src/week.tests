@@ -2,6 +2,8 @@
 import random
 import ./building { CarId }
 import ./dispatcher { next_order }
+import ./fleets { fleet_of }
+import ./refit { Fleet }
 import ./score
 import ./shift { Shift }
 import ./traffic
@@ -13,9 +15,9 @@ type Robot =
   // Gives a sensible order, once in this many ticks.
   | dispatcher(Int)
 
-fn play(robot: Robot, day: Day, seed: u64) -> Shift {
+fn play(robot: Robot, day: Day, seed: u64, fleet: Fleet = Fleet.new()) -> Shift {
   var rng = random.new(seed)
-  var morning = Shift.new(day, traffic.schedule(day, edit rng))
+  var morning = Shift.new(day, traffic.schedule(day, edit rng), fleet)
   while morning.outcome() is none {
     order: (CarId, Floor)? = match robot {
       :masher(period) if morning.now % period == 0 => (rng.below(4), rng.between(0, day.top_floor))
@@ -31,9 +33,9 @@ fn play(robot: Robot, day: Day, seed: u64) -> Shift {
 }
 
 // How many of five mornings the robot survives.
-fn wins(robot: Robot, day: Day) -> Int {
+fn wins(robot: Robot, day: Day, fleet: Fleet = Fleet.new()) -> Int {
   seeds: [u64; 5] = [1, 2, 3, 4, 5]
-  seeds.count(seed => play(robot, day, seed).outcome() == :survived)
+  seeds.count(seed => play(robot, day, seed, fleet).outcome() == :survived)
 }
 
 test "doing nothing loses, even on Monday" { expect wins(:asleep, :monday) == 0 }
@@ -52,4 +54,11 @@ test "an order every second can win each morning" {
 test "without refits, each morning plays as it always has" {
   expect Day.all.map(day => score.total(play(:dispatcher(30), day, 1)))
     == [3260, 3565, 3665, 3835, 3900, 3925, 2085]
+}
+
+test "a week's takings let an order every three seconds win on Sunday" {
+  motors = fleet_of([(0, :fast_motor), (1, :fast_motor), (2, :fast_motor), (3, :fast_motor)])
+  fleet = motors.toggled(3, :attendant).toggled(3, :quick_doors)
+  expect wins(:dispatcher(60), :sunday) == 0 and wins(:dispatcher(60), :sunday, fleet) >= 3
+  expect wins(:asleep, :sunday, fleet) == 0
 }
