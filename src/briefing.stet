@@ -2,7 +2,8 @@
 import ./shift { max_complaints }
 import ./week { Day }
 
-// One more line would cover the legend in the smallest window.
+// One more line would cover the legend in the smallest window. The other days' briefings are as
+// long, with the workshop below them.
 const how_to_play: List<Text> = [
   "It's seven o'clock, and the whole hotel wants breakfast.",
   "",
@@ -31,7 +32,6 @@ pub fn lines(day: Day) -> List<Text> {
   if day is :monday { return how_to_play }
   [
     news(day),
-    "",
     "The front desk expects {day.parties} guests, and {day.groups.with_noun("tour group", "tour groups")} besides.",
   ]
 }

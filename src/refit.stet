@@ -1,11 +1,12 @@
 // What can be bought for a car, and what each car has.
 import ./building { CarId, car_count }
 
-pub table Refit | title: Str    | price: Size | effect: Str {
-  quick_doors   | "Quick doors" | 1_500       | "Open for 1 s, not 1.5 s"
-  fast_motor    | "Fast motor"  | 2_500       | "0.4 s a floor, not 0.6 s"
-  big_cabin     | "Big cabin"   | 2_500       | "Eight spaces, not six"
-  attendant     | "Attendant"   | 6_000       | "Finds its own work"
+// A refit's key is its place in this table, from 1.
+pub table Refit | title: Str    | symbol: Str | price: Size | effect: Str {
+  quick_doors   | "Quick doors" | "↔"         | 1_500       | "Open for 1 s, not 1.5 s"
+  fast_motor    | "Fast motor"  | "»"         | 2_500       | "0.4 s a floor, not 0.6 s"
+  big_cabin     | "Big cabin"   | "□"         | 2_500       | "Eight spaces, not six"
+  attendant     | "Attendant"   | "☻"         | 6_000       | "Finds its own work"
 }
 
 // One car's refits, in the order of the table.

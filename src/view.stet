@@ -8,9 +8,11 @@ import ./game { Command, Game, PauseCause }
 import ./guest { ticks_per_second }
 import ./hall
 import ./paint { Area, bold, ink, solid }
+import ./refit { Refit }
 import ./report
 import ./shift { Outcome, max_complaints }
-import ./week { Day, checkout_time, clock_text, closing_time }
+import ./week { checkout_time, clock_text, closing_time }
+import ./workshop
 
 // The tallest hotel fits in this, with one row for each floor.
 const min_columns = 80
@@ -62,6 +64,9 @@ fn command_for(state: Game, key: tui.Key) -> Command? {
     :escape => :pause(:asked)
     :enter => if state.stage is :report(_) { :next_morning } else { :play }
     :char('x' | 'X') | :backspace => :clear_stops
+    :char(digit) if state.stage is :briefing and digit is '1'..='9' => {
+      :trade(try Refit.all.get(Int(digit) - Int('1')))
+    }
     :char(typed) => {
       label = typed.upper_ascii()
       if car_labels.find(label) is some(id) { return :choose(id) }
@@ -85,15 +90,17 @@ fn draw(edit frame: Frame, state: Game) {
   )
   draw_footer(edit frame, state)
   match state.stage {
-    :briefing => draw_briefing(edit frame, state.shift.day)
+    :briefing => draw_briefing(edit frame, state)
     :report(outcome) => draw_report(edit frame, state, outcome)
     :running | :paused(_) => {}
   }
 }
 
-fn draw_briefing(edit frame: Frame, day: Day) {
-  title = "HOTEL ELEVATOR RUSH: {day.title}"
-  paint.put_card(edit frame, title, paint.gold, briefing.lines(day), "Space to start, or Q to quit")
+fn draw_briefing(edit frame: Frame, state: Game) {
+  title = "HOTEL ELEVATOR RUSH: {state.shift.day.title}"
+  var lines = briefing.lines(state.shift.day)
+  if state.is_in_workshop() { lines += [""] + workshop.lines(state) }
+  paint.put_card(edit frame, title, paint.gold, lines, "Space to start, or Q to quit")
 }
 
 // Only Enter leaves the report, so the keys that were meant for the cars can't skip it.
@@ -150,6 +157,11 @@ fn draw_footer(edit frame: Frame, state: Game) {
   }
 
   floors = floor_labels[..=state.shift.day.top_floor].map(label => "{label}").join("")
-  keys = "A S D F car   {floors} add/cancel stop   X clear   Space pause   Q quit"
+  keys = if state.is_in_workshop() {
+    "A S D F car   1234 buy/sell   Space start   Q quit"
+  } else {
+    "A S D F car   {floors} add/cancel stop   X clear   Space pause   Q quit"
+  }
+
   paint.put_centered(edit frame, row, keys, ink(paint.chalk))
 }

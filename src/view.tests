@@ -2,6 +2,7 @@
 import ./dispatcher
 import ./picture { expect_everyone_shown }
 import ./score
+import ./week { Day }
 
 type Player {
   state: Game = Game.new(1),
@@ -163,12 +164,98 @@ test "the report stays up until Enter, and fits the smallest window" {
   expect player.state.stage is :briefing
 }
 
+// The robot has played the mornings before this one, and the window is the smallest.
+fn at_briefing(day: Day) -> Player {
+  var player = Player {}
+  while player.state.shift.day != day {
+    player.state.apply(:play)
+    while player.state.stage is :running {
+      if dispatcher.next_order(player.state.shift) is some((id, floor)) {
+        for command in [Command.choose(id), :toggle_stop(floor)] { player.state.apply(command) }
+      }
+
+      for _ in 0..10 { player.state.apply(:tick) }
+    }
+
+    player.state.apply(:next_morning)
+  }
+
+  player.resize((min_columns, min_rows))
+  _ = player.frame()
+  player
+}
+
 test "every briefing can be read in the smallest window" {
   day = each(Day.all)
-  var frame = Frame.new((min_columns, min_rows))
-  draw_briefing(edit frame, day)
-  expect frame.text().contains(day.title) and frame.text().contains("Space to start")
-  expect briefing.lines(day).all(line => line.char_count() <= 70 and frame.text().contains(line))
+  var player = at_briefing(day)
+  screen = player.screen()
+  expect screen.contains(day.title) and screen.contains("Space to start")
+  expect screen.contains("WORKSHOP") == (day is not :monday)
+  lines = briefing.lines(day) + if day is :monday { [] } else { workshop.lines(player.state) }
+  expect lines.all(line => line.char_count() <= 70 and screen.contains(line))
+  player.expect_legend()
+}
+
+// Whether the screen has these words in a row, however far apart they are.
+fn Player.shows(edit self, words: Str) -> Bool {
+  @screen().lines().any(line => "{line.words().list().join(" ")} ".contains("{words} "))
+}
+
+test "the workshop shows the till, the refits and who has them, and how short I am" {
+  var player = at_briefing(:tuesday)
+  points = player.state.score()
+  expect player.shows("Till {points.with_commas()} Price [A] S D F")
+  expect player.shows("1 Quick doors Open for 1 s, not 1.5 s 1,500 [·] · · ·")
+  expect player.shows("3 Big cabin Eight spaces, not six 2,500 [·] · · ·")
+  expect player.shows("4 Attendant Finds its own work 6,000 [·] · · ·")
+  expect player.shows("A S D F choose a car.") and player.shows("1234 buy/sell")
+
+  player.press(each("s2", "S2"))
+  expect player.shows("Till {(points - 2500).with_commas()} Price A [S] D F")
+  expect player.shows("2 Fast motor 0.4 s a floor, not 0.6 s 2,500 · [»] · ·")
+  expect player.shows("Score {points.with_commas()}") and not player.shows("short.")
+
+  player.press("1")
+  expect player.shows("You're {(4000 - points).with_commas()} short.")
+  expect player.shows("1,500 · [·] · ·")
+
+  player.press("2")
+  expect player.shows("Till {points.with_commas()}") and not player.shows("short.")
+  expect not player.screen().contains("»")
+}
+
+test "each digit trades its own refit, and the other keys trade none" {
+  var player = at_briefing(:thursday)
+  (keys, bought): (Str, List<Refit>) = each(
+    ("1", [:quick_doors]),
+    ("2", [:fast_motor]),
+    ("3", [:big_cabin]),
+    ("4", [:attendant]),
+    ("056789lbrx\x7f", []),
+  )
+
+  player.press("d{keys}")
+  expect Refit.all.filter(refit => player.state.shift.cars[2].refits.has(refit)) == bought
+  expect player.state.shift.cars.all(car => car.stops.is_empty())
+}
+
+test "the workshop's keys do nothing on Monday, or in a window that's too small" {
+  (day, size) = each((Day.monday, (80, 18)), (:tuesday, (79, 18)), (:tuesday, (80, 17)))
+  var player = at_briefing(day)
+  before = player.screen()
+  player.resize(size)
+  player.press("s21")
+  player.resize((min_columns, min_rows))
+  expect player.screen() == before and player.state.fleet.price() == 0
+}
+
+test "the morning starts with A chosen, and a pause doesn't reopen the workshop" {
+  var player = at_briefing(:tuesday)
+  player.press("s2 ")
+  expect player.screen().count("[ A  ]") == 2
+  player.press(" s2 2")
+  expect player.state.shift.cars.map(car => car.stops) == [[3], [], [], []]
+  expect player.state.shift.cars[1].refits.has(:fast_motor)
 }
 
 // Plays from the briefing to the report by the keys. It gives an order twice a second, and reads
