@@ -7,6 +7,7 @@ import ./crowd { Crowd }
 import ./guest { Guest }
 import ./hall
 import ./paint { Area, bold, fill, ink, solid }
+import ./refit { Refit }
 import ./shift { Shift }
 import ./week { closing_time }
 
@@ -67,7 +68,10 @@ pub fn draw(edit frame: Frame, area: Area, morning: Shift, chosen: CarId) {
   for each in morning.cars {
     draw_shaft(edit frame, plan, morning, each, each.id == chosen)
     draw_car(edit frame, plan, morning.crowd, each, each.id == chosen)
+    draw_refits(edit frame, plan, each, each.id == chosen)
   }
+
+  draw_refit_legend(edit frame, plan, morning.cars)
 }
 
 // From the blue of the night to the blue of the day, by way of the dawn.
@@ -172,6 +176,37 @@ fn draw_shaft(edit frame: Frame, plan: Plan, morning: Shift, lift: Car, is_chose
       frame.put(left + spaces / 2, row, "{label}", bold(paint.chalk, paint.brick))
     }
   }
+}
+
+// A refitted car's symbols go beside its key, at the foot of its shaft.
+fn draw_refits(edit frame: Frame, plan: Plan, lift: Car, is_chosen: Bool) {
+  symbols = Refit.all.filter(refit => lift.refits.has(refit)).map(refit => refit.symbol).join("")
+  if symbols.is_empty() { return }
+
+  plate = "{car_labels[lift.id]} {symbols}"
+  (text, style) = if is_chosen {
+    ("[{plate}]", solid(paint.aqua))
+  } else {
+    (plate, bold(paint.chalk, paint.brick))
+  }
+
+  frame.put(plan.shaft_left(lift.id), plan.ground, centered(text, car_width(lift)), style)
+}
+
+table short_name(refit: Refit) -> Str {
+  :quick_doors => "doors"
+  :fast_motor  => "motor"
+  :big_cabin   => "cabin"
+  :attendant   => "attendant"
+}
+
+// Explains the symbols that are in use. All four just fit beside four big cabins in 80 columns.
+fn draw_refit_legend(edit frame: Frame, plan: Plan, cars: [Car]) {
+  legend = Refit.all
+    .filter(refit => cars.any(lift => lift.refits.has(refit)))
+    .map(refit => " {refit.symbol} {short_name(refit)}")
+    .join("")
+  frame.put(plan.shafts_right(), plan.ground, legend, ink(paint.chalk, paint.brick))
 }
 
 const lower_blocks: [Str; 8] = ["█", "▇", "▆", "▅", "▄", "▃", "▂", "▁"]

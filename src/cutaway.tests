@@ -180,3 +180,18 @@ test "lines of every length fit beside four big cabins in the smallest window" {
     expect_everyone_shown(drawn(morning, (80, 15)), morning)
   }
 }
+
+test "every mix of refits can be read in the smallest window, on a chosen car or another" {
+  (id, mix, others_are_big) = (each(0, 3), each(0..16), each(false, true))
+  var fleet = fleet_of([])
+  for i, refit in Refit.all {
+    if (mix >> i) % 2 == 1 { fleet = fleet.toggled(id, refit) }
+  }
+
+  for other in 0..4 {
+    if others_are_big and other != id { fleet = fleet.toggled(other, :big_cabin) }
+  }
+
+  morning = Shift.new(:sunday, [], fleet)
+  expect_everyone_shown(drawn(morning, (80, 15)), morning)
+}

@@ -6,6 +6,7 @@ import ./building { Floor }
 import ./car { Car }
 import ./guest { Guest }
 import ./paint
+import ./refit { Refit }
 import ./shift { Shift }
 
 const labels = "LB123456789R"
@@ -158,6 +159,20 @@ fn expect_car(rows: [List<Cell>], bands: [Band], left: Int, lift: Car, riders: [
   expect shaft[top..=bottom].has(inside + "·".repeat(spaces - inside.size))
 }
 
+// The foot of a car's shaft has its key and its refits, and the same row says what they mean.
+fn expect_refits(ground: [Cell], left: Int, lift: Car) {
+  foot = text_of(ground[left - 1..left + spaces_in(lift) + 1])
+  var expected = "{Char("ASDF"[lift.id])}"
+  for i, meaning in ["↔ doors", "» motor", "□ cabin", "☻ attendant"] {
+    if lift.refits.has(Refit.all[i]) {
+      expected.add(meaning.cut(' ').0)
+      expect text_of(ground).contains(meaning)
+    }
+  }
+
+  expect foot.trim_chars(ascii_set(" []")).replace(" ", "") == expected
+}
+
 // Everyone who is waiting is shown or counted on their own floor, and every rider in their car.
 pub fn expect_everyone_shown(frame: Frame, morning: Shift) {
   (rows, guests) = (cells_of(frame), morning.crowd.guests)
@@ -171,6 +186,7 @@ pub fn expect_everyone_shown(frame: Frame, morning: Shift) {
 
   for lift in morning.cars {
     left = bands[0].key_column + 1 - morning.cars[lift.id..].sum(each => spaces_in(each) + 3)
+    expect_refits(rows[bands[0].bottom + 1], left, lift)
     expect_car(rows, bands, left, lift, guests.filter(each => each.place == :riding(lift.id)))
   }
 }

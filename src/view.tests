@@ -299,6 +299,22 @@ test "a whole week shows every guest, grows the hotel and adds up its mornings" 
   expect player.state.is_won() and player.state.score() == points
 }
 
+test "a week of spending the till shows every guest and refit, and scores every point" {
+  var player = Player {}, points = 0
+  player.resize((min_columns, min_rows))
+  for keys in ["", "a3", "s3d1", "", "f4", "d3f3", "f2a1"] {
+    _ = player.frame()
+    player.press(keys)
+    expect player.state.shortfall is none
+    player.play_morning(points)
+    points += score.total(player.state.shift)
+    player.press("\r")
+  }
+
+  expect player.state.is_won() and player.state.score() == points
+  expect player.state.fleet.price() == 21_500
+}
+
 test "the legend explains the colors, the kinds and the marks, at every stage and size" {
   var player = Player {}
   player.resize((each(80..=90), each(min_rows, 19, 24)))
