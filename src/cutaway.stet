@@ -253,6 +253,12 @@ fn draw_car(edit frame: Frame, plan: Plan, guests: Crowd, lift: Car, is_chosen: 
   arrow = if lift.phase is :parked { " " } else { lift.direction.arrow }
   frame.put(left, row, between(arrow, "", width), body)
   frame.put(left + 1, row, riders_text(guests, lift), window)
+
+  // A stop that the car is in front of takes its left edge. The other arrow still shows the way.
+  for stop in lift.stops {
+    marked = plan.middle_row(stop)
+    if top <= marked <= (lower - 1) / 8 { frame.put(left, marked, "◆", bold(paint.gold)) }
+  }
 }
 
 // One character for each space in the car: a rider's floor, a piece of luggage, or a dot.

@@ -195,3 +195,27 @@ test "every mix of refits can be read in the smallest window, on a chosen car or
   morning = Shift.new(:sunday, [], fleet)
   expect_everyone_shown(drawn(morning, (80, 15)), morning)
 }
+
+test "a call back shows while the doors are open, and so does canceling it" {
+  var morning = big_cabin_on_3()
+  size = each((80, 15), (80, 28), (116, 60))
+  for _ in 0..3 {
+    morning.toggle_stop(0, 4)
+    morning.tick()
+    frame = drawn(morning, size)
+    expect frame.text().contains("◆L##L##LL▼") == morning.cars[0].stops.has(4)
+    expect_everyone_shown(frame, morning)
+  }
+
+  expect morning.cars[0].stops == [4] and morning.cars[0].phase is :open(_)
+}
+
+test "a stop shows on every tick as its car leaves it, passes it or comes to it" {
+  var morning = big_cabin_on_3()
+  size = (80, each(15, 20, 28, 40, 52))
+  for floor in [4, 3, 6] { morning.toggle_stop(0, floor) }
+  while morning.cars[0].phase is not :parked {
+    morning.tick()
+    expect_everyone_shown(drawn(morning, size), morning)
+  }
+}

@@ -157,6 +157,18 @@ fn expect_car(rows: [List<Cell>], bands: [Band], left: Int, lift: Car, riders: [
   next = lift.floor + if lift.phase is :moving(_) { lift.direction.step } else { 0 }
   (top, bottom) = (bands[max(lift.floor, next)].top, bands[min(lift.floor, next)].bottom)
   expect shaft[top..=bottom].has(inside + "·".repeat(spaces - inside.size))
+
+  arrow = if lift.phase is :parked { ' ' } else if lift.direction is :up { '▲' } else { '▼' }
+  row = shaft.find(inside + "·".repeat(spaces - inside.size)) else panic("there's no car")
+  expect rows[row][left + spaces].char == arrow
+
+  // Every stop is marked on its own floor, wherever the car is, and nothing else is.
+  for floor, band in bands {
+    is_marked = rows[band.top..=band.bottom].any(
+      each => each[left - 1..=left + spaces].any(cell => cell.char == '◆')
+    )
+    expect is_marked == lift.stops.has(floor)
+  }
 }
 
 // The foot of a car's shaft has its key and its refits, and the same row says what they mean.
