@@ -219,3 +219,15 @@ test "a stop shows on every tick as its car leaves it, passes it or comes to it"
     expect_everyone_shown(drawn(morning, size), morning)
   }
 }
+
+test "furniture keeps clear of every line, and of the points that are paid" {
+  size = each((80, 15), (80, 28), (116, 52))
+  arrivals = List.filled_by(12, floor => line_from(floor, 9, :sunday)).flat_map(line => line)
+  var morning = Shift.new(:sunday, arrivals, fleet_of([(0, :big_cabin), (3, :attendant)]))
+  for _ in 0..40 {
+    for _ in 0..(if morning.now < 30 { 3 } else { 12 }) { morning.tick() }
+    expect_everyone_shown(drawn(morning, size), morning)
+  }
+
+  expect morning.crowd.guests.any(each => each.place is :delivered(_))
+}

@@ -1,6 +1,7 @@
 // The picture of one floor's hall. Its line starts at the elevators, on the left.
 import extra/tui { Color, Frame, Run, Style }
 import ./building { Floor, floor_labels }
+import ./furniture
 import ./guest { Guest, Kind, Mood, Reason, ticks_per_second }
 import ./paint { Area, bold, ink, solid }
 import ./score
@@ -46,10 +47,14 @@ table explanation(reason: Reason) -> Str {
 }
 
 table room_name(floor: Floor) -> Str {
-  building.lobby          => "L O B B Y"
-  building.breakfast_room => "B R E A K F A S T"
-  else                    => "▆    ▆    ▆    ▆"
+  building.lobby          => "Lobby"
+  building.breakfast_room => "Breakfast"
+  building.roof_suite     => "Suite"
+  else                    => ""
 }
+
+// The columns by the elevators that are never furnished.
+const landing = 6
 
 pub fn draw(edit frame: Frame, area: Area, wall: Color, morning: Shift, floor: Floor) {
   line_end = draw_line(edit frame, area, wall, morning.crowd.line_at(floor), morning.now)
@@ -63,6 +68,14 @@ pub fn draw(edit frame: Frame, area: Area, wall: Color, morning: Shift, floor: F
 
   left = area.right() - sign.char_count() - 1
   if left > line_end { frame.put(left, area.bottom_row(), sign, style) }
+
+  furnished = Area {
+    ..area,
+    left: area.left + landing,
+    width: area.width - landing - room_name(floor).size - 2,
+  }
+
+  furniture.draw(edit frame, furnished, wall, floor, free_from: line_end + 1, free_to: left - 1)
 }
 
 // Spells out each mark that a guest in this line is showing.

@@ -1,8 +1,9 @@
 import ./building { lobby }
 import ./guest { Trip }
+import ./picture { only_furniture, without_furniture }
 import ./traffic { Arrival }
 
-// The hall's width in the narrowest window that the game runs in.
+// The hall's width in the narrowest window that the game runs in, with no big cabins.
 const narrowest = 35
 
 fn going(kind: Kind, to: Floor) -> Trip { Trip { kind, from: lobby, to } }
@@ -21,9 +22,9 @@ fn waiting_upstairs(trips: [Trip], ticks: Int = 1) -> Shift {
   morning
 }
 
-fn picture(morning: Shift, floor: Floor, height: Size = 1) -> Frame {
-  var frame = Frame.new((narrowest, height))
-  draw(edit frame, Area { left: 0, top: 0, width: narrowest, height }, :black, morning, floor)
+fn picture(morning: Shift, floor: Floor, height: Size = 1, width: Size = narrowest) -> Frame {
+  var frame = Frame.new((width, height))
+  draw(edit frame, Area { left: 0, top: 0, width, height }, :black, morning, floor)
   frame
 }
 
@@ -94,12 +95,12 @@ fn left_behind(trips: [Trip]) -> Shift {
 
 test "the words don't repeat the mark, and give way before the tags do" {
   (tourists, shown) = each((2, "&L▼×&L▼×###L▼× no room"), (6, "&L▼×&L▼×&L▼×&L▼×&L▼×&L▼×###L▼×"))
-  expect picture(left_behind(checking_out(tourists, [:cart])), 4).text().trim() == shown
+  expect without_furniture(picture(left_behind(checking_out(tourists, [:cart])), 4)).trim() == shown
 }
 
 test "a squeezed line still shows who's a cart or an executive" {
   morning = waiting_upstairs(checking_out(8, [:cart, :executive]))
-  expect picture(morning, 4).text().trim() == "L L L L L L L L #L $L"
+  expect without_furniture(picture(morning, 4)).trim() == "L L L L L L L L #L $L"
 }
 
 test "a count has the worst color among the guests that it counts" {
@@ -110,4 +111,24 @@ test "a count has the worst color among the guests that it counts" {
   runs = frame.runs()[0]
   expect runs.filter(run => run.text == "+4").map(run => run.style.color) == [color]
   expect runs.count(run => run.text == "L" and run.style.color == paint.green) == 16
+}
+
+test "each kind of room has furniture of its own, in a hall of any size" {
+  (height, width) = (each(1..=4), each(27, 29, 35, 71))
+  rooms = [0, 1, 5, 11].map(
+    floor => only_furniture(picture(Shift.new(:sunday, []), floor, height, width))
+  )
+  expect rooms.all(room => not room.is_blank())
+  expect Set.of(rooms.map(room => room.words().list().join(""))).size == 4
+}
+
+test "furniture gives way to a growing line, a whole piece at a time, and never moves" {
+  (floor, height) = (each(1, 5, 11), each(1, 3))
+  empty = only_furniture(picture(Shift.new(:sunday, []), floor, height, 71)).lines().last()
+  for count in 1..20 {
+    morning = waiting_upstairs(List.filled(count, Trip { kind: :regular, from: floor, to: lobby }))
+    left = only_furniture(picture(morning, floor, height, 71)).lines().last()
+    kept = (left else "").trim_start()
+    expect (empty else "").ends_with("   {kept}") or kept.is_empty()
+  }
 }

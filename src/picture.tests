@@ -67,6 +67,32 @@ fn tag_of(waiting: Guest) -> Tag {
   Tag { badge, to: label(waiting.trip.to), color, mark }
 }
 
+// Whatever a tag, a figure, a mark or a count can be made of.
+const guest_chars = `LBR0123456789$#&▲▼×↕+o/|\<>Λ▗▄═`
+
+// Whether a cell holds something that's unlike a guest in its shape, its color and its weight, and
+// isn't a word.
+fn is_furniture(cell: Cell) -> Bool {
+  not (guest_chars.contains("{cell.char}") or cell.char is ' ' | 'a'..='z' | 'A'..='Z')
+    and not [paint.green, paint.gold, paint.red, paint.lamp].has(cell.style.color)
+    and not (cell.style.bold or cell.style.reverse)
+}
+
+// The picture's text, with spaces for its furniture or for everything else.
+pub fn without_furniture(frame: Frame) -> Text { text_where(frame, is_furnished: false) }
+
+pub fn only_furniture(frame: Frame) -> Text { text_where(frame, is_furnished: true) }
+
+fn text_where(frame: Frame, is_furnished: Bool) -> Text {
+  cells_of(frame)
+    .map(
+      row => row
+        .map(cell => if is_furniture(cell) == is_furnished { "{cell.char}" } else { " " })
+        .join("")
+    )
+    .join("\n")
+}
+
 // Returns the tags, and the cells that come after the last one's mark.
 fn read_tags(hall: [Cell]) -> (List<Tag>, [Cell]) {
   var tags = List<Tag>(), end = 0
@@ -135,9 +161,18 @@ fn expect_line(rows: [List<Cell>], band: Band, line: [Guest]) {
   form = forms_of(line).filter(text => text.char_count() <= hall.size)[0]
   expect text_of(hall).starts_with(form)
 
-  // After that there's only the room's name, or points that were just paid.
-  beyond = hall[form.char_count()..].filter(cell => cell.style.color != paint.faint)
-  expect beyond.is_empty() or (count == 0 and text_of(beyond).to_int() is not none)
+  // After that there's only furniture and the room's name, or points that were just paid. Nothing
+  // but the guests themselves is above or below the line.
+  for each in rows[band.top..=band.bottom] {
+    (taken, free) =
+      (each[left..left + form.char_count()], each[left + form.char_count()..left + width])
+    expect not taken.any(cell => is_furniture(cell))
+    beyond = free.filter(cell => cell.char != ' ' and not is_furniture(cell))
+    expect beyond.is_empty()
+      or (count == 0 and text_of(beyond).to_int() is not none)
+      or (beyond.all(cell => cell.style.color == paint.faint)
+        and text_of(beyond) is "Lobby" | "Breakfast" | "Suite")
+  }
 }
 
 fn spaces_in(lift: Car) -> Int {
