@@ -95,6 +95,7 @@ pub proof fn ends_soon_after_closing(morning: Shift) {
 // Cars can only be refitted before the morning starts.
 pub fn Shift.refit(edit self, fleet: Fleet) {
   proved require @now == 0
+  claim every id, car in @cars { car.refits == fleet.cars[id] }
 
   for edit car in @cars { car.refit(fleet) }
 }
@@ -125,6 +126,13 @@ spec fn has_the_right_stops(start: Shift, was: Car, car: Car, guests: [Guest]) -
 
 // Whether `end` is one tick after `start`, and that tick kept the rules.
 pub spec fn is_fair_tick(start: Shift, end: Shift) -> Bool {
+  is_fair_to_guests(start, end) and every id, car in end.cars {
+    has_the_right_stops(start, start.cars[id], car, end.crowd.guests)
+  }
+}
+
+// All of a tick's rules but the one for which stops a car gains and keeps.
+spec fn is_fair_to_guests(start: Shift, end: Shift) -> Bool {
   (guests, count) = (start.crowd.guests, end.crowd.guests.size)
   end.now == start.now + 1
     and end.day == start.day
@@ -134,7 +142,6 @@ pub spec fn is_fair_tick(start: Shift, end: Shift) -> Bool {
     and every id, car in end.cars {
       car.refits == start.cars[id].refits
         and leaves_as_shown(start.cars[id], car, end.crowd.guests)
-        and has_the_right_stops(start, start.cars[id], car, end.crowd.guests)
         and has_no_served_stop(car, end.crowd.guests)
     }
 }
@@ -156,21 +163,37 @@ pub proof fn attendant_never_meddles(start: Shift, end: Shift, id: CarId, floor:
 }
 
 // The attendant goes first, and so sees what the player saw, and gives a stop just as a key would.
-fn Shift.attend(edit self) {
-  id = @cars.find_where(car => car.refits.has(:attendant)) else return
-  if attendant.next_stop(@cars[id], @cars, @crowd) is some(floor) { @toggle_stop(id, floor) }
-}
-
-// The cars move before patience drains, so doors that open at the last moment are in time.
 pub fn Shift.tick(edit self) {
   claim is_fair_tick(old self, self)
 
   // A panic here would come back on every tick, and freeze the game. The exception is for the
   // clock, which would overflow after millions of years.
-  claim never panics except [Shift.tick]
+  claim never panics except [Shift.advance]
 
   @attend()
-  spec ordered = @cars
+  @advance()
+}
+
+fn Shift.attend(edit self) {
+  claim every id, was in old @cars {
+    if was.refits.has(:attendant) and has_work_to_find(was, old @cars, @crowd.guests) {
+      @cars[id].stops.size == 1 and is_most_urgent(@cars[id].stops[0], old @cars, @crowd.guests)
+    } else {
+      @cars[id] == was
+    }
+  }
+
+  id = @cars.find_where(car => car.refits.has(:attendant)) else return
+  if attendant.next_stop(@cars[id], @cars, @crowd) is some(floor) { @toggle_stop(id, floor) }
+}
+
+// The cars move before patience drains, so doors that open at the last moment are in time.
+fn Shift.advance(edit self) {
+  claim is_fair_to_guests(old self, self)
+  claim every id, was in old @cars { keeps_its_stops(was, @cars[id], @crowd.guests) }
+  claim every id, was in old @cars { sets_off_at_once(was, @cars[id]) }
+  claim never panics except [Shift.advance]
+
   admit(edit @crowd, @schedule, @now)
   spec before = @crowd.guests
   run_cars(edit @cars, edit @crowd, @now, proof_only(@day.top_floor))
@@ -181,9 +204,13 @@ pub fn Shift.tick(edit self) {
     rules.stays_fair(before, served, @crowd.guests, car)
   }
 
-  prove every id, car in @cars { keeps_its_stops(ordered[id], car, @crowd.guests) }
+  prove every id, car in @cars { keeps_its_stops((old @cars)[id], car, @crowd.guests) }
+  spec moved = @cars
   drop_served_stops(edit @cars, @crowd)
-  prove every id, car in @cars { keeps_its_stops(ordered[id], car, @crowd.guests) }
+  prove every id, car in @cars { keeps_its_stops((old @cars)[id], car, @crowd.guests) } by {
+    rules.still_keeps_its_stops((old @cars)[id], moved[id], car, @crowd.guests)
+  }
+
   prove every car in @cars { has_no_served_stop(car, @crowd.guests) }
   @now += 1
 }
@@ -191,6 +218,7 @@ pub fn Shift.tick(edit self) {
 // This comes last in a tick, since a line can empty after a car's turn, into a later car or down
 // the stairs.
 fn drop_served_stops(edit cars: [Car], crowd: Crowd) {
+  claim every id, was in old cars { was.phase is :open(_) or cars[id] == was }
   claim every id, was in old cars {
     every floor: Floor {
       cars[id].stops.has(floor)
@@ -251,6 +279,7 @@ fn run_cars(edit cars: [Car], edit crowd: Crowd, now: Size, top: ProofOnly<Floor
   claim everyone_knows_why(crowd.guests, cars)
   claim every id, car in cars { leaves_as_shown((old cars)[id], car, crowd.guests) }
   claim every id, car in cars { keeps_its_stops((old cars)[id], car, crowd.guests) }
+  claim every id, was in old cars { was.phase is not :open(_) or cars[id].floor == was.floor }
   claim every id, car in cars { sets_off_at_once((old cars)[id], car) }
   claim every car in cars { car.is_within(top) }
 

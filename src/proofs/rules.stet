@@ -70,6 +70,20 @@ pub proof fn knows_why_after_turn(found: [Guest], after: [Guest], cars: [Car], i
   prove every other in 0..id { load(found, other) == load(after, other) }
 }
 
+// Since its turn, the car has only dropped a stop at open doors with nobody in line.
+pub proof fn still_keeps_its_stops(was: Car, moved: Car, car: Car, guests: [Guest]) {
+  require car.floor == moved.floor and car.phase == moved.phase
+  require was.phase is not :open(_) or moved.floor == was.floor
+  require every floor: Floor {
+    car.stops.has(floor)
+      == (moved.stops.has(floor)
+        and not (moved.is_open_at(floor) and nobody_waits_at(guests, floor)))
+  }
+
+  require keeps_its_stops(was, moved, guests)
+  claim keeps_its_stops(was, car, guests)
+}
+
 // The room in a car never grows from one turn to a later one.
 proof fn room_shrinks(before: [Guest], after: [Guest], earlier: Int, later: Int, car: Car) {
   require 0 <= earlier <= later <= before.size and before.size == after.size
