@@ -108,6 +108,9 @@ pub fn Game.apply(edit self, command: Command) {
     @fleet == old @fleet
   }
 
+  // Spending never lowers the score.
+  claim if command is :trade(_) { @score() == (old self).score() }
+
   // An order changes only a car's stops. Moving it, turning it and working its doors take a tick.
   claim command is :tick | :next_morning or every id, car in @shift.cars {
     was = (old @shift.cars)[id]

@@ -17,6 +17,8 @@ pub fn Refits.new() -> Refits { Refits {} }
 pub fn Refits.has(self, refit: Refit) -> Bool { @fitted[Int(refit)] }
 
 fn Refits.price(self) -> Size {
+  claim result == listed_price(self)
+
   Refit.all.sum(refit => if @has(refit) { refit.price } else { 0 })
 }
 
@@ -42,7 +44,15 @@ pub type Fleet { pub readonly cars: [Refits; car_count] }
 
 pub fn Fleet.new() -> Fleet { Fleet { cars: [Refits.new(); car_count] } }
 
-pub fn Fleet.price(self) -> Size { @cars.sum(car => car.price()) }
+pub fn Fleet.price(self) -> Size {
+  claim result
+    == listed_price(@cars[0])
+      + listed_price(@cars[1])
+      + listed_price(@cars[2])
+      + listed_price(@cars[3])
+
+  @cars.sum(car => car.price())
+}
 
 // The fleet with this refit put in, or taken out if the car has it. There's only one attendant,
 // who leaves any other car.
@@ -65,4 +75,33 @@ pub fn Fleet.toggled(self, car: CarId, refit: Refit) -> Fleet {
 
   cars[car].fitted[Int(refit)] = not @cars[car].has(refit)
   Fleet { cars }
+}
+
+// The prices are written out again, so that a slip in the table would be noticed.
+spec fn listed_price(car: Refits) -> Int {
+  (if car.has(:quick_doors) { 1_500 } else { 0 })
+    + (if car.has(:fast_motor) { 2_500 } else { 0 })
+    + (if car.has(:big_cabin) { 2_500 } else { 0 })
+    + (if car.has(:attendant) { 6_000 } else { 0 })
+}
+
+// Buying costs a refit's price, selling refunds all of it, and moving the attendant is free.
+pub proof fn trades_at_full_price(fleet: Fleet, car: CarId, refit: Refit) {
+  spec is_moved = refit is :attendant and fleet.cars.any(each => each.has(:attendant))
+  claim fleet.toggled(car, refit).price() - fleet.price()
+    == if fleet.cars[car].has(refit) { -refit.price } else if is_moved { 0 } else { refit.price }
+
+  spec after = fleet.toggled(car, refit)
+  prove every id in 0..car_count {
+    listed_price(after.cars[id]) - listed_price(fleet.cars[id])
+      == if id == car and not fleet.cars[id].has(refit) {
+        refit.price
+      } else if (id == car or refit is :attendant) and fleet.cars[id].has(refit) {
+        -refit.price
+      } else {
+        0
+      }
+  } by {
+    cases refit
+  }
 }
