@@ -137,7 +137,11 @@ fn Car.heading(self, crowd: Crowd) -> Direction {
 // This runs on every tick that the doors are open, so that a latecomer can still get on.
 fn Car.exchange_guests(edit self, edit crowd: Crowd, now: Size) {
   proved require @phase is :open(_) and holds_its_load(self, crowd.guests)
-  claim holds_its_load(self, crowd.guests)
+  proved require every each in crowd.guests {
+    if each.place == :riding(@id) { @is_bound_for(each.trip.to) or each.trip.to == @floor }
+  }
+
+  claim @is_carrying_everyone_onward(crowd.guests) and holds_its_load(self, crowd.guests)
   claim crowd.guests.size == old crowd.guests.size
   claim every i, before in old crowd.guests { @served(before, crowd.guests[i], now) }
   claim all_boarded_fairly(old crowd.guests, crowd.guests, self)

@@ -2,7 +2,7 @@
 //
 // There's one list, in arrival order, and nobody is ever taken out of it. A floor's line and a
 // car's load are views of that list, so a guest can't be in two places, or in none.
-import ./building { CarId, Direction, Floor, car_count }
+import ./building { CarId, Direction, Floor }
 import ./guest { Guest, Place, Trip }
 
 pub type Crowd { pub readonly guests: List<Guest> = [] }
@@ -118,9 +118,6 @@ pub fn Crowd.board(edit self, car: CarId, capacity: Size, floor: Floor, directio
     invariant after.size == at
     invariant room >= 0
     invariant room == capacity - load(@guests, car) - (load(after, car) - load(@guests[..at], car))
-    invariant every other in 0..car_count {
-      other == car or load(after, other) == load(@guests[..at], other)
-    }
 
     // Everyone ahead in the list has had a fair turn.
     invariant every i in 0..at {
