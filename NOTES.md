@@ -38,7 +38,7 @@ None.
 - A guest who was left behind keeps their place, and shows the last car's reason until they leave.
 - A line is drawn in the first of these forms that fits its hall: full tags and then the reasons in words, full tags alone, squeezed tags, or as many squeezed tags as fit and then `+N`. Each tag keeps a column for its mark, even while it has none.
 - The legend always explains the colors, the kinds of guests, `×` and `↕`, even in the smallest window. Monday's briefing explains `◆` and `◇`.
-- Every stop shows at all times. Where its car is in front of it, a `◆` takes the car's left edge, and the arrow on the right stays.
+- Every stop shows at all times, even while its car is leaving that floor or coming to it. The arrow on a car's right is never covered.
 - A piece of furniture is drawn whole or not at all. It gives way to the line, the reasons' words and points that were just paid.
 - Nobody new comes after 10:00, but the shift lasts until the last guest is served or gives up, and those complaints count.
 - A lost morning can be tried again, with new guests and without its points. Nothing is saved between runs.

@@ -120,7 +120,7 @@ test "each game has new guests, unless it's given a seed" {
   expect opening() == opening()
 }
 
-test "leaving before the next morning starts still prints the score" {
+test "leaving before the next morning starts still prints the score, whatever was spent" {
   run_as_written()
   var expected = Game.new(7)
   expected.apply(:play)
@@ -136,7 +136,7 @@ test "leaving before the next morning starts still prints the score" {
   }
 
   Env.arguments = ["--seed", "7"]
-  Stdin.after(5m, "\rq")
+  Stdin.after(5m, each("\rq", "\rs2q"))
   expect main() == 0 and expected.stage == :report(:survived)
   expect Stdout.out.ends_with("Score {expected.score().with_commas()}\n")
 }
