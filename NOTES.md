@@ -1,7 +1,7 @@
 # Notes
 
 ## Open questions
-None.
+- **Should `T` turn a car that has riders?** The ticket says that it turns "as soon as it can", and doesn't mention them. Turning would carry them away from their floors, and doing it again and again would keep them aboard for ever, against rules 6 and 9. So for now the request stands until the car is empty.
 
 ## Rules that must always hold
 1. **Boarding is fair.** When doors open, guests going that way get on in arrival order as long as they fit, and no car is overfilled. A guest who fits may board past a cart that doesn't.
@@ -19,6 +19,8 @@ None.
 13. **Shopping never changes which guests come,** and rules 1 to 10 hold however the cars are refitted.
 14. **The attendant never cancels a stop, never orders another car,** and never adds a stop while its car has a stop or a rider.
 15. **Furniture never hides or resembles a guest.**
+16. **Pressing `T` never adds or cancels a stop,** and never orders another car.
+17. **If I never press `T`, a week plays exactly as it did before there was a `T`.**
 
 ## Other rules
 - A paused game takes no orders, so that pausing can't turn it into a game of turns.
@@ -32,8 +34,14 @@ None.
 - A car only stops where it's told to or where a rider gets off, but a car with nothing to do opens for guests on its floor.
 - If everyone at a stop is going the other way, and the car has further to go, it keeps that stop for the way back. Otherwise a stop that was given before the doors opened is served by that opening, even if the car fills.
 - A stop that's kept for the way back, or given while the doors are open there, goes on any tick that they're open and nobody is left in that line. Once they've shut, it stands even if the line empties.
-- At the end of a sweep, the first guest in line decides which way the car goes.
-- A car leaves the way that it was showing. If its last stop ahead is canceled as its doors shut, it holds them for the line.
+- At the end of a sweep, the first guest in line decides which way the car goes, unless I've asked it to turn.
+- A car that shuts its doors on a line leaves the way that it was showing. If its last stop ahead is canceled as its doors shut, it holds them for the line.
+- `T` asks the chosen car to turn, if it isn't parked and has a stop behind it. That includes the floor that a moving car has just left, but not the one where its doors are open.
+- A request ends when the car turns, when it has no stop behind it, or at a second `T`. It outlasts choosing another car, pausing and resizing, but not the morning. It shows for as long as it stands.
+- A car that's asked to turn does so at the first floor where it's empty, and keeps its stops. Until then, guests going its way still get on.
+- It opens at that floor only if it would have anyway. So it passes a stop that it was keeping for the way back, even though it now goes those guests' way, and still keeps that stop.
+- At open doors it turns once its riders are off and before anyone gets on, so it takes those who are going the new way. The doors keep their usual time.
+- If `T` comes in the last 50 ms of open doors, with someone in line, the car turns at the next floor. Turning at once would make their "wrong way" untrue, against rule 2.
 - A guest who comes while the doors are open can still get on. If several cars are open, they fill in the order A, S, D, F.
 - A guest who was left behind keeps their place, and shows the last car's reason until they leave.
 - A line is drawn in the first of these forms that fits its hall: full tags and then the reasons in words, full tags alone, squeezed tags, or as many squeezed tags as fit and then `+N`. Each tag keeps a column for its mark, even while it has none.
