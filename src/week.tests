@@ -56,6 +56,21 @@ test "without refits, each morning plays as it always has" {
     == [3260, 3565, 3665, 3835, 3900, 3925, 2085]
 }
 
+// These were taken before a car could be asked to turn. Random keys often leave stops behind a car.
+test "if no car is asked to turn, each morning plays as it always has" {
+  fleet = fleet_of([(0, :quick_doors), (1, :fast_motor), (2, :big_cabin), (3, :attendant)])
+  mornings = Day.all.map(day => play(:masher(5), day, 1, fleet))
+  expect mornings.map(morning => (morning.now, score.total(morning))) == [
+    (3067, 3205),
+    (3139, 3315),
+    (3310, 3365),
+    (3515, 3255),
+    (2773, 2305),
+    (2013, 1375),
+    (2379, 1745),
+  ]
+}
+
 test "a week's takings let an order every three seconds win on Sunday" {
   motors = fleet_of([(0, :fast_motor), (1, :fast_motor), (2, :fast_motor), (3, :fast_motor)])
   fleet = motors.toggled(3, :attendant).toggled(3, :quick_doors)
