@@ -1,7 +1,8 @@
 // How one elevator car moves, and when it opens its doors.
 //
 // A car sweeps: it keeps going one way while it has somewhere to go in that direction, and then it
-// turns. So a rider is never carried away from their floor.
+// turns. The player can ask it to turn sooner, which it does once it's empty. So a rider is never
+// carried away from their floor.
 import ./building { CarId, Direction, Floor, lobby, roof_suite }
 import ./crowd { Crowd, everyone_left_knows_why, load }
 import ./guest { Guest }
@@ -23,6 +24,7 @@ pub type Car {
   pub readonly phase: Phase = :parked,
   // The stops that the player gave. Riders' floors aren't kept here, so they can't be canceled.
   pub readonly stops: List<Floor> = [],
+  pub readonly is_asked_to_turn: Bool = false,
 }
   claim if @phase is :moving(ticks) { ticks < @refits.ticks_per_floor() }
   claim if @phase is :open(ticks) { ticks < @refits.door_ticks() }
@@ -80,9 +82,25 @@ pub fn Car.refit(edit self, fleet: Fleet) {
 
 pub fn Car.toggle_stop(edit self, floor: Floor) {
   if @stops.has(floor) { @drop_stop(floor) } else { @stops.push(floor) }
+  if not @has_stop_behind() { @is_asked_to_turn = false }
 }
 
-pub fn Car.clear_stops(edit self) { @stops.clear() }
+pub fn Car.clear_stops(edit self) {
+  @stops.clear()
+  @is_asked_to_turn = false
+}
+
+// Asks the car to turn around, or takes that back.
+pub fn Car.toggle_turn(edit self) {
+  @is_asked_to_turn = not @is_asked_to_turn and @has_stop_behind()
+}
+
+// A parked car faces neither way, and the floor that a moving car has just left is behind it.
+fn Car.has_stop_behind(self) -> Bool {
+  @phase is not :parked and @stops.any(stop => {
+    (@floor - stop).sign() == @direction.step or (stop == @floor and @phase is :moving(_))
+  })
+}
 
 fn Car.drop_stop(edit self, floor: Floor) { @stops.retain(stop => stop != floor) }
 
@@ -134,6 +152,14 @@ fn Car.heading(self, crowd: Crowd) -> Direction {
   if @has_work_toward(crowd, @direction.opposite()) { @direction.opposite() } else { @direction }
 }
 
+// The request waits for the riders, whose floors are all ahead.
+fn Car.turn_if_asked(edit self, crowd: Crowd) {
+  if @is_asked_to_turn and crowd.riders(@id).is_empty() {
+    @direction = @direction.opposite()
+    @is_asked_to_turn = false
+  }
+}
+
 // This runs on every tick that the doors are open, so that a latecomer can still get on.
 fn Car.exchange_guests(edit self, edit crowd: Crowd, now: Size) {
   proved require @phase is :open(_) and holds_its_load(self, crowd.guests)
@@ -155,12 +181,16 @@ fn Car.exchange_guests(edit self, edit crowd: Crowd, now: Size) {
     load(emptied, @id) == load(emptied[..i], @id) + load(emptied[i..], @id)
   }
 
+  @turn_if_asked(crowd)
   @direction = @heading(crowd)
   if @phase == :open(0) and not @is_saving_stop(crowd) { @drop_stop(@floor) }
   crowd.board(@id, @refits.capacity(), @floor, @direction)
 }
 
 fn Car.depart(edit self, crowd: Crowd) {
+  // Doors that shut on a line have told it which way the car is going, so it's too late to turn.
+  if @phase is not :open(_) or crowd.line_at(@floor).is_empty() { @turn_if_asked(crowd) }
+
   if @has_work_toward(crowd, @direction) {
     @phase = :moving(0)
   } else if @has_work_toward(crowd, @direction.opposite()) {

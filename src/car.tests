@@ -126,3 +126,21 @@ test "whatever the player does, riders are carried toward their floors and get t
   _ = scene.run(11 * (standard_floor_ticks + standard_door_ticks))
   for i, each in scene.crowd.guests { expect not riding[i] or each.place is :delivered(_) }
 }
+
+test "asking a car to turn doesn't change where it next opens or passes, or when" (steps: [Step]) {
+  var scene = Scene {}
+  for step in steps.first_items(40) {
+    match step {
+      :call(trip) => scene.crowd.arrive(trip)
+      :give(floor) => scene.give([floor])
+      :clear => scene.car.clear_stops()
+      :wait(ticks) => for _ in 0..ticks % 50 {
+        var asked = copy scene
+        asked.car.toggle_turn()
+        _ = asked.run(1)
+        _ = scene.run(1)
+        expect (asked.car.floor, asked.car.phase) == (scene.car.floor, scene.car.phase)
+      }
+    }
+  }
+}

@@ -107,6 +107,8 @@ pub fn Shift.toggle_stop(edit self, car: CarId, floor: Floor) {
 
 pub fn Shift.clear_stops(edit self, car: CarId) { @cars[car].clear_stops() }
 
+pub fn Shift.toggle_turn(edit self, car: CarId) { @cars[car].toggle_turn() }
+
 // The guests as a tick finds them: those who were here, and then those who have just come.
 spec fn with_newcomers(guests: [Guest], schedule: [Arrival], count: Int) -> [Guest] {
   guests + schedule[guests.size..count].map(due => Guest { trip: due.trip })

@@ -60,7 +60,13 @@ test "a car can't be sent above the roof" {
 // With only a few floors in use, the cars often meet.
 type LowFloor = Int where 0 <= it <= 3
 
-type Key = toggle(CarId, Floor) | clear(CarId) | send_all(LowFloor) | call_back(CarId)
+type Key =
+  | toggle(CarId, Floor)
+  | clear(CarId)
+  | send_all(LowFloor)
+  | call_back(CarId)
+  | turn(CarId)
+  | turn_back_to(CarId, LowFloor)
 
 data Party { delay: u8, size: PartySize, trip: Trip, is_low: Bool }
 
@@ -152,6 +158,11 @@ test "whatever keys are pressed, every rider is delivered in time and every stop
       :clear(id) => shift.clear_stops(id)
       :send_all(floor) => for id in 0..car_count { shift.toggle_stop(id, floor) }
       :call_back(id) => shift.toggle_stop(id, shift.cars[id].floor)
+      :turn(id) => shift.toggle_turn(id)
+      :turn_back_to(id, floor) => {
+        shift.toggle_stop(id, floor)
+        shift.toggle_turn(id)
+      }
     }
 
     for _ in 0..pause % 50 { shift.watch_tick(edit ticks_ridden) }
@@ -182,7 +193,9 @@ fn tour_group() -> List<Arrival> {
 
 // Gives car A each of these keys.
 fn Shift.press(edit self, keys: Str) {
-  for key in keys.chars { @toggle_stop(0, at(key)) }
+  for key in keys.chars {
+    if key == 'T' { @toggle_turn(0) } else { @toggle_stop(0, at(key)) }
+  }
 }
 
 // Sends car A to a floor, and runs until its doors open there.
@@ -322,4 +335,104 @@ test "cars that open together each fill to their own size" {
   shift.run(3 * standard_floor_ticks + 1)
   expect shift.cars.map(each => shift.crowd.riders(each.id).size) == [6, 8, 8, 6]
   expect shift.crowd.line_at(3).map(each => each.place) == List.filled(2, Place.waiting(:no_room))
+}
+
+// Car A is on its way to 4, and is between 2 and 3.
+fn climbing(arrivals: [Arrival]) -> Shift {
+  var shift = Shift.new(:tuesday, arrivals)
+  shift.press("4")
+  shift.run(40)
+  shift
+}
+
+test "a car that's asked to turn serves the stops behind it first, and the rest on the way back" {
+  var shift = climbing([])
+  (keys, opened) = each(("5L2T", "2L45"), ("5L2", "452L"), ("5L2TT", "452L"), ("L2T2", "L4"))
+  shift.press(keys)
+  expect shift.openings() == opened
+}
+
+test "a car can't be asked to turn while it's parked, or for the floor that it's open on" {
+  var shift = Shift.new(:monday, tour_group())
+  shift.open_at('3')
+  shift.press("3T")
+  expect not shift.cars[0].is_asked_to_turn
+
+  shift = Shift.new(:monday, [])
+  shift.open_at('2')
+  _ = shift.openings()
+  shift.press("14T")
+  expect not shift.cars[0].is_asked_to_turn
+
+  shift.tick()
+  expect shift.openings() == "41"
+}
+
+test "a request waits for the riders, and for those who get on meanwhile" {
+  var shift = Shift.new(:tuesday, calling(1, 0, at('L'), at('3')) + calling(1, 0, at('2'), at('4')))
+  shift.tick()
+  shift.press("25")
+  shift.run(60)
+  shift.press("BT")
+  expect shift.openings() == "234B5" and tally(shift.crowd.guests) == Tally { delivered: 2 }
+}
+
+test "a car turns before anyone gets on, and keeps its stop for those going the old way" {
+  var shift = climbing(calling(1, 0, at('3'), at('5')))
+  shift.press("31T")
+  shift.run(9)
+  expect shift.cars[0].phase == :open(0) and shift.cars[0].direction is :down
+  expect shift.crowd.guests[0].place == :waiting(:wrong_way)
+  expect shift.openings() == "1345" and tally(shift.crowd.guests) == Tally { delivered: 1 }
+}
+
+test "a car doesn't open where it turns, if it was keeping that stop for the way back" {
+  var shift = climbing(calling(1, 0, at('3'), at('L')))
+  shift.press("31T")
+  expect shift.openings() == "143L" and tally(shift.crowd.guests) == Tally { delivered: 1 }
+}
+
+test "at the end of a sweep, a request comes before the first guest in line" {
+  var shift = climbing(calling(1, 0, at('4'), at('5')))
+  shift.run(10)
+  (keys, opened) = each(("1T", "4145"), ("1", "451"))
+  shift.press(keys)
+  expect shift.openings() == opened
+}
+
+test "open doors shut on time, and a car that turns at them takes those going the new way" {
+  var shift = climbing(calling(1, 50, at('3'), at('L')))
+  shift.press("3")
+  pressed = each(2, 15, 28)
+  shift.run(9 + pressed)
+  expect shift.crowd.guests[0].place == :waiting(:wrong_way)
+
+  shift.press("1T")
+  shift.run(29 - pressed)
+  expect shift.cars[0].phase == :open(29) and shift.crowd.guests[0].place == :riding(0)
+
+  shift.tick()
+  expect shift.cars[0].phase == :moving(0) and shift.openings() == "1L4"
+}
+
+test "a car that's asked to turn as its doors shut on a line turns at the next floor" {
+  (count, leaves) = each((0, building.Direction.down), (1, :up))
+  var shift = climbing(calling(count, 50, at('3'), at('L')))
+  shift.press("543")
+  shift.run(9 + 29)
+  shift.press("1T")
+  shift.tick()
+  expect shift.cars[0].phase == :moving(0) and shift.cars[0].direction == leaves
+  expect shift.openings() == "15"
+}
+
+test "no amount of asking a car to turn delays a rider" {
+  var shift = Shift.new(:sunday, calling(1, 0, at('L'), at('R')))
+  while shift.now < 200 {
+    shift.tick()
+    if shift.cars[0].phase is :moving(_) and shift.cars[0].stops.is_empty() { shift.press("L") }
+    if not shift.cars[0].is_asked_to_turn { shift.press("T") }
+  }
+
+  expect shift.crowd.guests[0].place == :delivered(30 + 11 * standard_floor_ticks)
 }
