@@ -6,9 +6,9 @@ import ./week { Day }
 // long, with the workshop below them.
 const how_to_play: List<Text> = [
   "It's seven o'clock, and the whole hotel wants breakfast.",
-  "",
   "  A S D F     choose a car                 X       clear its stops",
   "  L B 1 2 …   give it a stop, or cancel    Space   pause",
+  "  T           turn it to the stops behind it, once it's empty",
   "",
   "Each guest's tag shows where they're going, and turns from green to",
   "red as they wait. Send a car for them: once they're in, they press",

@@ -17,6 +17,8 @@ pub type Command =
   | choose(CarId)
   | toggle_stop(Floor)
   | clear_stops
+  // Asks the chosen car to turn around, or takes that back.
+  | toggle_turn
   // Buys the chosen car this refit, or sells it back.
   | trade(Refit)
   | pause(PauseCause)
@@ -111,7 +113,7 @@ pub fn Game.apply(edit self, command: Command) {
   // Spending never lowers the score.
   claim if command is :trade(_) { @score() == (old self).score() }
 
-  // An order changes only a car's stops. Moving it, turning it and working its doors take a tick.
+  // No order moves a car, turns it or works its doors. Those take a tick.
   claim command is :tick | :next_morning or every id, car in @shift.cars {
     was = (old @shift.cars)[id]
     car.floor == was.floor and car.direction == was.direction and car.phase == was.phase
@@ -159,6 +161,7 @@ pub fn Game.apply(edit self, command: Command) {
     (:choose(car), :running) => @chosen = car
     (:toggle_stop(floor), :running) => @shift.toggle_stop(@chosen, floor)
     (:clear_stops, :running) => @shift.clear_stops(@chosen)
+    (:toggle_turn, :running) => @shift.toggle_turn(@chosen)
     (:pause(cause), :running | :paused(_)) => @stage = :paused(cause)
     (:choose(car), _) if @is_in_workshop() => @choose(car)
     (:trade(refit), _) if @is_in_workshop() => @trade(refit)

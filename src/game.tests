@@ -1,7 +1,11 @@
+import extra/term_ui as ui
+import extra/tui { Frame }
+import ./building { floor_labels }
 import ./fleets { fleet_of }
 import ./guest { Trip }
 import ./report
 import ./traffic { Arrival }
+import ./view
 
 fn Game.run(edit self, ticks: Int) {
   for _ in 0..ticks { @apply(:tick) }
@@ -85,6 +89,16 @@ test "each morning starts with car A chosen" {
   var game = Game { ..each(lost, survived(:monday)), chosen: 2 }
   game.apply(:next_morning)
   expect game.stage is :briefing and game.chosen == 0
+}
+
+test "no request to turn lasts into another morning, and the report takes none" {
+  var game = Game { rng: random.new(1), shift: Shift.new(:monday, []), stage: :running }
+  game.run(week.closing_time - 2)
+  game.apply_all([:toggle_stop(5), :tick, :toggle_stop(0), :toggle_turn, :tick, :toggle_turn])
+  expect game.stage == :report(:survived) and game.shift.cars[0].is_asked_to_turn
+
+  game.apply_all([:next_morning, :toggle_turn, :play])
+  expect not game.shift.cars.any(car => car.is_asked_to_turn)
 }
 
 test "surviving Sunday wins, and its score is counted once" {
@@ -236,4 +250,126 @@ test "however I shop, the till is my points less the price of what I own" (
     spent = 1500 * owned[0] + 2500 * owned[1] + 2500 * owned[2] + 6000 * owned[3]
     expect game.till() == points - spent >= 0 and game.score() == points and owned[3] <= 1
   }
+}
+
+// A morning that's played by the keys, in the smallest window. It's here, and not with the view's
+// tests, since only this module can choose a game's guests.
+type Scene {
+  game: Game,
+  session: ui.Session = ui.Session.new((80, 18)),
+  // For each car, where and when it has opened.
+  openings: List<List<Text>> = List.filled(4, List<Text>()),
+}
+
+fn Scene.new(day: Day = :monday, arrivals: [Arrival] = [], fleet: Fleet = Fleet.new()) -> Scene {
+  shift = Shift.new(day, arrivals, fleet)
+  var scene = Scene { game: Game { rng: random.new(1), shift, fleet, banked: fleet.price() } }
+  _ = scene.frame()
+  scene.press(" ")
+  scene
+}
+
+fn Scene.frame(edit self) -> Frame {
+  @session.render((edit provider) => with ui.View = edit provider {
+    view.show(edit @game, (80, 18), is_behind: false)
+  })
+}
+
+fn Scene.press(edit self, keys: Str) {
+  @session.send_keys(keys, uses_alt: false)
+  _ = @frame()
+}
+
+// Times count from the first tick, on which the cars set off.
+fn Scene.run_until(edit self, time: Duration) {
+  for now in @game.shift.now..=time.ms() / 50 {
+    @game.apply(:tick)
+    for car in @game.shift.cars.filter(each => each.phase == :open(0)) {
+      @openings[car.id].push("{floor_labels[car.floor]} at {(F64(now) / 20.0).to_fixed(2)}")
+    }
+  }
+}
+
+// The keys of the cars that have a request standing.
+fn Scene.asked(edit self) -> Text {
+  @game.shift.cars.filter(car => car.is_asked_to_turn).map(car => "{Char("ASDF"[car.id])}").join("")
+}
+
+test "T turns a moving car at the next floor, even for the floor that it has just left" {
+  (keys, openings): (Str, List<Text>) = each(
+    ("1T", ["1 at 3.60", "4 at 6.90"]),
+    ("1", ["4 at 3.00", "1 at 6.30"]),
+    ("2T", ["2 at 3.00", "4 at 5.70"]),
+  )
+
+  var scene = Scene()
+  scene.press("4")
+  scene.run_until(2s)
+  scene.press(keys)
+  scene.run_until(20s)
+  expect scene.openings[0] == openings
+}
+
+test "a car that's turned for an executive delivers them, and then serves its first stop" {
+  var scene =
+    Scene(:monday, [Arrival { time: 30, trip: Trip { kind: :executive, from: 2, to: 0 } }])
+  scene.press("4")
+  scene.run_until(2s)
+  scene.press("1t")
+  scene.run_until(20s)
+  expect scene.openings[0] == ["1 at 3.60", "L at 6.30", "4 at 10.80"]
+  expect scene.game.shift.crowd.guests[0].place is :delivered(_)
+}
+
+test "a car that's turned at a stop opens there for its usual time" {
+  var scene = Scene()
+  scene.press("34")
+  scene.run_until(each(2s, 3s))
+  scene.press("1T")
+  scene.run_until(20s)
+  expect scene.openings[0] == ["3 at 2.40", "1 at 5.10", "4 at 8.40"]
+}
+
+test "no request stands if T came too soon, twice or in a pause, or its stop was canceled" {
+  var scene = Scene()
+  scene.press("4")
+  scene.run_until(2s)
+  scene.press(each("T1", "1TT", "1T11", "1 T ", "1Tx41"))
+  expect scene.asked() == ""
+
+  scene.run_until(20s)
+  expect scene.openings[0] == ["4 at 3.00", "1 at 6.30"]
+}
+
+test "a request is for one car, and outlasts choosing another, a pause and a resize" {
+  var scene = Scene()
+  scene.press("a4s4")
+  scene.run_until(2s)
+  scene.press("a1s1Td ")
+  expect scene.asked() == "S"
+
+  if each(false, true) { scene.game.apply_all([:resize(false), :resize(true)]) }
+  scene.press(" ")
+  scene.run_until(2.35s)
+  expect scene.asked() == "S"
+
+  scene.run_until(2.4s)
+  expect scene.asked() == "" and scene.game.shift.cars[1].direction is :down
+
+  scene.run_until(20s)
+  expect scene.openings[..2] == [["4 at 3.00", "1 at 6.30"], ["1 at 3.60", "4 at 6.90"]]
+}
+
+test "a refitted car turns on Sunday, and the line of keys is whole" {
+  fleet = fleet_of([(0, :quick_doors), (0, :fast_motor), (0, :big_cabin)])
+  var scene = Scene(:sunday, [], fleet)
+  scene.press("4")
+  scene.run_until(1.4s)
+  scene.press("1T")
+  expect scene.asked() == "A"
+  expect scene.frame().text().lines()[17].trim()
+    == "A S D F car  LB123456789R add/cancel stop  X clear  T turn  Space pause  Q quit"
+
+  scene.run_until(20s)
+  expect scene.openings[0] == ["1 at 2.40", "4 at 4.60"]
 }

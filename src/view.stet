@@ -64,6 +64,7 @@ fn command_for(state: Game, key: tui.Key) -> Command? {
     :escape => :pause(:asked)
     :enter => if state.stage is :report(_) { :next_morning } else { :play }
     :char('x' | 'X') | :backspace => :clear_stops
+    :char('t' | 'T') => :toggle_turn
     :char(digit) if state.stage is :briefing and digit is '1'..='9' => {
       :trade(try Refit.all.get(Int(digit) - Int('1')))
     }
@@ -160,7 +161,7 @@ fn draw_footer(edit frame: Frame, state: Game) {
   keys = if state.is_in_workshop() {
     "A S D F car   1234 buy/sell   Space start   Q quit"
   } else {
-    "A S D F car   {floors} add/cancel stop   X clear   Space pause   Q quit"
+    "A S D F car  {floors} add/cancel stop  X clear  T turn  Space pause  Q quit"
   }
 
   paint.put_centered(edit frame, row, keys, ink(paint.chalk))

@@ -338,3 +338,10 @@ test "Monday's briefing explains the marks in a shaft, even in the smallest wind
   player.resize((min_columns, min_rows))
   expect player.screen().contains("◆ marks a stop that you gave, and ◇ a rider's floor")
 }
+
+test "Monday's briefing and the line of keys mention T, even in the smallest window" {
+  var player = Player {}
+  player.resize((min_columns, min_rows))
+  expect player.shows("T turn it to the stops behind it, once it's empty")
+  expect player.shows("X clear T turn")
+}
