@@ -69,6 +69,7 @@ pub fn draw(edit frame: Frame, area: Area, morning: Shift, chosen: CarId) {
     draw_shaft(edit frame, plan, morning, each, each.id == chosen)
     draw_car(edit frame, plan, morning.crowd, each, each.id == chosen)
     draw_refits(edit frame, plan, each, each.id == chosen)
+    draw_request(edit frame, plan, each, each.id == chosen)
   }
 
   draw_refit_legend(edit frame, plan, morning.cars)
@@ -176,6 +177,16 @@ fn draw_shaft(edit frame: Frame, plan: Plan, morning: Shift, lift: Car, is_chose
       frame.put(left + spaces / 2, row, "{label}", bold(paint.chalk, paint.brick))
     }
   }
+}
+
+// A request to turn goes beside the car's key, at the head of its shaft, where it covers nothing.
+fn draw_request(edit frame: Frame, plan: Plan, lift: Car, is_chosen: Bool) {
+  if not lift.is_asked_to_turn { return }
+
+  plate = "{car_labels[lift.id]} turn"
+  (text, color) = if is_chosen { ("[{plate}]", paint.aqua) } else { (plate, paint.gold) }
+  roof = plan.ground - plan.rows - 1
+  frame.put(plan.shaft_left(lift.id), roof, centered(text, car_width(lift)), solid(color))
 }
 
 // A refitted car's symbols go beside its key, at the foot of its shaft.

@@ -231,3 +231,18 @@ test "furniture keeps clear of every line, and of the points that are paid" {
 
   expect morning.crowd.guests.any(each => each.place is :delivered(_))
 }
+
+test "a request shows on every tick that it stands, on a chosen car or another" {
+  (id, size) = (each(0, 3), each((80, 15), (80, 28), (116, 60)))
+  fleet = fleet_of(if each(false, true) { Refit.all.map(refit => (id, refit)) } else { [] })
+  var morning = Shift.new(:sunday, line_from(0, 1, :sunday) + line_from(9, 20, :sunday), fleet)
+  for floor in [0, 11] { morning.toggle_stop(id, floor) }
+  while morning.cars[id].phase is not :moving(_) { morning.tick() }
+  morning.toggle_stop(id, 0)
+  morning.toggle_turn(id)
+  expect drawn(morning, size).text().contains(if id == 0 { "[A turn]" } else { " F turn " })
+  while morning.cars[id].is_asked_to_turn {
+    morning.tick()
+    expect_everyone_shown(drawn(morning, size), morning)
+  }
+}

@@ -3,6 +3,7 @@ import extra/tui { Frame }
 import ./building { floor_labels }
 import ./fleets { fleet_of }
 import ./guest { Trip }
+import ./picture { expect_everyone_shown }
 import ./report
 import ./traffic { Arrival }
 import ./view
@@ -290,9 +291,11 @@ fn Scene.run_until(edit self, time: Duration) {
   }
 }
 
-// The keys of the cars that have a request standing.
+// The keys of the cars that show a request. The rest of the picture has to be right too.
 fn Scene.asked(edit self) -> Text {
-  @game.shift.cars.filter(car => car.is_asked_to_turn).map(car => "{Char("ASDF"[car.id])}").join("")
+  frame = @frame()
+  expect_everyone_shown(frame, @game.shift)
+  ["A", "S", "D", "F"].filter(key => frame.text().contains("{key} turn")).join("")
 }
 
 test "T turns a moving car at the next floor, even for the floor that it has just left" {

@@ -220,6 +220,12 @@ fn expect_refits(ground: [Cell], left: Int, lift: Car) {
   expect foot.trim_chars(ascii_set(" []")).replace(" ", "") == expected
 }
 
+// The head of a car's shaft has its key, and says "turn" exactly while it's asked to.
+fn expect_request(roof: [Cell], left: Int, lift: Car) {
+  head = text_of(roof[left - 1..left + spaces_in(lift) + 1]).trim_chars(ascii_set(" []"))
+  expect head == "{Char("ASDF"[lift.id])}{if lift.is_asked_to_turn { " turn" } else { "" }}"
+}
+
 // Everyone who is waiting is shown or counted on their own floor, and every rider in their car.
 pub fn expect_everyone_shown(frame: Frame, morning: Shift) {
   (rows, guests) = (cells_of(frame), morning.crowd.guests)
@@ -233,6 +239,7 @@ pub fn expect_everyone_shown(frame: Frame, morning: Shift) {
 
   for lift in morning.cars {
     left = bands[0].key_column + 1 - morning.cars[lift.id..].sum(each => spaces_in(each) + 3)
+    expect_request(rows[bands[bands.size - 1].top - 1], left, lift)
     expect_refits(rows[bands[0].bottom + 1], left, lift)
     expect_car(rows, bands, left, lift, guests.filter(each => each.place == :riding(lift.id)))
   }
