@@ -9,7 +9,8 @@ import ./guest { Guest }
 import ./refit { Fleet, Refits, standard_door_ticks, standard_floor_ticks }
 import ./rules {
   all_boarded_fairly, holds_its_load, keeps_its_stops, leaves_as_shown, load_staying,
-  nobody_waits_at, sets_off_at_once, shuts_on_time,
+  nobody_waits_at, sets_off_at_once, shuts_on_time, has_a_stop_behind, has_no_stale_request,
+  keeps_its_request, turns_when_asked,
 }
 
 // `moving` and `open` count the ticks since the car left its floor or opened its doors.
@@ -97,6 +98,8 @@ pub fn Car.toggle_turn(edit self) {
 
 // A parked car faces neither way, and the floor that a moving car has just left is behind it.
 fn Car.has_stop_behind(self) -> Bool {
+  claim result == has_a_stop_behind(self)
+
   @phase is not :parked and @stops.any(stop => {
     (@floor - stop).sign() == @direction.step or (stop == @floor and @phase is :moving(_))
   })
@@ -163,6 +166,7 @@ fn Car.turn_if_asked(edit self, crowd: Crowd) {
 // This runs on every tick that the doors are open, so that a latecomer can still get on.
 fn Car.exchange_guests(edit self, edit crowd: Crowd, now: Size) {
   proved require @phase is :open(_) and holds_its_load(self, crowd.guests)
+  proved require has_no_stale_request(self)
   proved require every each in crowd.guests {
     if each.place == :riding(@id) { @is_bound_for(each.trip.to) or each.trip.to == @floor }
   }
@@ -172,6 +176,8 @@ fn Car.exchange_guests(edit self, edit crowd: Crowd, now: Size) {
   claim every i, before in old crowd.guests { @served(before, crowd.guests[i], now) }
   claim all_boarded_fairly(old crowd.guests, crowd.guests, self)
   claim everyone_left_knows_why(crowd.guests, @id, @refits.capacity(), @floor, @direction)
+  claim has_no_stale_request(self) and keeps_its_request(old self, self)
+  claim turns_when_asked(old self, self, old crowd.guests)
 
   spec before = crowd.guests
   crowd.let_off(@id, @floor, now)
@@ -221,6 +227,7 @@ fn Car.advance(edit self, crowd: Crowd) {
 pub fn Car.tick(edit self, edit crowd: Crowd, now: Size) {
   proved require @is_carrying_everyone_onward(crowd.guests)
   proved require @is_within(roof_suite) and holds_its_load(self, crowd.guests)
+  proved require has_no_stale_request(self)
   claim never panics
   claim holds_its_load(self, crowd.guests)
   claim @is_carrying_everyone_onward(crowd.guests)
@@ -249,6 +256,8 @@ pub fn Car.tick(edit self, edit crowd: Crowd, now: Size) {
   claim keeps_its_stops(old self, self, crowd.guests)
   claim sets_off_at_once(old self, self)
   claim shuts_on_time(old self, self, old crowd.guests)
+  claim has_no_stale_request(self) and keeps_its_request(old self, self)
+  claim turns_when_asked(old self, self, old crowd.guests)
   claim if @phase is not :open(_) { crowd.guests == old crowd.guests }
   claim if @phase is :open(_) {
     everyone_left_knows_why(crowd.guests, @id, @refits.capacity(), @floor, @direction)

@@ -3,6 +3,7 @@
 import random { Rng }
 import ./building { CarId, Floor }
 import ./refit { Fleet, Refit }
+import ./rules { has_a_stop_behind }
 import ./score
 import ./shift { Outcome, Shift, is_fair_tick }
 import ./traffic
@@ -46,6 +47,8 @@ pub type Game {
   // The cars have just the refits that were paid for.
   claim every id, car in @shift.cars { car.refits == @fleet.cars[id] }
   claim @stage is not :briefing or @shift.now == 0
+  // No request to turn lasts into another morning.
+  claim @stage is not :briefing or every car in @shift.cars { not car.is_asked_to_turn }
   // The clock never runs while the player can't see the hotel.
   claim @fits_screen or @stage is not :running
   // The report comes as soon as the shift has ended, and says how it really did.
@@ -132,6 +135,21 @@ pub fn Game.apply(edit self, command: Command) {
       @shift.cars[id].stops.has(stop)
         or (id == @chosen and (command == :toggle_stop(stop) or command is :clear_stops))
     }
+  }
+
+  // Asking a car to turn adds no stop, cancels none and orders no other car.
+  claim if command is :toggle_turn {
+    @chosen == old @chosen and every id, was in old @shift.cars {
+      @shift.cars[id].stops == was.stops and (id == @chosen or @shift.cars[id] == was)
+    }
+  }
+
+  // A request is made only by asking. Between ticks, it ends only by asking again, or when its car
+  // no longer has a stop behind it.
+  claim command is :tick | :next_morning or every id, car in @shift.cars {
+    is_toggled = command is :toggle_turn and old @stage is :running and id == @chosen
+    car.is_asked_to_turn
+      == ((old @shift.cars)[id].is_asked_to_turn != is_toggled and has_a_stop_behind(car))
   }
 
   // A tick is one whole tick of the shift, by its rules.

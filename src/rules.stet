@@ -209,6 +209,35 @@ pub spec fn shuts_on_time(was: Car, car: Car, guests: [Guest]) -> Bool {
   if is_held { car.phase == was.phase } else { car.phase is not :open(_) }
 }
 
+// A stop is behind a car if it lies the other way from its arrow, or is the floor that it has just
+// left. A parked car has no arrow.
+pub spec fn has_a_stop_behind(car: Car) -> Bool {
+  car.phase is not :parked
+    and any stop in car.stops { not car.is_bound_for(stop) and not car.is_open_at(stop) }
+}
+
+pub spec fn has_no_stale_request(car: Car) -> Bool {
+  not car.is_asked_to_turn or has_a_stop_behind(car)
+}
+
+// A tick makes no request, and ends one exactly if the car turns. No car turns between floors.
+pub spec fn keeps_its_request(was: Car, car: Car) -> Bool {
+  has_turned = car.direction != was.direction
+  car.is_asked_to_turn == (was.is_asked_to_turn and not has_turned)
+    and not (has_turned and was.phase is :moving(_) and car.floor == was.floor)
+}
+
+// A car that was asked to turn does so as soon as it's at a floor with no rider who is going
+// further, unless it's shutting its doors on a line. Here `guests` are as the car found them.
+pub spec fn turns_when_asked(was: Car, car: Car, guests: [Guest]) -> Bool {
+  is_at_floor = was.phase is :open(_) or car.floor != was.floor
+  is_empty = every each in guests { each.place != :riding(was.id) or each.trip.to == car.floor }
+  shuts_on_line =
+    was.phase is :open(_) and car.phase is not :open(_) and not nobody_waits_at(guests, was.floor)
+  not was.is_asked_to_turn
+    or (car.direction != was.direction) == (is_at_floor and is_empty and not shuts_on_line)
+}
+
 // A ride takes no longer than it would if a car with no refits opened at every floor on the way.
 pub spec fn longest_ride(trip: Trip) -> Int {
   (trip.to - trip.from).abs() * (standard_door_ticks + standard_floor_ticks)

@@ -8,7 +8,7 @@ import ./refit { Fleet }
 import ./rules {
   all_boarded_fairly, can_follow, everyone_knows_why, has_no_served_stop, has_waited_by_the_clock,
   has_work_to_find, holds_its_load, is_fair, is_most_urgent, sets_off_at_once, keeps_its_stops,
-  leaves_as_shown, nobody_waits_at, rides_on_time,
+  leaves_as_shown, nobody_waits_at, rides_on_time, has_no_stale_request, keeps_its_request,
 }
 import ./traffic { Arrival, is_in_hotel }
 import ./week { Day, closing_time }
@@ -35,6 +35,8 @@ pub type Shift {
   claim @now > 0 or every car in @cars { car.phase is :parked }
   // No car leaves its shaft.
   claim every car in @cars { car.is_within(@day.top_floor) }
+  // A request to turn stands only while its car has a stop behind it.
+  claim every car in @cars { has_no_stale_request(car) }
   // No car is overfilled.
   claim every car in @cars { holds_its_load(car, @crowd.guests) }
   // Nobody is early or late to the stairs.
@@ -145,6 +147,7 @@ spec fn is_fair_to_guests(start: Shift, end: Shift) -> Bool {
       car.refits == start.cars[id].refits
         and leaves_as_shown(start.cars[id], car, end.crowd.guests)
         and has_no_served_stop(car, end.crowd.guests)
+        and keeps_its_request(start.cars[id], car)
     }
 }
 
@@ -265,7 +268,7 @@ spec fn rode_on(before: Guest, after: Guest, were: [Car], cars: [Car]) -> Bool {
 fn run_cars(edit cars: [Car], edit crowd: Crowd, now: Size, top: ProofOnly<Floor>) {
   proved require cars.size == car_count and every id, car in cars { car.id == id }
   proved require every car in cars { car.is_carrying_everyone_onward(crowd.guests) }
-  proved require every car in cars { car.is_within(top) }
+  proved require every car in cars { car.is_within(top) and has_no_stale_request(car) }
   proved require every each in crowd.guests { each.trip.to <= top }
   proved require every car in cars { holds_its_load(car, crowd.guests) }
   claim never panics
@@ -283,7 +286,8 @@ fn run_cars(edit cars: [Car], edit crowd: Crowd, now: Size, top: ProofOnly<Floor
   claim every id, car in cars { keeps_its_stops((old cars)[id], car, crowd.guests) }
   claim every id, was in old cars { was.phase is not :open(_) or cars[id].floor == was.floor }
   claim every id, car in cars { sets_off_at_once((old cars)[id], car) }
-  claim every car in cars { car.is_within(top) }
+  claim every id, car in cars { keeps_its_request((old cars)[id], car) }
+  claim every car in cars { car.is_within(top) and has_no_stale_request(car) }
 
   spec start = crowd.guests
   for id in 0..cars.size {
