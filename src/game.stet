@@ -145,8 +145,9 @@ pub fn Game.apply(edit self, command: Command) {
   }
 
   // A request is made only by asking. Between ticks, it ends only by asking again, or when its car
-  // no longer has a stop behind it.
-  claim command is :tick | :next_morning or every id, car in @shift.cars {
+  // no longer has a stop behind it. A briefing has none.
+  spec is_ticking = command is :tick and old @stage is :running
+  claim is_ticking or @stage is :briefing or every id, car in @shift.cars {
     is_toggled = command is :toggle_turn and old @stage is :running and id == @chosen
     car.is_asked_to_turn
       == ((old @shift.cars)[id].is_asked_to_turn != is_toggled and has_a_stop_behind(car))
