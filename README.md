@@ -53,26 +53,31 @@ There's one attendant, who moves to another car for free. When that car is parke
 
 ## What's proved
 
-These hold for every tick that the game runs, with all four cars, whatever orders you give and however the cars are refitted. The proofs stop at the game's state: what reaches the screen, and how a key becomes an order, are only tested.
+The game moves in ticks, twenty to a second. These rules hold on every tick, for all four cars, whatever orders you give and however the cars are refitted.
 
-- **Boarding is fair.** At an open car, each guest on its floor gets a turn in arrival order, and gets on exactly if they're going its way, fit, and weren't taken by an earlier car. So nobody gets on ahead of an earlier guest who is going the same way and needs no more room. No car is overfilled.
-- **Anyone left behind has a true reason,** on every tick that doors are open on their floor, and none of the open cars could have taken them. With several open, it's the last one's reason. A car only shuts its doors on them to set off the way that it was showing. After that the reason stays as it was, even if you turn the car around.
-- **Nobody vanishes or is counted twice.** The guests in the game are exactly those on the morning's schedule whose time has come, once each, on floors that the hotel has. A trip that has ended stays as it ended. Each count in a row of the report is right, and they add up to the guests who came. So are the three counts of why guests gave up, which add up to those who took the stairs. A guest keeps their mark as they leave. Laying out and printing the report is only tested.
-- **Pausing or resizing costs no patience.** Either one stops the game until you carry on, a stopped game takes no orders, and during a morning nothing but a tick of a running game changes a guest. Noticing the key or the resize, and the timer that sends the ticks, are only tested.
+- **Boarding is fair.** At an open car, the guests on its floor are taken in arrival order. Each gets on exactly if they're going its way, fit, and weren't taken by an earlier car. So nobody gets on ahead of an earlier guest who is going the same way and needs no more room. No car is overfilled.
+- **Anyone left behind has a true reason** while doors are open on their floor, and no open car could have taken them. With several open, it's the last one's reason. A car that shuts its doors on them sets off the way that it was showing. Their reason then stays until doors open there again, even if you turn that car around.
+- **Nobody vanishes or is counted twice.** Everyone on the morning's schedule comes on time, once, on a floor that the hotel has, and nobody else comes. A trip that has ended stays as it ended. The report's counts are right, and add up to the guests who came. Those who gave up are each counted once, by the mark that they left with.
+- **Pausing or resizing costs no patience.** Either one stops the game until you carry on. A stopped game takes no orders, and nothing happens to its guests.
 - **A guest complains exactly when they've stood in line for all of their patience,** by the game's clock, and a shift is lost exactly when ten have.
-- **A guest who gets on is taken to their own floor.** They get on only through open doors on their floor, and off only through open doors at their destination. Their car faces that way throughout, and gets them there in at most 2.1 seconds of play for each floor, unless the shift is lost or you quit first.
-- **A car doesn't forget a stop.** A running game takes any stop in the hotel, and during a morning it goes only when you cancel it, when that car's doors open there, or when they were already open there and nobody is left in line. No tick ends with a stop kept at open doors for an empty line. That the car does come back is only tested.
-- **Calling a car back doesn't hold its doors.** They shut 1.5 seconds after they opened, or 1 second with quick doors, unless someone is in line and the car is empty with no stop ahead. A stop on its own floor makes no difference. That's proved of a car's turn, and it's only tested that nothing else in a tick touches its doors.
-- **A car that's asked to turn does so as soon as it's at a floor and empty,** unless it's just then shutting its doors on a line. That's proved of a car's own part of a tick. No car turns between floors. That it opens only where it would have anyway is only tested.
-- **Pressing `T` adds no stop, cancels none and orders no other car.** Nothing else makes a request, and it makes one exactly if the game is running and the chosen car has none, isn't parked and has a stop behind it. During a morning, a request ends exactly when the car turns, has no stop behind it or is asked again. None lasts into another morning.
-- **Every morning ends,** within 54 seconds of play after 10:00. It's survived exactly when it's 10:00 or later, everyone who was due has been delivered or has given up, and it isn't lost. The report comes on the tick that it ends.
-- **Surviving adds one floor and banks the morning's points** on top of the earlier ones, on every day but Sunday, and nothing else does either. What those points come to is only tested.
-- **The till never goes below zero,** and with the price of your refits it always equals the banked points. Buying costs the price above, selling refunds all of it, and moving the attendant is free. A trade goes through exactly if you can pay for it, and otherwise the game records how short you are. It changes only that refit, on that car and on any car that the attendant leaves, and never the score or who comes.
-- **Refits change only by a trade in the workshop,** from Tuesday on and in a window that's large enough. The cars always have just the refits that you own, with one attendant at most, and each morning starts with A chosen.
-- **The attendant gives a stop exactly when and where the rule above says,** and the car sets off on that tick. Nothing else in a tick adds a stop. So it never orders another car, never adds a stop while its car has a stop or a rider, and never cancels one.
-- **No car leaves its shaft,** and neither drawing up a schedule nor moving the cars and guests can panic.
+- **A guest who gets on is taken to their own floor.** They get on only through open doors on their floor, and off only through open doors at their destination. Their car never turns away from it, and takes at most 2.1 seconds of play for each floor, unless the shift is lost or you quit first.
+- **A car doesn't forget a stop.** A running game takes any stop in the hotel. During a morning, the stop goes only when you cancel it or that car opens there. If you give it while the doors are already open there, it stays while anyone is left in line, and goes if the line empties before they shut.
+- **Calling a car back doesn't hold its doors.** They shut 1.5 seconds after they opened, or 1 second with quick doors, unless someone is in line and the car is empty with no stop ahead. A stop on its own floor makes no difference.
+- **A car that's asked to turn does so as soon as it's at a floor and empty,** unless it's just then shutting its doors on a line. No car turns between floors. That it then serves the stops behind it first, and opens only where it would have anyway, is only tested.
+- **Pressing `T` adds no stop, cancels none and orders no other car.** It asks the chosen car to turn exactly if the game is running, and that car isn't parked, has a stop behind it and hasn't been asked already. Nothing else asks a car to turn. The request ends exactly when the car turns, when it has no stop behind it, at a second `T`, or with the morning.
+- **Every morning ends,** within 54 seconds of play after 10:00. You survive exactly if, at 10:00 or later, every guest has been delivered or has given up, with fewer than ten complaints. The report comes at once.
+- **Surviving adds one floor and banks the morning's points,** on every day but Sunday. Nothing else adds a floor or banks points. What those points come to is only tested.
+- **The till never goes below zero.** The till plus the price of your refits always equals the banked points. Buying costs the price above, selling refunds all of it, and moving the attendant is free. A trade goes through exactly if you can pay for it, and otherwise the game records how short you are. It changes only that refit, on that car and on any car that the attendant leaves, and never the score or who comes.
+- **Refits change only by a trade in the workshop,** from Tuesday on. The cars always have just the refits that you own, with one attendant at most, and each morning starts with A chosen. That the workshop takes no keys in a window that's too small is only tested.
+- **The attendant gives a stop exactly when and where "The workshop" says,** and the car sets off on that tick. It never orders another car, never adds a stop while its car has a stop or a rider, and never cancels one. Nothing else adds a stop during a tick.
+- **No car leaves its shaft,** and neither drawing up a schedule nor moving the cars and guests can crash the game.
 
-The proofs take their numbers from the game: each kind's spaces and patience, a car's spaces, speed and doors' time with and without refits, the ten complaints and the closing time. Tests check those numbers, that there are twenty ticks in a second, and that a fast motor makes its car faster. No proof says that a car stops for anyone in line.
+### Where the proofs stop
+
+- **They're about the game's state.** Drawing it, printing the report, reading the keys, noticing the window's size and the timer that sends the ticks are only tested.
+- **No proof says that a car comes when you call it,** or that it stops for anyone in line. That it keeps the stop is proved, and that it gets there is only tested.
+- **When doors shut, and when a car turns for `T`, are proved of the code that moves one car.** It's only tested that the game runs that code once a tick for each car, and that nothing else in a tick interferes.
+- **They take their numbers from the game:** each kind's spaces and patience, a car's spaces, speed and doors' time with and without refits, the ten complaints and the closing time. Tests check those numbers, that there are twenty ticks in a second, and that a fast motor makes its car faster.
 
 ## What's only tested
 
