@@ -1,8 +1,8 @@
 import extra/term_ui as ui
 import extra/tui { Frame }
-import ./building { floor_labels }
+import ./building { floor_labels, lobby }
 import ./fleets { fleet_of }
-import ./guest { Trip }
+import ./guest { Kind, Trip }
 import ./picture { expect_everyone_shown }
 import ./report
 import ./traffic { Arrival }
@@ -375,4 +375,46 @@ test "a refitted car turns on Sunday, and the line of keys is whole" {
 
   scene.run_until(20s)
   expect scene.openings[0] == ["1 at 2.40", "4 at 4.60"]
+}
+
+// This many guests, who come to floor 3 as the morning starts.
+fn on_3(count: Size, kind: Kind, to: Floor) -> List<Arrival> {
+  List.filled(count, Arrival { time: 0, trip: Trip { kind, from: 4, to } })
+}
+
+test "a car that turns at its stop takes an executive who's going its new way" {
+  var scene = Scene(:sunday, on_3(1, :executive, lobby))
+  scene.press("3R")
+  scene.run_until(2s)
+  scene.press("LT")
+  scene.run_until(30s)
+  expect scene.openings[0] == ["3 at 2.40", "L at 6.30", "R at 14.40"]
+  expect scene.game.shift.crowd.guests[0].place is :delivered(_)
+}
+
+test "a car opens for a guest going down only if it turns there and has that stop" {
+  (stops, keys, openings): (Str, Str, List<Text>) = each(
+    ("34", "1T", ["3 at 2.40", "1 at 5.10", "L at 7.80", "4 at 12.30"]),
+    ("34", "1", ["4 at 3.00", "3 at 5.10", "1 at 7.80", "L at 10.50"]),
+    ("4", "1T", ["1 at 3.60", "4 at 6.90"]),
+  )
+
+  var scene = Scene(:monday, on_3(1, :regular, lobby))
+  scene.press(stops)
+  scene.run_until(2s)
+  scene.press(keys)
+  scene.run_until(30s)
+  expect scene.openings[0] == openings
+}
+
+test "a car that turns at its stop marks a guest who's going its old way, and comes back" {
+  var scene = Scene(:monday, on_3(1, :regular, 5))
+  scene.press("34")
+  scene.run_until(2s)
+  scene.press("1T")
+  scene.run_until(2.4s)
+  expect scene.frame().text().contains("4▲↕")
+
+  scene.run_until(30s)
+  expect scene.openings[0] == ["3 at 2.40", "1 at 5.10", "3 at 7.80", "4 at 9.90"]
 }
