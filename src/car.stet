@@ -10,7 +10,7 @@ import ./refit { Fleet, Refits, standard_door_ticks, standard_floor_ticks }
 import ./rules {
   all_boarded_fairly, holds_its_load, keeps_its_stops, leaves_as_shown, load_staying,
   nobody_waits_at, sets_off_at_once, shuts_on_time, has_a_stop_behind, has_no_stale_request,
-  keeps_its_request, turns_when_asked,
+  keeps_its_request, turns_when_asked, opens_where_it_turns,
 }
 
 // `moving` and `open` count the ticks since the car left its floor or opened its doors.
@@ -258,6 +258,7 @@ pub fn Car.tick(edit self, edit crowd: Crowd, now: Size) {
   claim shuts_on_time(old self, self, old crowd.guests)
   claim has_no_stale_request(self) and keeps_its_request(old self, self)
   claim turns_when_asked(old self, self, old crowd.guests)
+  claim opens_where_it_turns(old self, self)
   claim if @phase is not :open(_) { crowd.guests == old crowd.guests }
   claim if @phase is :open(_) {
     everyone_left_knows_why(crowd.guests, @id, @refits.capacity(), @floor, @direction)

@@ -238,6 +238,16 @@ pub spec fn turns_when_asked(was: Car, car: Car, guests: [Guest]) -> Bool {
     or (car.direction != was.direction) == (is_at_floor and is_empty and not shuts_on_line)
 }
 
+// A car that turns on a floor where it has a stop, for whatever reason, does so at open doors. If
+// they're just shutting, `leaves_as_shown` says that nobody is left in line.
+pub spec fn opens_where_it_turns(was: Car, car: Car) -> Bool {
+  if car.direction != was.direction and was.stops.has(car.floor) {
+    was.is_open_at(car.floor) or car.phase is :open(_)
+  } else {
+    true
+  }
+}
+
 // A ride takes no longer than it would if a car with no refits opened at every floor on the way.
 pub spec fn longest_ride(trip: Trip) -> Int {
   (trip.to - trip.from).abs() * (standard_door_ticks + standard_floor_ticks)

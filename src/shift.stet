@@ -9,6 +9,7 @@ import ./rules {
   all_boarded_fairly, can_follow, everyone_knows_why, has_no_served_stop, has_waited_by_the_clock,
   has_work_to_find, holds_its_load, is_fair, is_most_urgent, sets_off_at_once, keeps_its_stops,
   leaves_as_shown, nobody_waits_at, rides_on_time, has_no_stale_request, keeps_its_request,
+  opens_where_it_turns,
 }
 import ./traffic { Arrival, is_in_hotel }
 import ./week { Day, closing_time }
@@ -148,6 +149,7 @@ spec fn is_fair_to_guests(start: Shift, end: Shift) -> Bool {
         and leaves_as_shown(start.cars[id], car, end.crowd.guests)
         and has_no_served_stop(car, end.crowd.guests)
         and keeps_its_request(start.cars[id], car)
+        and opens_where_it_turns(start.cars[id], car)
     }
 }
 
@@ -287,6 +289,7 @@ fn run_cars(edit cars: [Car], edit crowd: Crowd, now: Size, top: ProofOnly<Floor
   claim every id, was in old cars { was.phase is not :open(_) or cars[id].floor == was.floor }
   claim every id, car in cars { sets_off_at_once((old cars)[id], car) }
   claim every id, car in cars { keeps_its_request((old cars)[id], car) }
+  claim every id, car in cars { opens_where_it_turns((old cars)[id], car) }
   claim every car in cars { car.is_within(top) and has_no_stale_request(car) }
 
   spec start = crowd.guests
