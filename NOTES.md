@@ -1,7 +1,7 @@
 # Notes
 
 ## Open questions
-- **Should `T` turn a car that has riders?** The ticket says that it turns "as soon as it can", and doesn't mention them. Turning would carry them away from their floors, and doing it again and again would keep them aboard for ever, against rules 6 and 9. So for now the request stands until the car is empty.
+None.
 
 ## Rules that must always hold
 1. **Boarding is fair.** When doors open, guests going that way get on in arrival order as long as they fit, and no car is overfilled. A guest who fits may board past a cart that doesn't.
@@ -21,6 +21,7 @@
 15. **Furniture never hides or resembles a guest.**
 16. **Pressing `T` never adds or cancels a stop,** and never orders another car.
 17. **If I never press `T`, a week plays exactly as it did before there was a `T`.**
+18. **A car that turns for `T` on a floor where it has a stop never leaves that floor without having opened there.**
 
 ## Other rules
 - A paused game takes no orders, so that pausing can't turn it into a game of turns.
@@ -39,7 +40,7 @@
 - `T` asks the chosen car to turn, if it isn't parked and has a stop behind it. That includes the floor that a moving car has just left, but not the one where its doors are open.
 - A request ends when the car turns, when it has no stop behind it, or at a second `T`. It outlasts choosing another car, pausing and resizing, but not the morning. It shows for as long as it stands.
 - A car that's asked to turn does so at the first floor where it's empty, and keeps its stops. Until then, guests going its way still get on.
-- It opens at that floor only if it would have anyway. So it passes a stop that it was keeping for the way back, even though it now goes those guests' way, and still keeps that stop.
+- If it has a stop on that floor, it opens there, even if it was keeping that stop for the way back. With no stop there, it opens only if it would have anyway.
 - At open doors it turns once its riders are off and before anyone gets on, so it takes those who are going the new way. The doors keep their usual time.
 - If `T` comes in the last 50 ms of open doors, with someone in line, the car turns at the next floor. Turning at once would make their "wrong way" untrue, against rule 2.
 - A guest who comes while the doors are open can still get on. If several cars are open, they fill in the order A, S, D, F.

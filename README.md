@@ -23,7 +23,7 @@ It needs a terminal of at least 80 columns and 18 rows, and looks best in a tall
 
 A guest's tag, such as `B▼`, shows where they're going. It turns from green to yellow to blinking red as they wait. Send a car to their floor, and they'll press their own button. A car has six spaces, and sweeps through its stops (`◆`) and its riders' floors (`◇`) in one direction before it turns. Anyone it leaves behind is marked `×` for no room, or `↕` for the wrong way. To call it back for them, press their floor while its doors are still open, or any time after. A stop that its car is in front of shows as a `◆` on the car's left edge.
 
-`T` asks the chosen car to serve the stops behind it first, and the rest on the way back. So give it the stop, and then press `T`: it does nothing if the car is parked or has no stop behind it. The car turns at the next floor, or where its doors are open, but it delivers its riders first. Until it turns, the head of its shaft says `turn`.
+`T` asks the chosen car to serve the stops behind it first, and the rest on the way back. So give it the stop, and then press `T`: it does nothing if the car is parked or has no stop behind it. The car turns at the next floor, or where its doors are open, but it delivers its riders first. If it has a stop where it turns, it opens there, and takes those who are going its new way. Until it turns, the head of its shaft says `turn`.
 
 A long line is squeezed down to its destinations and marks, with `#` before a cart's and `$` before an executive's. Those who still don't fit are counted as `+N`, which has the worst color among them, and doesn't blink.
 
@@ -63,7 +63,7 @@ The game moves in ticks, twenty to a second. These rules hold on every tick, for
 - **A guest who gets on is taken to their own floor.** They get on only through open doors on their floor, and off only through open doors at their destination. Their car never turns away from it, and takes at most 2.1 seconds of play for each floor, unless the shift is lost or you quit first.
 - **A car doesn't forget a stop.** A running game takes any stop in the hotel. During a morning, the stop goes only when you cancel it or that car opens there. If you give it while the doors are already open there, it stays while anyone is left in line, and goes if the line empties before they shut.
 - **Calling a car back doesn't hold its doors.** They shut 1.5 seconds after they opened, or 1 second with quick doors, unless someone is in line and the car is empty with no stop ahead. A stop on its own floor makes no difference.
-- **A car that's asked to turn does so as soon as it's at a floor and empty,** unless it's just then shutting its doors on a line. No car turns between floors. That it then serves the stops behind it first, and opens only where it would have anyway, is only tested.
+- **A car that's asked to turn does so as soon as it's at a floor and empty,** unless it's just then shutting its doors on a line. No car turns between floors. A car that turns on a floor where it has a stop opens there, unless its doors were open already. That it then serves the stops behind it first, and that a request makes it open nowhere else, is only tested.
 - **Pressing `T` adds no stop, cancels none and orders no other car.** It asks the chosen car to turn exactly if the game is running, and that car isn't parked, has a stop behind it and hasn't been asked already. Nothing else asks a car to turn. The request ends exactly when the car turns, when it has no stop behind it, at a second `T`, or with the morning.
 - **Every morning ends,** within 54 seconds of play after 10:00. You survive exactly if, at 10:00 or later, every guest has been delivered or has given up, with fewer than ten complaints. The report comes at once.
 - **Surviving adds one floor and banks the morning's points,** on every day but Sunday. Nothing else adds a floor or banks points. What those points come to is only tested.

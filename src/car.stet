@@ -135,10 +135,16 @@ fn Car.is_saving_stop(self, crowd: Crowd) -> Bool {
     and line.all(each => each.trip.direction() != @direction)
 }
 
+// A request to turn waits for the riders, whose floors are all ahead.
+fn Car.is_ready_to_turn(self, crowd: Crowd) -> Bool {
+  @is_asked_to_turn and crowd.riders(@id).is_empty()
+}
+
+// A car that's about to turn is already on its way back, so it doesn't pass a stop here.
 fn Car.should_open(self, crowd: Crowd) -> Bool {
   is_idle = @stops.is_empty() and crowd.riders(@id).is_empty()
   @has_rider_for(crowd, @floor)
-    or (@stops.has(@floor) and not @is_saving_stop(crowd))
+    or (@stops.has(@floor) and (@is_ready_to_turn(crowd) or not @is_saving_stop(crowd)))
     or (is_idle and not crowd.line_at(@floor).is_empty())
 }
 
@@ -155,9 +161,8 @@ fn Car.heading(self, crowd: Crowd) -> Direction {
   if @has_work_toward(crowd, @direction.opposite()) { @direction.opposite() } else { @direction }
 }
 
-// The request waits for the riders, whose floors are all ahead.
 fn Car.turn_if_asked(edit self, crowd: Crowd) {
-  if @is_asked_to_turn and crowd.riders(@id).is_empty() {
+  if @is_ready_to_turn(crowd) {
     @direction = @direction.opposite()
     @is_asked_to_turn = false
   }

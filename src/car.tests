@@ -127,7 +127,7 @@ test "whatever the player does, riders are carried toward their floors and get t
   for i, each in scene.crowd.guests { expect not riding[i] or each.place is :delivered(_) }
 }
 
-test "asking a car to turn doesn't change where it next opens or passes, or when" (steps: [Step]) {
+test "asking a car to turn changes where it next opens only if it turns at a stop" (steps: [Step]) {
   var scene = Scene {}
   for step in steps.first_items(40) {
     match step {
@@ -136,10 +136,15 @@ test "asking a car to turn doesn't change where it next opens or passes, or when
       :clear => scene.car.clear_stops()
       :wait(ticks) => for _ in 0..ticks % 50 {
         var asked = copy scene
+        was = copy scene.car
         asked.car.toggle_turn()
         _ = asked.run(1)
         _ = scene.run(1)
-        expect (asked.car.floor, asked.car.phase) == (scene.car.floor, scene.car.phase)
+        turns_at_stop = was.phase is :moving(_)
+          and asked.car.direction != was.direction
+          and was.stops.has(asked.car.floor)
+        expect asked.car.floor == scene.car.floor
+        expect asked.car.phase == if turns_at_stop { :open(0) } else { scene.car.phase }
       }
     }
   }

@@ -386,10 +386,17 @@ test "a car turns before anyone gets on, and keeps its stop for those going the 
   expect shift.openings() == "1345" and tally(shift.crowd.guests) == Tally { delivered: 1 }
 }
 
-test "a car doesn't open where it turns, if it was keeping that stop for the way back" {
+test "a car opens where it turns, even if it was keeping that stop for the way back" {
   var shift = climbing(calling(1, 0, at('3'), at('L')))
   shift.press("31T")
-  expect shift.openings() == "143L" and tally(shift.crowd.guests) == Tally { delivered: 1 }
+  expect shift.openings() == "31L4" and tally(shift.crowd.guests) == Tally { delivered: 1 }
+}
+
+test "a car that can't turn yet for its rider still passes a stop that it's keeping" {
+  var shift = Shift.new(:tuesday, calling(1, 0, at('L'), at('4')) + calling(1, 0, at('3'), at('L')))
+  shift.run(70)
+  shift.press("31T")
+  expect shift.cars[0].is_asked_to_turn and shift.openings() == "431L"
 }
 
 test "at the end of a sweep, a request comes before the first guest in line" {
