@@ -26,6 +26,14 @@ fn survived(day: Day) -> Game {
   game
 }
 
+// A morning on which ten guests give up, played to its report.
+fn lost_on(day: Day) -> Game {
+  shift = Shift.new(day, on_3(10, :regular, lobby))
+  var game = Game { rng: random.new(1), shift, stage: :running }
+  game.run(week.closing_time)
+  game
+}
+
 test "nothing happens until the player starts" {
   var game = Game.new(1)
   game.run(100)
@@ -417,4 +425,41 @@ test "a car that turns at its stop marks a guest who's going its old way, and co
 
   scene.run_until(30s)
   expect scene.openings[0] == ["3 at 2.40", "1 at 5.10", "3 at 7.80", "4 at 9.90"]
+}
+
+test "a slip from 1 to Q in the workshop only asks, and 1 still buys" {
+  var scene = Scene { game: workshop_with(3170) }
+  _ = scene.frame()
+  scene.press("Q")
+  expect not scene.session.has_quit() and scene.frame().text().contains("Q again")
+
+  scene.press("1")
+  expect not scene.frame().text().contains("Q again")
+    and scene.frame().text().contains("Till 1,670")
+  expect scene.game.fleet == fleet_of([(0, :quick_doors)])
+
+  scene.press("Q")
+  expect not scene.session.has_quit() and scene.frame().text().contains("Q again")
+
+  scene.press("Q")
+  expect scene.session.has_quit() and scene.game.score() == 3170
+}
+
+test "Q asks at a report, and Enter then leaves it as usual" {
+  var scene = Scene { game: each(survived(:monday), lost_on(:tuesday)) }
+  _ = scene.frame()
+  scene.press("q")
+  expect not scene.session.has_quit() and scene.frame().text().contains("Q again")
+
+  scene.press("\r")
+  expect scene.game.is_in_workshop() and scene.game.shift.day is :tuesday
+  expect not scene.frame().text().contains("Q again")
+}
+
+test "one Q quits at Monday's briefing, on any try, and at the report of a won week" {
+  (game, keys) = each((Game.new(1), "q"), (lost_on(:monday), "\rq"), (survived(:sunday), "q"))
+  var scene = Scene { game }
+  _ = scene.frame()
+  scene.press(keys)
+  expect scene.session.has_quit()
 }
