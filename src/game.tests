@@ -261,10 +261,11 @@ test "however I shop, the till is my points less the price of what I own" (
   }
 }
 
-// A morning that's played by the keys, in the smallest window. It's here, and not with the view's
-// tests, since only this module can choose a game's guests.
+// A game that's played by the keys, and starts in the smallest window. It's here, and not with the
+// view's tests, since only this module can choose a game's guests.
 type Scene {
   game: Game,
+  size: (Int, Int) = (80, 18),
   session: ui.Session = ui.Session.new((80, 18)),
   // For each car, where and when it has opened.
   openings: List<List<Text>> = List.filled(4, List<Text>()),
@@ -280,12 +281,18 @@ fn Scene.new(day: Day = :monday, arrivals: [Arrival] = [], fleet: Fleet = Fleet.
 
 fn Scene.frame(edit self) -> Frame {
   @session.render((edit provider) => with ui.View = edit provider {
-    view.show(edit @game, (80, 18), is_behind: false)
+    view.show(edit @game, @size, is_behind: false)
   })
 }
 
 fn Scene.press(edit self, keys: Str) {
   @session.send_keys(keys, uses_alt: false)
+  _ = @frame()
+}
+
+fn Scene.resize(edit self, size: (Int, Int)) {
+  @size = size
+  @session.resize(size)
   _ = @frame()
 }
 
@@ -462,4 +469,93 @@ test "one Q quits at Monday's briefing, on any try, and at the report of a won w
   _ = scene.frame()
   scene.press(keys)
   expect scene.session.has_quit()
+}
+
+type Start =
+  | monday_briefing
+  | workshop
+  | running
+  | paused
+  | lost_monday
+  | survived_monday
+  | lost_sunday
+  | won
+
+fn Scene.at(start: Start) -> Scene {
+  game = match start {
+    :monday_briefing => Game.new(1)
+    :workshop => workshop_with(3170)
+    :running => under_way()
+    :paused => Game { ..under_way(), stage: :paused(:asked) }
+    :lost_monday => lost_on(:monday)
+    :survived_monday => survived(:monday)
+    :lost_sunday => lost_on(:sunday)
+    :won => survived(:sunday)
+  }
+
+  var scene = Scene { game }
+  _ = scene.frame()
+  scene
+}
+
+// Keys that the game uses, keys that it doesn't, keys with Ctrl or Shift, and a pasted Q.
+const other_keys: List<Text> = [
+  " ", "p", "\r", "\x1b", "s", "1", "3", "x", "t", "\x7f", "w", "é", "\t", "\x1b[A", "\x1b[Z",
+  "\x1bOQ", "\x0c", "\x11", "\x1b[200~q\x1b[201~",
+]
+
+const window_sizes: [(Int, Int); 4] = [(80, 18), (120, 40), (40, 10), (24, 1)]
+
+type Input = q(Bool) | other_key(u8) | resize(u8) | wait
+
+test "whatever is pressed, Q quits only if it has just asked, or there's no week to lose" (
+  inputs: [Input],
+) {
+  start = each(Start.all)
+
+  // The twin is never asked. It's given Esc, which only pauses, for each Q.
+  var scene = Scene.at(start), twin = Scene.at(start), is_asked = false
+  for input in inputs.first_items(20) + [Input.q(false)] {
+    match input {
+      :q(is_capital) => {
+        has_no_week = (scene.game.stage, scene.game.shift.day) is (:briefing, :monday)
+          | (:report(:survived), :sunday)
+        scene.press(if is_capital { "Q" } else { "q" })
+        expect scene.session.has_quit() == (is_asked or has_no_week)
+        if scene.session.has_quit() { return }
+        twin.press("\x1b")
+        is_asked = true
+      }
+      :other_key(choice) => {
+        scene.press(other_keys[Int(choice) % other_keys.size])
+        twin.press(other_keys[Int(choice) % other_keys.size])
+        is_asked = false
+      }
+      :resize(choice) => {
+        size = window_sizes[Int(choice) % window_sizes.size]
+        if size != scene.size { is_asked = false }
+        scene.resize(size)
+        twin.resize(size)
+      }
+      :wait => {
+        scene.session.advance(1h)
+        twin.session.advance(1h)
+      }
+    }
+
+    (screen, unasked) = (scene.frame().text(), twin.frame().text())
+    expect not scene.session.has_quit() and screen.contains("Q again") == is_asked
+    expect scene.game.shift == twin.game.shift and (is_asked or screen == unasked)
+    expect not is_asked or scene.game.stage is not :running
+  }
+}
+
+test "any other key takes the question back, at every stage" {
+  var scene = Scene.at(each(Start.workshop, :running, :paused, :survived_monday, :lost_sunday))
+  for key in other_keys {
+    scene.press("q")
+    expect not scene.session.has_quit() and scene.frame().text().contains("Q again")
+    scene.press(key)
+    expect not scene.frame().text().contains("Q again")
+  }
 }
