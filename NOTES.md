@@ -1,7 +1,7 @@
 # Notes
 
 ## Open questions
-None.
+- **Does a key that the terminal library can't name count as "any other key" after `Q`?** It drops such a sequence before the game sees it, as it does for the keypad's 5 without Num Lock. So for now that key isn't a key under rule 19: the question stays on the screen, and the next `Q` quits.
 
 ## Rules that must always hold
 1. **Boarding is fair.** When doors open, guests going that way get on in arrival order as long as they fit, and no car is overfilled. A guest who fits may board past a cart that doesn't.
@@ -22,10 +22,12 @@ None.
 16. **Pressing `T` never adds or cancels a stop,** and never orders another car.
 17. **If I never press `T`, a week plays exactly as it did before there was a `T`.**
 18. **A car that turns for `T` on a floor where it has a stop never leaves that floor without having opened there.**
+19. **Except at Monday's briefing and the report of a won week, `Q` quits only if the key before it was a `Q` that asked.**
 
 ## Other rules
 - A paused game takes no orders, so that pausing can't turn it into a game of turns.
-- In a window that's too small, the game stays paused and says what size it needs.
+- In a window that's too small, the game stays paused and says what size it needs. `Q` works there as it does in any other, and its question goes on the top row.
+- A key or a resize that takes `Q`'s question back also does what it usually does, and a game that `Q` paused stays paused until I carry on. A paste takes it back too. Alt-Q comes as Esc and `Q`, so it never answers the question.
 - The workshop opens with A chosen, and says how short the till was until the next car or refit is chosen. In a window that's too small, it takes none of its keys. A second try at Monday has no workshop either.
 - The attendant sees the hotel as the last tick left it, just as I do, and its car sets off on the next tick. So it isn't sent for a guest who gets on another car as they come.
 - If I cancel the attendant's stop, the car parks at the next floor, and the attendant may choose the same stop again.

@@ -9,7 +9,7 @@ import ./shift { Outcome, Shift, is_fair_tick }
 import ./traffic
 import ./week { Day }
 
-pub type PauseCause = asked | resized | quitting
+pub type PauseCause = asked | resized
 
 pub type Stage = briefing | running | paused(PauseCause) | report(Outcome)
 
@@ -29,6 +29,10 @@ pub type Command =
   | next_morning
   // The terminal has a new size. This says whether the game fits in it.
   | resize(Bool)
+  // Asks whether the player means to quit, and pauses a running game.
+  | ask_to_quit
+  // Only takes that question back, as anything else that the player does would.
+  | stay
 
 pub type Game {
   rng: Rng,
@@ -41,6 +45,7 @@ pub type Game {
   // How short the till was, if the last thing that was tried in the workshop cost too much.
   pub readonly shortfall: Int? = none,
   pub readonly fits_screen: Bool = true,
+  pub readonly is_asking_to_quit: Bool = false,
 }
   // The till never goes below zero.
   claim @fleet.price() <= @banked
@@ -51,6 +56,8 @@ pub type Game {
   claim @stage is not :briefing or every car in @shift.cars { not car.is_asked_to_turn }
   // The clock never runs while the player can't see the hotel.
   claim @fits_screen or @stage is not :running
+  // Nor does it run while they're being asked whether to quit.
+  claim not @is_asking_to_quit or @stage is not :running
   // The report comes as soon as the shift has ended, and says how it really did.
   claim @shift.outcome() == if @stage is :report(outcome) { some(outcome) } else { none }
 
@@ -81,6 +88,11 @@ pub fn Game.is_in_workshop(self) -> Bool {
 }
 
 pub fn Game.is_won(self) -> Bool { @stage == :report(:survived) and @shift.day.next() is none }
+
+// Nothing is saved, so quitting has to be asked about first while there's a week to lose.
+pub fn Game.may_quit(self) -> Bool {
+  @is_asking_to_quit or (@stage is :briefing and @shift.day is :monday) or @is_won()
+}
 
 pub fn Game.apply(edit self, command: Command) {
   // Nothing but a tick of a running game touches the clock or a guest, until the morning is over.
@@ -162,6 +174,10 @@ pub fn Game.apply(edit self, command: Command) {
 
   claim if command is :play and old @stage is not :report(_) and @fits_screen { @stage is :running }
 
+  // The question stands only until the next thing that the player does.
+  claim @is_asking_to_quit
+    == (command is :ask_to_quit or (command is :tick and old @is_asking_to_quit))
+
   // Surviving, and nothing else, earns one more floor and banks all of the points so far.
   spec moves_on =
     command is :next_morning and old @stage == :report(:survived) and old @shift.day is not :sunday
@@ -175,6 +191,7 @@ pub fn Game.apply(edit self, command: Command) {
     @shift.schedule == old @shift.schedule and identical(@rng, old @rng)
   }
 
+  if command is not :tick { @is_asking_to_quit = command is :ask_to_quit }
   match (command, @stage) {
     (:tick, :running) => @tick()
     (:choose(car), :running) => @chosen = car
@@ -182,6 +199,7 @@ pub fn Game.apply(edit self, command: Command) {
     (:clear_stops, :running) => @shift.clear_stops(@chosen)
     (:toggle_turn, :running) => @shift.toggle_turn(@chosen)
     (:pause(cause), :running | :paused(_)) => @stage = :paused(cause)
+    (:ask_to_quit, :running | :paused(_)) => @stage = :paused(:asked)
     (:choose(car), _) if @is_in_workshop() => @choose(car)
     (:trade(refit), _) if @is_in_workshop() => @trade(refit)
     (:play, :briefing) if @fits_screen => {

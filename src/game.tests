@@ -386,7 +386,7 @@ test "a refitted car turns on Sunday, and the line of keys is whole" {
   scene.press("1T")
   expect scene.asked() == "A"
   expect scene.frame().text().lines()[17].trim()
-    == "A S D F car  LB123456789R add/cancel stop  X clear  T turn  Space pause  Q quit"
+    == "A S D F car  LB123456789R add/cancel stop  X clear  T turn  Space pause  QQ quit"
 
   scene.run_until(20s)
   expect scene.openings[0] == ["1 at 2.40", "4 at 4.60"]
@@ -547,6 +547,31 @@ test "whatever is pressed, Q quits only if it has just asked, or there's no week
     expect not scene.session.has_quit() and screen.contains("Q again") == is_asked
     expect scene.game.shift == twin.game.shift and (is_asked or screen == unasked)
     expect not is_asked or scene.game.stage is not :running
+  }
+}
+
+test "the prompts say how many times to press Q, and fit the smallest window" {
+  (start, prompt, question): (Start, Str, Str) = each(
+    (:monday_briefing, "Space to start, or Q to quit", ""),
+    (:workshop, "Space to start, or Q twice to quit", "Press Q again to quit, or Space to start"),
+    (:paused, "PAUSED.  Space to carry on, or Q twice to quit.", "quit, or Space to carry on."),
+    (:survived_monday, "next morning, or Q twice to quit", "quit, or Enter for the next morning"),
+    (:lost_sunday, "again, or Q twice to quit", "quit, or Enter to try this morning again"),
+    (:won, " Q to quit", ""),
+  )
+
+  var scene = Scene.at(start)
+  expect scene.frame().text().contains(prompt)
+  expect scene.frame().text().contains(" Q quit") == question.is_empty()
+
+  scene.resize((40, 10))
+  expect scene.frame().text().contains(if question.is_empty() { "Q to quit." } else { "Q twice" })
+
+  scene.resize((80, 18))
+  scene.press("q")
+  if not question.is_empty() {
+    expect scene.frame().text().contains(question)
+    expect scene.frame().text().lines()[17].contains("Press Q again to quit")
   }
 }
 

@@ -50,6 +50,23 @@ test "the game comes back from Ctrl-Z paused, and can carry on" {
   expect run_on_screen(edit state) is :quit and state.shift.now == 40
 }
 
+test "Ctrl-Z, Ctrl-L and a resize of the terminal each take Q's question back" {
+  run_as_written()
+  var state = Game.new(1)
+  Stdin.after(1s, " q")
+  if each(false, true) {
+    Stdin.after(2s, each("\x1a", "\x0c"))
+  } else {
+    Terminal.after(2s, 40, 10)
+    Signals.after(2s, :winch)
+  }
+
+  // This Q only asks, so the game is still there for Ctrl-C.
+  Stdin.after(3s, "q")
+  Stdin.after(4s, "\x03")
+  expect run_on_screen(edit state) is :interrupted
+}
+
 test "Esc pauses, even if another key follows at once" {
   run_as_written()
   var state = Game.new(1)
@@ -65,7 +82,7 @@ test "a resize of the terminal stops the clock" {
   Stdin.after(1s, " ")
   Terminal.after(2025ms, 100, 30)
   Signals.after(2025ms, :winch)
-  Stdin.after(1h, "q")
+  Stdin.after(1h, "qq")
   expect run_on_screen(edit state) is :quit and state.shift.now == 20
 }
 
@@ -75,7 +92,7 @@ fn printed_report(state: Game) -> Text {
 
 test "quitting in the middle of a shift prints the report, and so does Ctrl-C" {
   run_as_written()
-  (keys, exit_code): (Str, u8) = each(("qq", 0), ("\x03", 130), (" \x03", 130))
+  (keys, exit_code): (Str, u8) = each(("qq", 0), ("\x03", 130), (" \x03", 130), ("q\x03", 130))
   var expected = Game.new(7)
   expected.apply(:play)
   for _ in 0..200 { expected.apply(:tick) }
@@ -99,7 +116,7 @@ test "--seed chooses the guests, and a shift that's ignored is lost" {
 
   Env.arguments = ["--seed", "7"]
   Stdin.after(1s, " ")
-  Stdin.after(5m, "q")
+  Stdin.after(5m, "qq")
   expect main() == 0 and expected.stage == :report(:lost)
   expect Stdout.out.ends_with(printed_report(expected))
 }
@@ -136,7 +153,7 @@ test "leaving before the next morning starts still prints the score, whatever wa
   }
 
   Env.arguments = ["--seed", "7"]
-  Stdin.after(5m, each("\rq", "\rs2q"))
+  Stdin.after(5m, each("\rqq", "\rs2qq", "\rQ1QQ"))
   expect main() == 0 and expected.stage == :report(:survived)
   expect Stdout.out.ends_with("Score {expected.score().with_commas()}\n")
 }
@@ -177,7 +194,7 @@ fn play_with_delays(delays: List<Duration>, length: Duration) -> Game {
 test "a morning isn't lost while the terminal is frozen" {
   run_as_written()
   state = play_with_delays([0s, 1m], 62s)
-  expect state.shift.complaints() == 0 and state.stage == :paused(:quitting)
+  expect state.shift.complaints() == 0 and state.stage is :paused(_) and state.is_asking_to_quit
 }
 
 test "the clock runs for just the time that the terminal keeps up, however it stalls" (

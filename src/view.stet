@@ -4,7 +4,7 @@ import extra/tui { Frame }
 import ./briefing
 import ./building { car_labels, floor_labels }
 import ./cutaway
-import ./game { Command, Game, PauseCause }
+import ./game { Command, Game }
 import ./guest { ticks_per_second }
 import ./hall
 import ./paint { Area, bold, ink, solid }
@@ -47,12 +47,14 @@ fn handle_key(edit state: Game, event: tui.Event) -> Bool {
       state.apply(:pause(:asked))
       return false
     }
-    // Q is next to the cars' keys, so a running game asks first.
     :key(:char('q' | 'Q'), :plain) => {
-      if state.stage is :running { state.apply(:pause(:quitting)) } else { ui.quit() }
+      if state.may_quit() { ui.quit() } else { state.apply(:ask_to_quit) }
     }
-    :key(key, :plain) => state.apply(command_for(state, key) else return false)
-    else => return false
+    :key(key, :plain) if command_for(state, key) is some(command) => state.apply(command)
+    else => {
+      state.apply(:stay)
+      return false
+    }
   }
 
   true
@@ -80,7 +82,7 @@ fn command_for(state: Game, key: tui.Key) -> Command? {
 fn draw(edit frame: Frame, state: Game) {
   screen = Area { left: 0, top: 0, width: frame.columns, height: frame.rows }
   paint.fill(edit frame, screen, ink(paint.chalk))
-  if not is_large_enough((frame.columns, frame.rows)) { return draw_too_small(edit frame) }
+  if not is_large_enough((frame.columns, frame.rows)) { return draw_too_small(edit frame, state) }
 
   draw_header(edit frame, state)
   cutaway.draw(
@@ -97,26 +99,41 @@ fn draw(edit frame: Frame, state: Game) {
   }
 }
 
+const quit_question = "Press Q again to quit"
+
+fn how_to_quit(state: Game) -> Text {
+  if state.is_asking_to_quit { return quit_question }
+  if state.may_quit() { "Q to quit" } else { "Q twice to quit" }
+}
+
+// `way_on` says how to keep playing.
+fn prompt(state: Game, way_on: Str) -> Text {
+  if state.is_asking_to_quit { return "{quit_question}, or {way_on}" }
+  "{way_on}, or {how_to_quit(state)}"
+}
+
 fn draw_briefing(edit frame: Frame, state: Game) {
   title = "HOTEL ELEVATOR RUSH: {state.shift.day.title}"
   var lines = briefing.lines(state.shift.day)
   if state.is_in_workshop() { lines += [""] + workshop.lines(state) }
-  paint.put_card(edit frame, title, paint.gold, lines, "Space to start, or Q to quit")
+  paint.put_card(edit frame, title, paint.gold, lines, prompt(state, "Space to start"))
 }
 
 // Only Enter leaves the report, so the keys that were meant for the cars can't skip it.
 fn draw_report(edit frame: Frame, state: Game, outcome: Outcome) {
-  (accent, prompt) = match outcome {
-    :survived if state.is_won() => (paint.gold, "Q quits")
-    :survived => (paint.green, "Enter for the next morning, or Q to quit")
-    :lost => (paint.red, "Enter to try this morning again, or Q to quit")
+  (accent, keys) = match outcome {
+    :survived if state.is_won() => (paint.gold, how_to_quit(state))
+    :survived => (paint.green, prompt(state, "Enter for the next morning"))
+    :lost => (paint.red, prompt(state, "Enter to try this morning again"))
   }
 
-  paint.put_card(edit frame, report.title(state), accent, report.lines(state), prompt)
+  paint.put_card(edit frame, report.title(state), accent, report.lines(state), keys)
 }
 
-fn draw_too_small(edit frame: Frame) {
-  lines = ["Paused: the hotel needs", "{min_columns} columns and {min_rows} rows.", "Q quits."]
+// The question goes first, so that it shows even if there's only one row.
+fn draw_too_small(edit frame: Frame, state: Game) {
+  var lines: List<Text> = ["Paused: the hotel needs", "{min_columns} columns and {min_rows} rows."]
+  lines.insert(if state.is_asking_to_quit { 0 } else { lines.size }, "{how_to_quit(state)}.")
   for row, line in lines { frame.put(0, row, line, ink(paint.chalk)) }
 }
 
@@ -143,25 +160,30 @@ fn draw_header(edit frame: Frame, state: Game) {
   frame.put(left, 0, "!".repeat(marks), solid(paint.red))
 }
 
-table pause_message(cause: PauseCause) -> Str {
-  :asked    => "PAUSED.  Space carries on, and Q quits."
-  :resized  => "PAUSED, since the window changed size.  Space carries on."
-  :quitting => "PAUSED.  Press Q again to quit, or Space to carry on."
+// What's shown in place of the line of keys.
+fn banner(state: Game) -> Text? {
+  match state.stage {
+    :paused(:asked) => "PAUSED.  {prompt(state, "Space to carry on")}."
+    :paused(:resized) => "PAUSED, since the window changed size.  Space carries on."
+    _ if state.is_asking_to_quit => "{quit_question}."
+    else => none
+  }
 }
 
 fn draw_footer(edit frame: Frame, state: Game) {
   hall.draw_legend(edit frame, frame.rows - 2)
   row = frame.rows - 1
-  if state.stage is :paused(cause) {
+  if banner(state) is some(message) {
     paint.fill_row(edit frame, row, solid(paint.gold))
-    return paint.put_centered(edit frame, row, pause_message(cause), solid(paint.gold))
+    return paint.put_centered(edit frame, row, message, solid(paint.gold))
   }
 
   floors = floor_labels[..=state.shift.day.top_floor].map(label => "{label}").join("")
+  quit = if state.may_quit() { "Q quit" } else { "QQ quit" }
   keys = if state.is_in_workshop() {
-    "A S D F car   1234 buy/sell   Space start   Q quit"
+    "A S D F car   1234 buy/sell   Space start   {quit}"
   } else {
-    "A S D F car  {floors} add/cancel stop  X clear  T turn  Space pause  Q quit"
+    "A S D F car  {floors} add/cancel stop  X clear  T turn  Space pause  {quit}"
   }
 
   paint.put_centered(edit frame, row, keys, ink(paint.chalk))

@@ -45,6 +45,8 @@ fn main() {
   clock = copy screen.frame(0).text().words().get(1) else panic("it shows no clock")
   _ = tasks.sleep(2s)
   terminal.add("q".bytes)
+  wait_for(terminal, edit screen, "Press Q again to quit")
+  terminal.add("q".bytes)
   wait_for(terminal, edit screen, "Monday at {clock}: you clocked out early")
   wait_for(terminal, edit screen, "Everyone")
 
