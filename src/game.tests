@@ -584,3 +584,26 @@ test "any other key takes the question back, at every stage" {
     expect not scene.frame().text().contains("Q again")
   }
 }
+
+test "Enter leaves the report for the workshop, and never starts a morning or ends a pause" {
+  var scene = Scene.at(:survived_monday)
+  scene.game.banked = 2670
+  scene.press("\r\r\r")
+  scene.session.advance(1m)
+  expect scene.frame().text().contains("WORKSHOP") and scene.frame().text().contains("Tuesday 7:00")
+
+  scene.press("2")
+  expect scene.game.fleet == fleet_of([(0, :fast_motor)])
+
+  scene.press(" ")
+  expect scene.game.stage is :running
+
+  scene.press(" \r")
+  expect scene.game.stage is :paused(_)
+}
+
+test "Enter does nothing at Monday's briefing" {
+  var scene = Scene.at(:monday_briefing)
+  scene.press("\r")
+  expect scene.game.stage is :briefing
+}
