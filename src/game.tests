@@ -607,3 +607,36 @@ test "Enter does nothing at Monday's briefing" {
   scene.press("\r")
   expect scene.game.stage is :briefing
 }
+
+test "only Space or P starts the clock, and only Enter leaves a report, whatever came before" (
+  choices: [u8],
+) {
+  var scene = Scene.at(each(Start.all))
+  for choice in choices.first_items(12) {
+    // Each key is pressed twice, as by a finger that bounces.
+    key = other_keys[Int(choice) % other_keys.size]
+    for _ in 0..2 { scene.expect_no_skipping(key) }
+  }
+}
+
+test "no other byte starts the clock or leaves a report, at any stage" {
+  var scene = Scene.at(each(Start.all))
+
+  // Q, Ctrl-C and Ctrl-Z would end the session.
+  for byte in 0..128 {
+    key = "{Char(u8(byte))}"
+    if not " pPqQ\r\x03\x1a".contains(key) { scene.expect_no_skipping(key) }
+  }
+}
+
+fn Scene.expect_no_skipping(edit self, key: Str) {
+  (before, screen, is_won) = (copy @game.stage, @frame().text(), @game.is_won())
+  @press(key)
+  expect (before is not :running and @game.stage is :running)
+    == (key is " " | "p" and before is :briefing | :paused(_))
+  if before is :report(_) {
+    expect @game.stage == if key == "\r" and not is_won { :briefing } else { before }
+  }
+
+  if key == "\r" and before is not :report(_) { expect @frame().text() == screen }
+}
