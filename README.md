@@ -18,7 +18,7 @@ It needs a terminal of at least 80 columns and 18 rows, and looks best in a tall
 | `T` | Ask it to turn around, or take that back |
 | Space or `P` | Start, pause or carry on. Esc, Ctrl-Z and resizing the window also pause |
 | `1` to `4`, in the workshop | Buy the chosen car a refit, or sell it back |
-| Enter | Leave the closing report |
+| Enter | Leave the closing report. It never starts a morning or ends a pause |
 | `Q` | Quit, and print the report. It asks first, and pauses, except at Monday's briefing and the report of a won week. A second `Q` then quits, and any other key or a resize takes the question back. Ctrl-C quits at once |
 
 A guest's tag, such as `B▼`, shows where they're going. It turns from green to yellow to blinking red as they wait. Send a car to their floor, and they'll press their own button. A car has six spaces, and sweeps through its stops (`◆`) and its riders' floors (`◇`) in one direction before it turns. Anyone it leaves behind is marked `×` for no room, or `↕` for the wrong way. To call it back for them, press their floor while its doors are still open, or any time after. A stop that its car is in front of shows as a `◆` on the car's left edge.

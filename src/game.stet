@@ -174,6 +174,11 @@ pub fn Game.apply(edit self, command: Command) {
 
   claim if command is :play and old @stage is not :report(_) and @fits_screen { @stage is :running }
 
+  // Anywhere but at a report, asking to leave one only takes the question back, as staying does.
+  claim if command is :stay or (command is :next_morning and old @stage is not :report(_)) {
+    identical(self, Game { ..old self, is_asking_to_quit: false })
+  }
+
   // The question stands only until the next thing that the player does.
   claim @is_asking_to_quit
     == (command is :ask_to_quit or (command is :tick and old @is_asking_to_quit))

@@ -64,7 +64,7 @@ fn command_for(state: Game, key: tui.Key) -> Command? {
   match key {
     :char(' ' | 'p' | 'P') => if state.stage is :running { :pause(:asked) } else { :play }
     :escape => :pause(:asked)
-    :enter => if state.stage is :report(_) { :next_morning } else { :play }
+    :enter => :next_morning
     :char('x' | 'X') | :backspace => :clear_stops
     :char('t' | 'T') => :toggle_turn
     :char(digit) if state.stage is :briefing and digit is '1'..='9' => {

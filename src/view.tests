@@ -286,7 +286,7 @@ test "the morning starts with A chosen, and a pause doesn't reopen the workshop"
 // Plays from the briefing to the report by the keys. It gives an order twice a second, and reads
 // the screen every five seconds.
 fn Player.play_morning(edit self, earlier_points: Int) {
-  @press("\r")
+  @press(" ")
   while @state.stage is :running {
     morning = @state.shift
     if morning.now % 100 == 0 {
