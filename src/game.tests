@@ -640,3 +640,22 @@ fn Scene.expect_no_skipping(edit self, key: Str) {
 
   if key == "\r" and before is not :report(_) { expect @frame().text() == screen }
 }
+
+test "guests who are counted still show why they were left" {
+  (for_roof, tags, count): (Size, Size, Str) = each((0, 12, "+3×"), (1, 11, "+5×↕"))
+  line = on_3(20, :tourist, lobby) + on_3(3, :cart, lobby) + on_3(for_roof, :regular, 11)
+  fleet = fleet_of([(0, :big_cabin), (1, :big_cabin), (2, :big_cabin), (3, :big_cabin)])
+  var scene = Scene(:sunday, line, fleet)
+  scene.press("3")
+  scene.run_until(2.35s)
+  expect scene.hall_on_3() == "L ".repeat(12) + "+{11 + for_roof}"
+
+  scene.run_until(2.4s)
+  expect scene.game.shift.crowd.riders(0).size == 8
+  expect scene.hall_on_3() == "L×".repeat(tags) + count
+}
+
+// The columns between the floor's key and the stairs, beside four big cabins on Sunday.
+fn Scene.hall_on_3(edit self) -> Text {
+  @frame().text().lines()[9].char_list()[48..75].map(char => "{char}").join("").trim_end()
+}
