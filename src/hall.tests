@@ -1,6 +1,6 @@
 import ./building { lobby }
 import ./guest { Trip }
-import ./picture { only_furniture, without_furniture }
+import ./picture { best_form, only_furniture, without_furniture }
 import ./traffic { Arrival }
 
 // The hall's width in the narrowest window that the game runs in, with no big cabins.
@@ -71,8 +71,32 @@ test "however long a line is, everyone is shown with their mark or counted" {
 
   text = picture(morning, 1, height).text()
   expect text.contains(" wrong way, no room") == (extra <= 3)
-  counted = if text.cut('+').1 is some(rest) { rest.words().first()?.to_int() else 0 } else { 0 }
-  expect text.count("↕") + text.count("×") + counted == extra + 1
+  (tags, count) = text.lines()[0].cut('+')
+  counted = if count is some(rest) { rest.trim_end().strip_suffix("×")?.to_int() } else { 0 }
+  expect counted == extra + 1 - tags.count("↕") - tags.count("×")
+}
+
+// Guests who stand together in line, and show the same mark.
+data Party { size: PartySize, kind: Kind, reason: Reason? }
+
+type PartySize = Int where 1 <= it <= 12
+
+test "every mark in any line shows on its tag, or beside the count that includes it" (
+  parties: [Party],
+) {
+  line = parties.first_items(12).flat_map(party => {
+    List.filled(party.size, Guest { trip: going(party.kind, 3), place: :waiting(party.reason) })
+  })
+
+  // The narrowest hall is beside four big cabins.
+  for width in 27..=40 {
+    var frame = Frame.new((width, 1))
+    _ = draw_line(edit frame, Area { left: 0, top: 0, width, height: 1 }, :black, line, 0)
+    text = frame.text()
+    expect text.contains("×") == line.any(each => each.place == :waiting(:no_room))
+    expect text.contains("↕") == line.any(each => each.place == :waiting(:wrong_way))
+    expect text.trim_end() == best_form(line, width).trim_end()
+  }
 }
 
 test "points appear where a guest gets off" {

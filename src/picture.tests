@@ -111,11 +111,19 @@ fn read_tags(hall: [Cell]) -> (List<Tag>, [Cell]) {
   (tags, hall[end..])
 }
 
-// The N in `+N`, and its color.
-fn read_count(rest: [Cell]) -> (Int, Color?) {
+// The N in `+N`, its color, and whatever comes after it.
+fn read_count(rest: [Cell]) -> (Int, Color?, Text) {
   text = text_of(rest).trim_end()
-  if not text.starts_with("+") { return (0, none) }
-  (text.to_int() else panic("it isn't a count: {text}"), rest[0].style.color)
+  if not text.starts_with("+") { return (0, none, "") }
+  end = text.skip(1, ascii_set("0123456789"))
+  count = text[..end].to_int() else panic("it isn't a count: {text}")
+  (count, rest[0].style.color, copy text[end..])
+}
+
+// What has to follow the count of these guests.
+fn marks_among(counted: [Guest]) -> Text {
+  marks = counted.map(each => tag_of(each).mark)
+  ['×', '↕'].filter(mark => marks.has(mark)).map(mark => "{mark}").join("")
 }
 
 // Every way to write a line, from the best to the worst.
@@ -137,10 +145,15 @@ fn forms_of(line: [Guest]) -> List<Text> {
 
   var forms: List<Text> = [full + words, full, squeezed.join("")]
   for counted in 1..=line.size {
-    forms.push("{squeezed[..line.size - counted].join("")}+{counted}")
+    shown = line.size - counted
+    forms.push("{squeezed[..shown].join("")}+{counted}{marks_among(line[shown..])}")
   }
 
   forms
+}
+
+pub fn best_form(line: [Guest], width: Size) -> Text {
+  forms_of(line).filter(text => text.char_count() <= width)[0]
 }
 
 fn expect_line(rows: [List<Cell>], band: Band, line: [Guest]) {
@@ -152,13 +165,13 @@ fn expect_line(rows: [List<Cell>], band: Band, line: [Guest]) {
   (tags, rest) = read_tags(hall)
   in_all_rows = rows[band.top..=band.bottom].sum(each => read_tags(each[left..left + width]).0.size)
   expect in_all_rows == tags.size
-  (count, color) = read_count(rest)
-  expect tags.size + count == line.size
+  (count, color, marks) = read_count(rest)
+  expect tags.size + count == line.size and marks == marks_among(line[tags.size..])
   expect tags == line[..tags.size].map(each => tag_of(each))
   hidden = line[tags.size..].map(each => tag_of(each).color)
   expect color == [paint.red, paint.gold, paint.green].filter(each => hidden.has(each)).first()
 
-  form = forms_of(line).filter(text => text.char_count() <= hall.size)[0]
+  form = best_form(line, hall.size)
   expect text_of(hall).starts_with(form)
 
   // After that there's only furniture and the room's name, or points that were just paid. Nothing
