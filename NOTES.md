@@ -23,6 +23,7 @@
 17. **If I never press `T`, a week plays exactly as it did before there was a `T`.**
 18. **A car that turns for `T` on a floor where it has a stop never leaves that floor without having opened there.**
 19. **Except at Monday's briefing and the report of a won week, `Q` quits only if the key before it was a `Q` that asked.**
+20. **Every mark that a guest in line has shows on their tag, or beside the count that includes them.**
 
 ## Other rules
 - A paused game takes no orders, so that pausing can't turn it into a game of turns.
@@ -47,7 +48,7 @@
 - If `T` comes in the last 50 ms of open doors, with someone in line, the car turns at the next floor. Turning at once would make their "wrong way" untrue, against rule 2.
 - A guest who comes while the doors are open can still get on. If several cars are open, they fill in the order A, S, D, F.
 - A guest who was left behind keeps their place, and shows the last car's reason until they leave.
-- A line is drawn in the first of these forms that fits its hall: full tags and then the reasons in words, full tags alone, squeezed tags, or as many squeezed tags as fit and then `+N`. Each tag keeps a column for its mark, even while it has none.
+- A line is drawn in the first of these forms that fits its hall: full tags and then the reasons in words, full tags alone, squeezed tags, or as many squeezed tags as fit before `+N` and its marks, with `×` before `↕`. Each tag keeps a column for its mark, even while it has none.
 - The legend always explains the colors, the kinds of guests, `×` and `↕`, even in the smallest window. Monday's briefing explains `◆` and `◇`.
 - Every stop shows at all times, even while its car is leaving that floor or coming to it. The arrow on a car's right is never covered.
 - A piece of furniture is drawn whole or not at all. It gives way to the line, the reasons' words and points that were just paid.

@@ -25,7 +25,7 @@ A guest's tag, such as `B▼`, shows where they're going. It turns from green to
 
 `T` asks the chosen car to serve the stops behind it first, and the rest on the way back. So give it the stop, and then press `T`: it does nothing if the car is parked or has no stop behind it. The car turns at the next floor, or where its doors are open, but it delivers its riders first. If it has a stop where it turns, it opens there, and takes those who are going its new way. Until it turns, the head of its shaft says `turn`.
 
-A long line is squeezed down to its destinations and marks, with `#` before a cart's and `$` before an executive's. Those who still don't fit are counted as `+N`, which has the worst color among them, and doesn't blink.
+A long line is squeezed down to its destinations and marks, with `#` before a cart's and `$` before an executive's. Those who still don't fit are counted as `+N`, which has the worst color among them, and doesn't blink. It's followed by each mark that any of them has, as in `+5×↕`.
 
 | Guest | Spaces | Patience | Fare |
 |-|-|-|-|
@@ -81,7 +81,7 @@ The game moves in ticks, twenty to a second. These rules hold on every tick, for
 
 ## What's only tested
 
-- **The picture.** Tests read it back, for every size of hotel and for a whole week played by the keys. Everyone in line has to be shown on their own floor with their destination, color, reason and any `#` or `$`, or else counted in the right color, and every rider has to be in their car. Random lines have to take the best form that fits. Each car has to show its spaces, direction and refits, every stop, and any request to turn. Furniture has to keep clear of the line, use no guest's characters or colors, and differ between the four kinds of room. They also check the workshop, the legend, the blinking, and that open doors are lit. The doors' sliding, the sky and the stairs' steps aren't checked.
+- **The picture.** Tests read it back, for every size of hotel and for a whole week played by the keys. Everyone in line has to be shown on their own floor with their destination, color, reason and any `#` or `$`, or else counted in the right color with their marks beside the count, and every rider has to be in their car. Random lines have to take the best form that fits. Each car has to show its spaces, direction and refits, every stop, and any request to turn. Furniture has to keep clear of the line, use no guest's characters or colors, and differ between the four kinds of room. They also check the workshop, the legend, the blinking, and that open doors are lit. The doors' sliding, the sky and the stairs' steps aren't checked.
 - **When cars stop.** With random guests and random keys at all four cars, every stop that's left standing is served. Examples cover the order of a sweep, which way a car turns, when it opens after `T`, and which stops an opening keeps for the way back.
 - **The number and mix of guests, the score, the keys and the timer,** which has to wait for a stalled terminal, and what's printed after `Q` or Ctrl-C.
 - **The difficulty.** Robot players check that doing nothing loses, that random keys don't last the week, that every morning can be won, that a week's refits let a slow player win Sunday, that without refits one robot's scores are what they were before the workshop, and that without `T` a week of random keys scores what it did before there was one.

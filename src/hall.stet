@@ -78,12 +78,24 @@ pub fn draw(edit frame: Frame, area: Area, wall: Color, morning: Shift, floor: F
   furniture.draw(edit frame, furnished, wall, floor, free_from: line_end + 1, free_to: left - 1)
 }
 
+fn anyone_shows(guests: [Guest], reason: Reason) -> Bool {
+  guests.any(each => each.place == :waiting(reason))
+}
+
 // Spells out each mark that a guest in this line is showing.
 fn reasons_text(line: [Guest]) -> Text {
   Reason.all
-    .filter(reason => line.any(each => each.place == :waiting(reason)))
+    .filter(reason => anyone_shows(line, reason))
     .map(reason => " {explanation(reason)}")
     .join(",")
+}
+
+// Each mark that any of these guests is showing, once.
+fn marks_text(guests: [Guest]) -> Text {
+  [Reason.no_room, :wrong_way]
+    .filter(reason => anyone_shows(guests, reason))
+    .map(reason => copy mark(reason))
+    .join("")
 }
 
 fn recent_points(morning: Shift, floor: Floor) -> Int {
@@ -119,8 +131,11 @@ fn draw_line(edit frame: Frame, area: Area, wall: Color, line: [Guest], now: Siz
     left += tag_width(each, is_squeezed)
   }
 
-  if line[shown..].map(each => each.mood()).max_by(mood => Int(mood)) is some(worst) {
-    frame.put(left, tag_row(area), "+{line.size - shown}", bold(mood_color(worst), wall))
+  counted = line[shown..]
+  if counted.map(each => each.mood()).max_by(mood => Int(mood)) is some(worst) {
+    count = "+{counted.size}"
+    frame.put(left, tag_row(area), count, bold(mood_color(worst), wall))
+    frame.put(left + count.size, tag_row(area), marks_text(counted), bold(paint.lamp, wall))
     return area.right()
   }
 
@@ -130,12 +145,13 @@ fn draw_line(edit frame: Frame, area: Area, wall: Color, line: [Guest], now: Siz
   left + reasons.size
 }
 
-// How many squeezed tags fit, with room after them to count the rest.
+// How many squeezed tags fit, with room after them to count the rest and show their marks.
 fn tags_before_count(line: [Guest], width: Size) -> Size {
   var used = 0
   for at, each in line {
     used += tag_width(each, true)
-    if used + "+{line.size - at - 1}".size > width { return at }
+    rest = line[at + 1..]
+    if used + "+{rest.size}{marks_text(rest)}".char_count() > width { return at }
   }
 
   line.size
