@@ -76,6 +76,15 @@ test "Esc pauses, even if another key follows at once" {
   expect run_on_screen(edit state) is :quit and state.shift.now == 20
 }
 
+test "a Backspace that's sent as Ctrl-H clears a car's stops, but not in a pause" {
+  run_as_written()
+  (keys, stops): (Str, List<Int>) = each((" 34\x08", []), (" 34 \x08", [4, 5]))
+  var state = Game.new(7)
+  Stdin.after(1s, keys)
+  Stdin.after(1225ms, "qq")
+  expect run_on_screen(edit state) is :quit and state.shift.cars[0].stops == stops
+}
+
 test "a resize of the terminal stops the clock" {
   run_as_written()
   var state = Game.new(1)
