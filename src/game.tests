@@ -501,7 +501,7 @@ fn Scene.at(start: Start) -> Scene {
 // Keys that the game uses, keys that it doesn't, keys with Ctrl or Shift, and a pasted Q.
 const other_keys: List<Text> = [
   " ", "p", "\r", "\x1b", "s", "1", "3", "x", "t", "\x7f", "w", "é", "\t", "\x1b[A", "\x1b[Z",
-  "\x1bOQ", "\x0c", "\x11", "\x1b[200~q\x1b[201~",
+  "\x1bOQ", "\x08", "\x0c", "\x11", "\x1b[200~q\x1b[201~",
 ]
 
 const window_sizes: [(Int, Int); 4] = [(80, 18), (120, 40), (40, 10), (24, 1)]
@@ -658,4 +658,21 @@ test "guests who are counted still show why they were left" {
 // The columns between the floor's key and the stairs, beside four big cabins on Sunday.
 fn Scene.hall_on_3(edit self) -> Text {
   @frame().text().lines()[9].char_list()[48..75].map(char => "{char}").join("").trim_end()
+}
+
+test "however a terminal sends a key, it does the same thing, whatever came before" (
+  choices: [u8],
+) {
+  start = each(Start.all)
+  var before = Scene.at(start)
+  for choice in choices.first_items(8) { before.press(other_keys[Int(choice) % other_keys.size]) }
+
+  // Each pair is a key, and another way to send it or its equal. Clearing needs a stop to clear.
+  before.press("4")
+  for (key, other) in [("x", "X"), ("x", "\x7f"), ("x", "\x08"), ("\r", "\x1bOM"), (" ", "P")] {
+    var scene = copy before, twin = copy before
+    scene.press(key)
+    twin.press(other)
+    expect twin.game.shift == scene.game.shift and twin.frame().text() == scene.frame().text()
+  }
 }
