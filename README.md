@@ -14,7 +14,7 @@ It needs a terminal of at least 80 columns and 18 rows, and looks best in a tall
 |-|-|
 | `A` `S` `D` `F` | Choose a car |
 | `L` `B` `1` to `9` `R` | Give it a stop, or cancel one: the lobby, breakfast, a bedroom floor or the roof suite |
-| `X` or Backspace | Clear its stops |
+| `X`, Backspace or Ctrl-H | Clear its stops |
 | `T` | Ask it to turn around, or take that back |
 | Space or `P` | Start, pause or carry on. Esc, Ctrl-Z and resizing the window also pause |
 | `1` to `4`, in the workshop | Buy the chosen car a refit, or sell it back |

@@ -47,6 +47,8 @@ fn handle_key(edit state: Game, event: tui.Event) -> Bool {
       state.apply(:pause(:asked))
       return false
     }
+    // Some terminals send Backspace as Ctrl-H.
+    :key(:char('h'), :ctrl) => return handle_key(edit state, :key(:backspace, :plain))
     :key(:char('q' | 'Q'), :plain) => {
       if state.may_quit() { ui.quit() } else { state.apply(:ask_to_quit) }
     }
