@@ -58,7 +58,7 @@ The game moves in ticks, twenty to a second. These rules hold on every tick, for
 - **Boarding is fair.** At an open car, the guests on its floor are taken in arrival order. Each gets on exactly if they're going its way, fit, and weren't taken by an earlier car. So nobody gets on ahead of an earlier guest who is going the same way and needs no more room. No car is overfilled.
 - **Anyone left behind has a true reason** while doors are open on their floor, and no open car could have taken them. With several open, it's the last one's reason. A car that shuts its doors on them sets off the way that it was showing. Their reason then stays until doors open there again, even if you turn that car around.
 - **Nobody vanishes or is counted twice.** Everyone on the morning's schedule comes on time, once, on a floor that the hotel has, and nobody else comes. A trip that has ended stays as it ended. The report's counts are right, and add up to the guests who came. Those who gave up are each counted once, by the mark that they left with.
-- **Pausing or resizing costs no patience.** Either one stops the game until you carry on. A stopped game takes no orders, and nothing happens to its guests.
+- **Pausing or resizing costs no patience.** Either one stops the game until you carry on, and so does asking whether to quit. A stopped game takes no orders, and nothing happens to its guests.
 - **A guest complains exactly when they've stood in line for all of their patience,** by the game's clock, and a shift is lost exactly when ten have.
 - **A guest who gets on is taken to their own floor.** They get on only through open doors on their floor, and off only through open doors at their destination. Their car never turns away from it, and takes at most 2.1 seconds of play for each floor, unless the shift is lost or you quit first.
 - **A car doesn't forget a stop.** A running game takes any stop in the hotel. During a morning, the stop goes only when you cancel it or that car opens there. If you give it while the doors are already open there, it stays while anyone is left in line, and goes if the line empties before they shut.
@@ -83,7 +83,7 @@ The game moves in ticks, twenty to a second. These rules hold on every tick, for
 
 - **The picture.** Tests read it back, for every size of hotel and for a whole week played by the keys. Everyone in line has to be shown on their own floor with their destination, color, reason and any `#` or `$`, or else counted in the right color with their marks beside the count, and every rider has to be in their car. Random lines have to take the best form that fits. Each car has to show its spaces, direction and refits, every stop, and any request to turn. Furniture has to keep clear of the line, use no guest's characters or colors, and differ between the four kinds of room. They also check the workshop, the legend, the blinking, and that open doors are lit. The doors' sliding, the sky and the stairs' steps aren't checked.
 - **When cars stop.** With random guests and random keys at all four cars, every stop that's left standing is served. Examples cover the order of a sweep, which way a car turns, when it opens after `T`, and which stops an opening keeps for the way back.
-- **The number and mix of guests, the score, the keys and the timer,** which has to wait for a stalled terminal, and what's printed after `Q` or Ctrl-C.
+- **The number and mix of guests, the score, the keys and the timer,** which has to wait for a stalled terminal, and what's printed after `Q` or Ctrl-C. With random keys and resizes, from every stage, `Q` has to quit only when "Playing" says, only Space or `P` may start the clock, and both kinds of Backspace have to do what `X` does.
 - **The difficulty.** Robot players check that doing nothing loses, that random keys don't last the week, that every morning can be won, that a week's refits let a slow player win Sunday, that without refits one robot's scores are what they were before the workshop, and that without `T` a week of random keys scores what it did before there was one.
 
 A script plays the built program on a terminal.
