@@ -4,7 +4,9 @@ Direct four elevators through a hotel's morning rush, in real time, before the g
 
     stet build
     tmp/main              # new guests each time
-    tmp/main --seed 7     # the same guests each time
+    tmp/main --seed 7     # the same Monday each time
+
+A seed gives the same guests only if the same mornings are won and lost, since each new try changes the later mornings too. Nothing is saved between runs.
 
 It needs a terminal of at least 80 columns and 18 rows, and looks best in a taller one. If the terminal freezes, play can go on unseen for some seconds, since the clock only stops once the buffers on the way to it are full. That took about 11 seconds on a local terminal, and can take longer over SSH.
 
@@ -19,11 +21,11 @@ It needs a terminal of at least 80 columns and 18 rows, and looks best in a tall
 | Space or `P` | Start, pause or carry on. Esc, Ctrl-Z and resizing the window also pause |
 | `1` to `4`, in the workshop | Buy the chosen car a refit, or sell it back |
 | Enter | Leave the closing report. It never starts a morning or ends a pause |
-| `Q` | Quit, and print the report. It asks first, and pauses, except at Monday's briefing and the report of a won week. A second `Q` then quits, and any other key or a resize takes the question back. Ctrl-C quits at once |
+| `Q` | Quit, and print the report. It asks first, and pauses, except at Monday's briefing and the report of a won week. A second `Q` then quits, and any other key or a resize takes the question back. Ctrl-C quits at once, prints the report too, and exits with 130 |
 
-A guest's tag, such as `B▼`, shows where they're going. It turns from green to yellow to blinking red as they wait. Send a car to their floor, and they'll press their own button. A car has six spaces, and sweeps through its stops (`◆`) and its riders' floors (`◇`) in one direction before it turns. Anyone it leaves behind is marked `×` for no room, or `↕` for the wrong way. To call it back for them, press their floor while its doors are still open, or any time after. A stop that its car is in front of shows as a `◆` on the car's left edge.
+A guest's tag, such as `B▼`, shows where they're going. It turns from green to yellow to blinking red as they wait. Send a car to their floor, and they'll press their own button. Riders lose no patience, and you can't cancel their floors. A car has six spaces, and sweeps through its stops (`◆`) and its riders' floors (`◇`) in one direction before it turns. Anyone it leaves behind is marked `×` for no room, or `↕` for the wrong way. To call it back for them, press their floor while its doors are still open, or any time after. A stop that its car is in front of shows as a `◆` on the car's left edge.
 
-`T` asks the chosen car to serve the stops behind it first, and the rest on the way back. So give it the stop, and then press `T`: it does nothing if the car is parked or has no stop behind it. The car turns at the next floor, or where its doors are open, but it delivers its riders first. If it has a stop where it turns, it opens there, and takes those who are going its new way. Until it turns, the head of its shaft says `turn`.
+`T` asks the chosen car to serve the stops behind it first, and the rest on the way back. So give it the stop, and then press `T`: it does nothing if the car is parked or has no stop behind it. The car turns at the next floor, or where its doors are open, but it delivers its riders first. If it has a stop where it turns, it opens there, and takes those who are going its new way. Until it turns, the head of its shaft says `turn`, even if you choose another car, pause or resize the window.
 
 A long line is squeezed down to its destinations and marks, with `#` before a cart's and `$` before an executive's. Those who still don't fit are counted as `+N`, which has the worst color among them, and doesn't blink. It's followed by each mark that any of them has, as in `+5×↕`.
 
@@ -34,7 +36,7 @@ A long line is squeezed down to its destinations and marks, with `#` before a ca
 | `###` Luggage cart | 3 | 25 s | 30 |
 | `&` Tourist, in a group of 5 to 8 | 1 | 30 s | 10 |
 
-A guest who got on while green tips the whole fare again, and one who was yellow tips half. Surviving adds 50 for each complaint that you stayed short of ten. A morning runs from 7:00 to 10:00, which takes about two and a half minutes, and checkout takes over at about 8:30.
+A guest who got on while green tips the whole fare again, and one who was yellow tips half. Surviving adds 50 for each complaint that you stayed short of ten. A morning runs from 7:00 to 10:00, which takes about two and a half minutes, and checkout takes over at about 8:30. Nobody new comes after 10:00, but the shift lasts until the last guest is served or gives up, and those complaints count. You can try a lost morning again, with new guests and without its points.
 
 The report says why guests gave up: by the mark that they showed as they left, or "no car" if they had none.
 
