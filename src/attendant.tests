@@ -1,17 +1,10 @@
 import ./building { CarId, floor_labels }
-import ./fleets { fleet_of }
-import ./guest { Kind, Trip }
+import ./setup { at, coming, fleet_of }
 import ./shift { Shift }
 import ./traffic { Arrival }
 
 const car_s: CarId = 1
 const car_f: CarId = 3
-
-fn at(key: Char) -> Floor { floor_labels.find(key) else panic("there's no floor {key}") }
-
-fn comes(kind: Kind, key: Char, time: Int = 0) -> Arrival {
-  Arrival { time, trip: Trip { kind, from: at(key), to: at(if key == 'L' { 'B' } else { 'L' }) } }
-}
 
 fn attended(arrivals: [Arrival]) -> Shift {
   Shift.new(:tuesday, arrivals, fleet_of([(car_f, :attendant)]))
@@ -30,7 +23,7 @@ fn openings(edit morning: Shift) -> Text {
 }
 
 test "the attendant goes to whoever has the least time left, unless a car has a stop there" {
-  var morning = attended([comes(:cart, '1'), comes(:regular, '2'), comes(:executive, '4')])
+  var morning = attended(coming('1', 'L', :cart) + coming('2', 'L') + coming('4', 'L', :executive))
   (is_covered, expected) = each((false, "4L2L1L"), (true, "2L1L"))
   if is_covered { morning.toggle_stop(car_s, at('4')) }
   expect openings(edit morning) == expected
@@ -38,13 +31,13 @@ test "the attendant goes to whoever has the least time left, unless a car has a 
 }
 
 test "a tie goes to the lower floor" {
-  var morning = attended([comes(:regular, '3'), comes(:regular, '2')])
+  var morning = attended(coming('3', 'L') + coming('2', 'L'))
   expect openings(edit morning) == "2L3L"
 }
 
 test "it's the time left that counts, and not the kind of guest or the time waited" {
   (came, expected) = each((119, "B4L1L"), (120, "B1L4L"), (121, "B1L4L"))
-  var morning = attended([comes(:regular, '1'), comes(:executive, '4', came)])
+  var morning = attended(coming('1', 'L') + coming('4', 'L', :executive, time: came))
 
   // The player keeps F busy until both have come.
   for _ in 0..125 {
@@ -57,7 +50,7 @@ test "it's the time left that counts, and not the kind of guest or the time wait
 }
 
 test "the attendant waits until the car has served the player's stop and parked" {
-  var morning = attended([comes(:executive, '4')])
+  var morning = attended(coming('4', 'L', :executive))
   morning.toggle_stop(car_f, at('1'))
   morning.tick()
   while morning.cars[car_f].phase is not :parked {
@@ -70,7 +63,7 @@ test "the attendant waits until the car has served the player's stop and parked"
 }
 
 test "the car sets off as soon as a guest is seen, and its stop can be canceled or added to" {
-  var morning = attended([comes(:regular, '4')])
+  var morning = attended(coming('4', 'L'))
   for _ in 0..2 { morning.tick() }
   expect morning.cars.map(car => car.stops) == [[], [], [], [at('4')]]
   expect morning.cars[car_f].phase == :moving(0)
@@ -80,7 +73,7 @@ test "the car sets off as soon as a guest is seen, and its stop can be canceled 
 }
 
 test "the car stays if nobody needs it, or another car takes a guest as they come" {
-  var morning = attended([comes(:regular, 'L', 200)])
+  var morning = attended(coming('L', 'B', time: 200))
   morning.toggle_stop(car_f, at('3'))
   expect openings(edit morning) == "3" and morning.cars[car_f].floor == at('3')
 }

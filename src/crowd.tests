@@ -1,6 +1,5 @@
 import ./guest { Kind }
-
-fn going(kind: Kind, from: Floor, to: Floor) -> Trip { Trip { kind, from, to } }
+import ./setup { going }
 
 fn crowd_of(trips: [Trip]) -> Crowd {
   var crowd = Crowd.new()
@@ -9,13 +8,13 @@ fn crowd_of(trips: [Trip]) -> Crowd {
 }
 
 test "each floor has its own line, in arrival order" {
-  crowd = crowd_of([going(:cart, 3, 0), going(:regular, 4, 1), going(:executive, 3, 5)])
+  crowd = crowd_of([going('2', 'L', :cart), going('3', 'B'), going('2', '4', :executive)])
   expect crowd.line_at(3).map(each => each.trip.kind) == [:cart, :executive]
   expect crowd.line_at(2).is_empty()
 }
 
 test "a guest takes the stairs on the tick that their patience runs out" {
-  trip = going(each(Kind.all), 3, 0)
+  trip = going('2', 'L', each(Kind.all))
   var crowd = crowd_of([trip])
   for now in 1..trip.patience() { crowd.pass_tick(now) }
   expect tally(crowd.guests) == Tally { waiting: 1 }
@@ -29,19 +28,19 @@ test "a guest takes the stairs on the tick that their patience runs out" {
 fn places(crowd: Crowd) -> List<Place> { crowd.guests.map(each => each.place) }
 
 test "the first six get on, and the seventh shows that there's no room" {
-  var crowd = crowd_of(List.filled(7, going(:regular, 3, 1)))
+  var crowd = crowd_of(List.filled(7, going('2', 'B')))
   crowd.board(2, 6, 3, :down)
   expect places(crowd) == List.filled(6, Place.riding(2)) + [:waiting(:no_room)]
 }
 
 test "a guest who's going the other way says so, and other floors aren't touched" {
-  var crowd = crowd_of([going(:regular, 3, 5), going(:regular, 3, 0), going(:regular, 2, 0)])
+  var crowd = crowd_of([going('2', '4'), going('2', 'L'), going('1', 'L')])
   crowd.board(0, 6, 3, :down)
   expect places(crowd) == [:waiting(:wrong_way), :riding(0), :waiting(none)]
 }
 
 test "a cart that doesn't fit is passed over, and is first onto the next car" {
-  (single, cart) = (going(:regular, 3, 0), going(:cart, 3, 0))
+  (single, cart) = (going('2', 'L'), going('2', 'L', :cart))
   var crowd = crowd_of([cart, single, cart, single, single, single])
   crowd.board(0, 6, 3, :down)
   expect places(crowd)
@@ -52,7 +51,7 @@ test "a cart that doesn't fit is passed over, and is first onto the next car" {
 }
 
 test "riders get off at their own floor, which makes room" {
-  var crowd = crowd_of([going(:cart, 3, 1), going(:cart, 3, 0), going(:cart, 1, 0)])
+  var crowd = crowd_of([going('2', 'B', :cart), going('2', 'L', :cart), going('B', 'L', :cart)])
   crowd.board(0, 6, 3, :down)
   crowd.let_off(1, 1, 8)
   crowd.let_off(0, 1, 9)
@@ -61,14 +60,14 @@ test "riders get off at their own floor, which makes room" {
 }
 
 test "a rider loses no patience" {
-  var crowd = crowd_of([going(:executive, 3, 0)])
+  var crowd = crowd_of([going('2', 'L', :executive)])
   crowd.board(0, 6, 3, :down)
   for now in 0..2000 { crowd.pass_tick(now) }
   expect crowd.guests[0].waited == 0 and places(crowd) == [:riding(0)]
 }
 
 test "a guest leaves with the last mark that they showed" {
-  trip = going(:regular, 3, 0)
+  trip = going('2', 'L')
   var crowd = crowd_of(List.filled(7, trip))
   crowd.board(0, 6, 3, :down)
   crowd.board(1, 6, 3, :up)

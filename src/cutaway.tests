@@ -1,7 +1,7 @@
-import ./fleets { fleet_of }
 import ./guest { Kind, Trip }
 import ./picture { expect_everyone_shown }
 import ./refit { Refit }
+import ./setup { arrivals_of, at, coming, fleet_of, going }
 import ./traffic { Arrival }
 import ./week { Day }
 
@@ -86,8 +86,8 @@ test "any line is drawn in the best form that fits, with everyone shown or count
   refits: [(CarId, Refit)],
 ) {
   arrivals = parties.first_items(12).flat_map(party => {
-    trip = Trip { kind: party.kind, from: 4, to: party.to }
-    List.filled(party.size, Arrival { time: Int(party.time), trip })
+    trip = Trip { kind: party.kind, from: at('3'), to: party.to }
+    arrivals_of(List.filled(party.size, trip), party.time)
   })
 
   var morning = Shift.new(:sunday, arrivals, fleet_of(refits))
@@ -103,7 +103,7 @@ test "any line is drawn in the best form that fits, with everyone shown or count
 
 test "a line of every length is drawn in the best form that fits" {
   (kind, columns) = (each(Kind.tourist, :cart), each(80, 81, 82))
-  arrivals = List.filled_by(30, time => Arrival { time, trip: Trip { kind, from: 4, to: 0 } })
+  arrivals = List.filled_by(30, time => Arrival { time, trip: going('3', 'L', kind) })
   var morning = Shift.new(:monday, arrivals)
   for _ in arrivals {
     morning.tick()
@@ -130,8 +130,8 @@ test "a car's doorway is lit exactly while its doors are open" {
 }
 
 test "a car shows each rider's floor and luggage, and its shaft marks their floors" {
-  trips = [(Kind.regular, 4), (:cart, 11), (:executive, 1), (:tourist, 4)]
-  arrivals = trips.map(((kind, to)) => Arrival { time: 0, trip: Trip { kind, from: 0, to } })
+  guests = [(Kind.regular, '3'), (:cart, 'R'), (:executive, 'B'), (:tourist, '3')]
+  arrivals = guests.flat_map(((kind, to)) => coming('L', to, kind))
   var morning = Shift.new(:sunday, arrivals)
   morning.tick()
   lines = drawn(morning, (80, 14)).text().lines().map(line => copy line)
@@ -153,8 +153,7 @@ test "a car with a fast motor glides evenly through a floor" {
 
 // Three carts and three regular guests wait on 3, and car A has just opened there.
 fn big_cabin_on_3() -> Shift {
-  kinds = List.filled(3, Kind.cart) + List.filled(3, Kind.regular)
-  arrivals = kinds.map(kind => Arrival { time: 0, trip: Trip { kind, from: 4, to: 0 } })
+  arrivals = coming('3', 'L', :cart, count: 3) + coming('3', 'L', count: 3)
   var morning = Shift.new(:sunday, arrivals, fleet_of([(0, :big_cabin)]))
   morning.toggle_stop(0, 4)
   while morning.cars[0].phase is not :open(_) { morning.tick() }

@@ -1,10 +1,9 @@
 import extra/term_ui as ui
 import extra/tui { Frame }
-import ./building { floor_labels, lobby }
-import ./fleets { fleet_of }
-import ./guest { Kind, Trip }
+import ./building { floor_labels }
 import ./picture { expect_everyone_shown }
 import ./report
+import ./setup { at, coming, fleet_of, going }
 import ./traffic { Arrival }
 import ./view
 
@@ -28,7 +27,7 @@ fn survived(day: Day) -> Game {
 
 // A morning on which ten guests give up, played to its report.
 fn lost_on(day: Day) -> Game {
-  shift = Shift.new(day, on_3(10, :regular, lobby))
+  shift = Shift.new(day, coming('3', 'L', count: 10))
   var game = Game { rng: random.new(1), shift, stage: :running }
   game.run(week.closing_time)
   game
@@ -125,9 +124,8 @@ test "the report's lines fit on a card, even with a week's score" {
 }
 
 test "the report counts those who gave up by the mark that they left with" {
-  trips = List.filled(8, Trip { kind: :tourist, from: 4, to: 0 })
-    + [Trip { kind: :regular, from: 4, to: 6 }, Trip { kind: :executive, from: 2, to: 0 }]
-  shift = Shift.new(:tuesday, trips.map(trip => Arrival { time: 0, trip }))
+  arrivals = coming('3', 'L', :tourist, count: 8) + coming('3', '5') + coming('1', 'L', :executive)
+  shift = Shift.new(:tuesday, arrivals)
   var game = Game { rng: random.new(1), shift, stage: :running }
   game.apply(:toggle_stop(4))
   game.run(31 * 20)
@@ -143,12 +141,8 @@ fn Game.apply_all(edit self, commands: [Command]) {
 // Plays this morning to its report, with other guests. Each of `fares` gets on at once and pays 20,
 // and each of `ignored` complains.
 fn Game.play_through(edit self, fares: Size, ignored: Size) {
-  paying = List.filled_by(fares, i => {
-    Arrival { time: 125 * (i / 6), trip: Trip { kind: :regular, from: 0, to: 1 } }
-  })
-
-  late = Arrival { time: 2870, trip: Trip { kind: :regular, from: 5, to: 0 } }
-  @shift = Shift.new(@shift.day, paying + List.filled(ignored, late), @fleet)
+  paying = List.filled_by(fares, i => Arrival { time: 125 * (i / 6), trip: going('L', 'B') })
+  @shift = Shift.new(@shift.day, paying + coming('4', 'L', count: ignored, time: 2870), @fleet)
   @apply(:play)
   while @stage is :running {
     if @shift.now % 125 == 50 { @apply_all([:choose(0), :toggle_stop(0)]) }
@@ -329,8 +323,7 @@ test "T turns a moving car at the next floor, even for the floor that it has jus
 }
 
 test "a car that's turned for an executive delivers them, and then serves its first stop" {
-  var scene =
-    Scene(:monday, [Arrival { time: 30, trip: Trip { kind: :executive, from: 2, to: 0 } }])
+  var scene = Scene(:monday, coming('1', 'L', :executive, time: 30))
   scene.press("4")
   scene.run_until(2s)
   scene.press("1t")
@@ -392,13 +385,8 @@ test "a refitted car turns on Sunday, and the line of keys is whole" {
   expect scene.openings[0] == ["1 at 2.40", "4 at 4.60"]
 }
 
-// This many guests, who come to floor 3 as the morning starts.
-fn on_3(count: Size, kind: Kind, to: Floor) -> List<Arrival> {
-  List.filled(count, Arrival { time: 0, trip: Trip { kind, from: 4, to } })
-}
-
 test "a car that turns at its stop takes an executive who's going its new way" {
-  var scene = Scene(:sunday, on_3(1, :executive, lobby))
+  var scene = Scene(:sunday, coming('3', 'L', :executive))
   scene.press("3R")
   scene.run_until(2s)
   scene.press("LT")
@@ -414,7 +402,7 @@ test "a car opens for a guest going down only if it turns there and has that sto
     ("4", "1T", ["1 at 3.60", "4 at 6.90"]),
   )
 
-  var scene = Scene(:monday, on_3(1, :regular, lobby))
+  var scene = Scene(:monday, coming('3', 'L'))
   scene.press(stops)
   scene.run_until(2s)
   scene.press(keys)
@@ -423,7 +411,7 @@ test "a car opens for a guest going down only if it turns there and has that sto
 }
 
 test "a car that turns at its stop marks a guest who's going its old way, and comes back" {
-  var scene = Scene(:monday, on_3(1, :regular, 5))
+  var scene = Scene(:monday, coming('3', '4'))
   scene.press("34")
   scene.run_until(2s)
   scene.press("1T")
@@ -643,7 +631,9 @@ fn Scene.expect_no_skipping(edit self, key: Str) {
 
 test "guests who are counted still show why they were left" {
   (for_roof, tags, count): (Size, Size, Str) = each((0, 12, "+3×"), (1, 11, "+5×↕"))
-  line = on_3(20, :tourist, lobby) + on_3(3, :cart, lobby) + on_3(for_roof, :regular, 11)
+  line = coming('3', 'L', :tourist, count: 20)
+    + coming('3', 'L', :cart, count: 3)
+    + coming('3', 'R', count: for_roof)
   fleet = fleet_of([(0, :big_cabin), (1, :big_cabin), (2, :big_cabin), (3, :big_cabin)])
   var scene = Scene(:sunday, line, fleet)
   scene.press("3")

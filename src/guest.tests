@@ -1,3 +1,5 @@
+import ./setup { going }
+
 // The claims read these columns too, so they wouldn't notice a wrong one. The numbers are
 // README.md's.
 test "each kind of guest has the space, patience and fare that the player is told" {
@@ -9,5 +11,5 @@ test "each kind of guest has the space, patience and fare that the player is tol
   )
 
   expect kind.space == space and kind.fare == fare
-  expect Trip { kind, from: 2, to: 0 }.patience() == seconds * 20
+  expect going('1', 'L', kind).patience() == seconds * 20
 }

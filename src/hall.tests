@@ -1,23 +1,21 @@
 import ./building { lobby }
 import ./guest { Trip }
 import ./picture { best_form, only_furniture, without_furniture }
-import ./traffic { Arrival }
+import ./setup { arrivals_of, going }
 
 // The hall's width in the narrowest window that the game runs in, with no big cabins.
 const narrowest = 35
 
-fn going(kind: Kind, to: Floor) -> Trip { Trip { kind, from: lobby, to } }
-
 // One car stays in the lobby and opens for these guests. The others have just left.
 fn after_boarding(trips: [Trip]) -> Shift {
-  var morning = Shift.new(:sunday, trips.map(trip => Arrival { time: 1, trip }))
+  var morning = Shift.new(:sunday, arrivals_of(trips, time: 1))
   for car in 1..4 { morning.toggle_stop(car, 11) }
   for _ in 0..2 { morning.tick() }
   morning
 }
 
 fn waiting_upstairs(trips: [Trip], ticks: Int = 1) -> Shift {
-  var morning = Shift.new(:sunday, trips.map(trip => Arrival { time: 0, trip }))
+  var morning = Shift.new(:sunday, arrivals_of(trips))
   for _ in 0..ticks { morning.tick() }
   morning
 }
@@ -29,20 +27,20 @@ fn picture(morning: Shift, floor: Floor, height: Size = 1, width: Size = narrowe
 }
 
 test "each guest shows a kind, a destination and a direction, in arrival order" {
-  trips = [(Kind.regular, 1), (:executive, 11), (:cart, 0), (:tourist, 2)]
-  morning = waiting_upstairs(trips.map(((kind, to)) => Trip { kind, from: 4, to }))
+  guests = [(Kind.regular, 'B'), (:executive, 'R'), (:cart, 'L'), (:tourist, '1')]
+  morning = waiting_upstairs(guests.map(((kind, to)) => going('3', to, kind)))
   expect picture(morning, 4, each(1..5)).text().contains(" B▼ $R▲ ###L▼ &1▼")
 }
 
 test "a guest changes color as their patience drains" {
-  trip = Trip { kind: :regular, from: 4, to: 1 }
+  trip = going('3', 'B')
   (percent, color) = each((10, paint.green), (50, paint.gold), (90, paint.red))
   morning = waiting_upstairs([trip], trip.patience() * percent / 100)
   expect picture(morning, 4).runs()[0][0].style.color == color
 }
 
 test "only a furious guest blinks, twice a second" {
-  trip = Trip { kind: :regular, from: 4, to: 1 }
+  trip = going('3', 'B')
   (percent, changes) = each((10, 0), (50, 0), (80, 4))
   var morning = waiting_upstairs([trip], trip.patience() * percent / 100)
   var styles = List<Style>()
@@ -56,15 +54,15 @@ test "only a furious guest blinks, twice a second" {
 }
 
 test "a guest who was left behind is marked, and the mark is spelled out" {
-  morning = after_boarding([going(:cart, 3), going(:regular, 3), going(:cart, 4)])
+  morning = after_boarding([going('L', '2', :cart), going('L', '2'), going('L', '3', :cart)])
   text = picture(morning, lobby).text()
   expect text.contains("###3▲×") and text.contains("× no room") and not text.contains("wrong way")
 }
 
 test "however long a line is, everyone is shown with their mark or counted" {
   (extra, height) = (each(1..120), each(1, 3))
-  down = Trip { kind: :regular, from: 1, to: lobby }
-  up = Trip { kind: :regular, from: 1, to: 11 }
+  down = going('B', 'L')
+  up = going('B', 'R')
   var morning = waiting_upstairs([down, up] + List.filled(5 + extra, down))
   morning.toggle_stop(0, 1)
   for _ in 0..20 { morning.tick() }
@@ -85,7 +83,10 @@ test "every mark in any line shows on its tag, or beside the count that includes
   parties: [Party],
 ) {
   line = parties.first_items(12).flat_map(party => {
-    List.filled(party.size, Guest { trip: going(party.kind, 3), place: :waiting(party.reason) })
+    List.filled(party.size, Guest {
+      trip: going('L', '2', party.kind),
+      place: :waiting(party.reason),
+    })
   })
 
   // The narrowest hall is beside four big cabins.
@@ -100,13 +101,13 @@ test "every mark in any line shows on its tag, or beside the count that includes
 }
 
 test "points appear where a guest gets off" {
-  var morning = after_boarding([going(:executive, 1)])
+  var morning = after_boarding([going('L', 'B', :executive)])
   while morning.crowd.guests[0].place is :riding(_) { morning.tick() }
   expect picture(morning, 1).text().contains("+40")
 }
 
 fn checking_out(tourists: Size, others: [Kind]) -> List<Trip> {
-  (List.filled(tourists, Kind.tourist) + others).map(kind => Trip { kind, from: 4, to: lobby })
+  (List.filled(tourists, Kind.tourist) + others).map(kind => going('3', 'L', kind))
 }
 
 // A car has come for these guests, and has filled up with six others who were ahead of them.

@@ -1,7 +1,7 @@
-import ./guest { Place, Trip }
-import ./traffic { Arrival }
+import ./guest { Place }
+import ./setup { coming, going }
 
-const trip = Trip { kind: :regular, from: 3, to: 1 }
+const trip = going('2', 'B')
 
 test "the tip shrinks at 40% and at 70% of a guest's patience" {
   (restless, furious) = (trip.patience() * 4 / 10, trip.patience() * 7 / 10)
@@ -17,7 +17,7 @@ test "only a delivered guest pays" {
 
 test "the bonus comes at the end, for each complaint to spare" {
   (ignored, expected) = each((0, 500), (9, 50), (12, 0))
-  var morning = Shift.new(:monday, List.filled(ignored, Arrival { time: 0, trip }))
+  var morning = Shift.new(:monday, coming('2', 'B', count: ignored))
   while morning.outcome() is none {
     expect total(morning) == 0
     morning.tick()

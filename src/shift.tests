@@ -1,12 +1,8 @@
 import ./building
 import ./crowd { Tally }
-import ./fleets { fleet_of }
 import ./guest { Place, Trip }
 import ./refit { Refit, standard_floor_ticks }
-
-fn calling(count: Size, time: Size, from: Floor, to: Floor) -> List<Arrival> {
-  List.filled(count, Arrival { time, trip: Trip { kind: :regular, from, to } })
-}
+import ./setup { at, coming, fleet_of }
 
 fn Shift.run(edit self, ticks: Int) {
   for _ in 0..ticks { @tick() }
@@ -20,22 +16,22 @@ fn Shift.finish(edit self) -> Outcome {
 }
 
 test "nine complaints are survived, and the tenth ends the shift at once" {
-  var lucky = Shift.new(:monday, calling(9, 0, 3, 1))
+  var lucky = Shift.new(:monday, coming('2', 'B', count: 9))
   expect lucky.finish() == :survived and lucky.now == closing_time
 
-  var unlucky = Shift.new(:monday, calling(10, 0, 3, 1) + calling(1, 100, 4, 1))
+  var unlucky = Shift.new(:monday, coming('2', 'B', count: 10) + coming('3', 'B', time: 100))
   expect unlucky.finish() == :lost and unlucky.now == unlucky.schedule[0].trip.patience()
   expect tally(unlucky.crowd.guests) == Tally { took_stairs: 10, waiting: 1 }
 }
 
 test "the shift goes on after closing until the last guest is delivered" {
-  var shift = Shift.new(:monday, calling(1, closing_time - 1, 0, 5))
+  var shift = Shift.new(:monday, coming('L', '4', time: closing_time - 1))
   expect shift.finish() == :survived and shift.now > closing_time
   expect tally(shift.crowd.guests) == Tally { delivered: 1 }
 }
 
 test "cars that open together share a line, and nobody gets on two" {
-  var shift = Shift.new(:monday, calling(14, 0, 3, 1))
+  var shift = Shift.new(:monday, coming('2', 'B', count: 14))
   for car in 0..car_count { shift.toggle_stop(car, 3) }
   shift.run(3 * standard_floor_ticks + 1)
   expect shift.cars.map(each => shift.crowd.riders(each.id).size) == [6, 6, 2, 0]
@@ -43,7 +39,7 @@ test "cars that open together share a line, and nobody gets on two" {
 }
 
 test "doors that open on a guest's last tick are in time" {
-  var shift = Shift.new(:monday, calling(1, 0, 1, 0))
+  var shift = Shift.new(:monday, coming('B', 'L'))
   lateness = each(0, 1)
   shift.run(shift.schedule[0].trip.patience() - standard_floor_ticks - 1 + lateness)
   shift.toggle_stop(0, 1)
@@ -72,7 +68,7 @@ data Party { delay: u8, size: PartySize, trip: Trip, is_low: Bool }
 
 type PartySize = Int where 1 <= it <= 9
 
-fn arrivals_of(parties: [Party]) -> List<Arrival> {
+fn arrivals_for(parties: [Party]) -> List<Arrival> {
   parties.flat_map(party => {
     (from, to) = (party.trip.from % if party.is_low { 4 } else { 12 }, party.trip.to)
     trip = Trip { ..party.trip, from, to: if to == from { 11 } else { to } }
@@ -150,7 +146,7 @@ test "whatever keys are pressed, every rider is delivered in time and every stop
   keys: [(Key, u8)],
   refits: [(CarId, Refit)],
 ) {
-  var shift = Shift.new(:sunday, arrivals_of(parties.first_items(12)), fleet_of(refits))
+  var shift = Shift.new(:sunday, arrivals_for(parties.first_items(12)), fleet_of(refits))
   var ticks_ridden = List.filled(shift.schedule.size, 0)
   for (key, pause) in keys.first_items(30) {
     match key {
@@ -175,21 +171,14 @@ test "whatever keys are pressed, every rider is delivered in time and every stop
 }
 
 test "the slowest ride, with a stop at every floor, takes 23.1 seconds" {
-  var shift = Shift.new(:sunday, calling(1, 0, 0, 11))
+  var shift = Shift.new(:sunday, coming('L', 'R'))
   for floor in 1..=10 { shift.toggle_stop(0, floor) }
   shift.toggle_stop(0, 0)
   shift.run(500)
   expect shift.crowd.guests[0].place == :delivered(462)
 }
 
-// The floor that has this key.
-fn at(key: Char) -> Floor {
-  building.floor_labels.find(key) else panic("there's no floor {key}")
-}
-
-fn tour_group() -> List<Arrival> {
-  List.filled(8, Arrival { time: 0, trip: Trip { kind: :tourist, from: at('3'), to: at('L') } })
-}
+const tour_group = coming('3', 'L', :tourist, count: 8)
 
 // Gives car A each of these keys.
 fn Shift.press(edit self, keys: Str) {
@@ -216,7 +205,7 @@ fn Shift.openings(edit self) -> Text {
 }
 
 test "a full car that's called back shuts its doors on time, and returns for the rest" {
-  var shift = Shift.new(:monday, tour_group())
+  var shift = Shift.new(:monday, tour_group)
   shift.open_at('3')
   pressed = each(0, 10, 29)
   shift.run(pressed)
@@ -230,7 +219,7 @@ test "a full car that's called back shuts its doors on time, and returns for the
 }
 
 test "a full car doesn't come back if it isn't called, or the call is canceled" {
-  var shift = Shift.new(:monday, tour_group())
+  var shift = Shift.new(:monday, tour_group)
   shift.open_at('3')
   shift.run(10)
   (keys, is_cleared) = each(("", false), ("33", false), ("3", true))
@@ -245,7 +234,7 @@ test "a full car doesn't come back if it isn't called, or the call is canceled" 
 }
 
 test "a call back to a floor with nobody left is gone after the next tick" {
-  var shift = Shift.new(:monday, calling(1, 0, at('3'), at('L')))
+  var shift = Shift.new(:monday, coming('3', 'L'))
   shift.open_at('3')
   shift.run(each(0, 10, 29))
   shift.press("3")
@@ -254,15 +243,15 @@ test "a call back to a floor with nobody left is gone after the next tick" {
 }
 
 test "a car can be called back for a guest who's going the other way" {
-  var shift = Shift.new(:tuesday, calling(1, 0, at('3'), at('L')) + calling(1, 1, at('3'), at('5')))
+  var shift = Shift.new(:tuesday, coming('3', 'L') + coming('3', '5', time: 1))
   shift.open_at('3')
   shift.press("3")
   expect shift.openings() == "L35" and tally(shift.crowd.guests) == Tally { delivered: 2 }
 }
 
 test "a latecomer who gets on doesn't cost the others the stop that's kept for them" {
-  early = calling(1, 0, at('L'), at('2')) + calling(1, 0, at('2'), at('L'))
-  var shift = Shift.new(:monday, early + calling(1, 75, at('2'), at('4')))
+  early = coming('L', '2') + coming('2', 'L')
+  var shift = Shift.new(:monday, early + coming('2', '4', time: 75))
   shift.tick()
   shift.press("4")
   shift.open_at('2')
@@ -275,7 +264,7 @@ test "a latecomer who gets on doesn't cost the others the stop that's kept for t
 
 // Car A has been called back for two tourists, who give up this many ticks after its doors opened.
 fn called_back_late(ticks_left: Int, others: [Arrival] = []) -> Shift {
-  var shift = Shift.new(:monday, tour_group() + others)
+  var shift = Shift.new(:monday, tour_group + others)
   shift.run(599 - 4 * standard_floor_ticks - ticks_left)
   shift.open_at('3')
   shift.run(10)
@@ -295,12 +284,12 @@ test "a call back goes if the line gives up before the doors shut, and not if it
 }
 
 test "a call back goes even if the line is empty for only one tick" {
-  var shift = called_back_late(20, calling(1, 600, at('3'), at('L')))
+  var shift = called_back_late(20, coming('3', 'L', time: 600))
   expect shift.openings() == "L" and shift.crowd.guests[8].place == :waiting(:no_room)
 }
 
 test "a call back goes when another car takes the rest of the line" {
-  var shift = Shift.new(:monday, tour_group())
+  var shift = Shift.new(:monday, tour_group)
   shift.press("3")
   shift.run(10)
   shift.toggle_stop(1, at('3'))
@@ -321,7 +310,7 @@ test "quick doors and a fast motor speed up their own car, and no other" {
     ([(0, :fast_motor)], 1600, 4700),
   )
 
-  var shift = Shift.new(:monday, calling(1, 0, at('3'), at('L')), fleet_of(refits))
+  var shift = Shift.new(:monday, coming('3', 'L'), fleet_of(refits))
   shift.open_at('3')
 
   // The car set off on tick 0.
@@ -330,7 +319,8 @@ test "quick doors and a fast motor speed up their own car, and no other" {
 }
 
 test "cars that open together each fill to their own size" {
-  var shift = Shift.new(:monday, calling(30, 0, 3, 1), fleet_of([(1, :big_cabin), (2, :big_cabin)]))
+  var shift =
+    Shift.new(:monday, coming('2', 'B', count: 30), fleet_of([(1, :big_cabin), (2, :big_cabin)]))
   for car in 0..car_count { shift.toggle_stop(car, 3) }
   shift.run(3 * standard_floor_ticks + 1)
   expect shift.cars.map(each => shift.crowd.riders(each.id).size) == [6, 8, 8, 6]
@@ -353,7 +343,7 @@ test "a car that's asked to turn serves the stops behind it first, and the rest 
 }
 
 test "a car can't be asked to turn while it's parked, or for the floor that it's open on" {
-  var shift = Shift.new(:monday, tour_group())
+  var shift = Shift.new(:monday, tour_group)
   shift.open_at('3')
   shift.press("3T")
   expect not shift.cars[0].is_asked_to_turn
@@ -369,7 +359,7 @@ test "a car can't be asked to turn while it's parked, or for the floor that it's
 }
 
 test "a request waits for the riders, and for those who get on meanwhile" {
-  var shift = Shift.new(:tuesday, calling(1, 0, at('L'), at('3')) + calling(1, 0, at('2'), at('4')))
+  var shift = Shift.new(:tuesday, coming('L', '3') + coming('2', '4'))
   shift.tick()
   shift.press("25")
   shift.run(60)
@@ -378,7 +368,7 @@ test "a request waits for the riders, and for those who get on meanwhile" {
 }
 
 test "a car turns before anyone gets on, and keeps its stop for those going the old way" {
-  var shift = climbing(calling(1, 0, at('3'), at('5')))
+  var shift = climbing(coming('3', '5'))
   shift.press("31T")
   shift.run(9)
   expect shift.cars[0].phase == :open(0) and shift.cars[0].direction is :down
@@ -387,20 +377,20 @@ test "a car turns before anyone gets on, and keeps its stop for those going the 
 }
 
 test "a car opens where it turns, even if it was keeping that stop for the way back" {
-  var shift = climbing(calling(1, 0, at('3'), at('L')))
+  var shift = climbing(coming('3', 'L'))
   shift.press("31T")
   expect shift.openings() == "31L4" and tally(shift.crowd.guests) == Tally { delivered: 1 }
 }
 
 test "a car that can't turn yet for its rider still passes a stop that it's keeping" {
-  var shift = Shift.new(:tuesday, calling(1, 0, at('L'), at('4')) + calling(1, 0, at('3'), at('L')))
+  var shift = Shift.new(:tuesday, coming('L', '4') + coming('3', 'L'))
   shift.run(70)
   shift.press("31T")
   expect shift.cars[0].is_asked_to_turn and shift.openings() == "431L"
 }
 
 test "at the end of a sweep, a request comes before the first guest in line" {
-  var shift = climbing(calling(1, 0, at('4'), at('5')))
+  var shift = climbing(coming('4', '5'))
   shift.run(10)
   (keys, opened) = each(("1T", "4145"), ("1", "451"))
   shift.press(keys)
@@ -408,7 +398,7 @@ test "at the end of a sweep, a request comes before the first guest in line" {
 }
 
 test "open doors shut on time, and a car that turns at them takes those going the new way" {
-  var shift = climbing(calling(1, 50, at('3'), at('L')))
+  var shift = climbing(coming('3', 'L', time: 50))
   shift.press("3")
   pressed = each(2, 15, 28)
   shift.run(9 + pressed)
@@ -424,7 +414,7 @@ test "open doors shut on time, and a car that turns at them takes those going th
 
 test "a car that's asked to turn as its doors shut on a line turns at the next floor" {
   (count, leaves) = each((0, building.Direction.down), (1, :up))
-  var shift = climbing(calling(count, 50, at('3'), at('L')))
+  var shift = climbing(coming('3', 'L', count: count, time: 50))
   shift.press("543")
   shift.run(9 + 29)
   shift.press("1T")
@@ -434,7 +424,7 @@ test "a car that's asked to turn as its doors shut on a line turns at the next f
 }
 
 test "no amount of asking a car to turn delays a rider" {
-  var shift = Shift.new(:sunday, calling(1, 0, at('L'), at('R')))
+  var shift = Shift.new(:sunday, coming('L', 'R'))
   while shift.now < 200 {
     shift.tick()
     if shift.cars[0].phase is :moving(_) and shift.cars[0].stops.is_empty() { shift.press("L") }

@@ -2,9 +2,9 @@
 import random
 import ./building { CarId }
 import ./dispatcher { next_order }
-import ./fleets { fleet_of }
 import ./refit { Fleet }
 import ./score
+import ./setup { fleet_of }
 import ./shift { Shift }
 import ./traffic
 
