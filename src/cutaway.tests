@@ -20,7 +20,7 @@ test "a car glides to the roof and back, half a row at most in a tick, and stops
   area = Area { left: 0, top: 0, width: 80, height }
   plan = Plan.new(area, Shift.new(day, []))
   var morning = Shift.new(day, []), frame = Frame.new((80, height))
-  for floor in [day.top_floor, 0] {
+  for floor in [day.top_floor, at('L')] {
     morning.toggle_stop(0, floor)
     while morning.cars[0].stops.has(floor) {
       before = plan.car_edge(morning.cars[0], 0)
@@ -56,7 +56,7 @@ test "every floor of every hotel shows its own line" {
 }
 
 test "a guest who gives up is seen on the stairs, from any floor" {
-  arrivals = line_from(each(1..=11), 1, :sunday)
+  arrivals = line_from(each(at('B')..=at('R')), 1, :sunday)
   var morning = Shift.new(:sunday, arrivals)
   for _ in 0..arrivals[0].trip.patience() { morning.tick() }
   expect drawn(morning, (80, 14)).text().lines()[12 - arrivals[0].trip.from].contains("@*!")
@@ -64,8 +64,8 @@ test "a guest who gives up is seen on the stairs, from any floor" {
 
 test "a line that's squeezed or cut short still shows destinations, moods and reasons" {
   (count, size) = (each(7, 12, 16, 24, 60), each((80, 15), (80, 40), (116, 27)))
-  var morning = Shift.new(:sunday, line_from(8, count, :sunday))
-  morning.toggle_stop(1, 8)
+  var morning = Shift.new(:sunday, line_from(at('7'), count, :sunday))
+  morning.toggle_stop(1, at('7'))
   for _ in 0..40 {
     for _ in 0..7 { morning.tick() }
     expect_everyone_shown(drawn(morning, size), morning)
@@ -75,7 +75,7 @@ test "a line that's squeezed or cut short still shows destinations, moods and re
 type Columns = Int where 80 <= it <= 120
 
 // Guests of one kind who come to floor 3 together.
-data Party { time: u8, size: PartySize, kind: Kind, to: Floor } where to != 4
+data Party { time: u8, size: PartySize, kind: Kind, to: Floor } where to != at('3')
 
 type PartySize = Int where 1 <= it <= 12
 
@@ -92,7 +92,7 @@ test "any line is drawn in the best form that fits, with everyone shown or count
 
   var morning = Shift.new(:sunday, arrivals, fleet_of(refits))
   for now in 0..500 {
-    if now == called_at { morning.toggle_stop(0, 4) }
+    if now == called_at { morning.toggle_stop(0, at('3')) }
     morning.tick()
     if now % 50 == 0 {
       size = if now % 100 == 0 { (80, 15) } else { (columns, 40) }
@@ -120,7 +120,7 @@ fn doorway_width(morning: Shift) -> Int {
 test "a car's doorway is lit exactly while its doors are open" {
   var morning = Shift.new(:sunday, [], each(fleet_of([]), fleet_of([(0, :quick_doors)])))
   expect doorway_width(morning) == 0
-  morning.toggle_stop(0, 0)
+  morning.toggle_stop(0, at('L'))
   for _ in 0..35 {
     morning.tick()
     expect (doorway_width(morning) > 0) == (morning.cars[0].phase is :open(_))
@@ -136,15 +136,15 @@ test "a car shows each rider's floor and luggage, and its shaft marks their floo
   morning.tick()
   lines = drawn(morning, (80, 14)).text().lines().map(line => copy line)
   expect lines[12].starts_with(" ▲3R##B3▲")
-  for floor in 1..=11 {
-    expect lines[12 - floor].contains("◇    ◇") == [1, 4, 11].has(floor)
+  for floor in at('B')..=at('R') {
+    expect lines[12 - floor].contains("◇    ◇") == [at('B'), at('3'), at('R')].has(floor)
   }
 }
 
 test "a car with a fast motor glides evenly through a floor" {
   var morning = Shift.new(:sunday, [], fleet_of([(0, :fast_motor)]))
   plan = Plan.new(Area { left: 0, top: 0, width: 80, height: 14 }, morning)
-  morning.toggle_stop(0, 2)
+  morning.toggle_stop(0, at('1'))
   for eighths in 0..=16 {
     morning.tick()
     expect plan.car_edge(morning.cars[0], 0) == plan.ground * 8 - eighths
@@ -155,7 +155,7 @@ test "a car with a fast motor glides evenly through a floor" {
 fn big_cabin_on_3() -> Shift {
   arrivals = coming('3', 'L', :cart, count: 3) + coming('3', 'L', count: 3)
   var morning = Shift.new(:sunday, arrivals, fleet_of([(0, :big_cabin)]))
-  morning.toggle_stop(0, 4)
+  morning.toggle_stop(0, at('3'))
   while morning.cars[0].phase is not :open(_) { morning.tick() }
   morning
 }
@@ -172,8 +172,8 @@ test "a big cabin takes eight spaces' worth, in arrival order, and shows them al
 
 test "lines of every length fit beside four big cabins in the smallest window" {
   fleet = fleet_of([(0, :big_cabin), (1, :big_cabin), (2, :big_cabin), (3, :big_cabin)])
-  var morning = Shift.new(:sunday, line_from(8, 40, :sunday), fleet)
-  morning.toggle_stop(3, 8)
+  var morning = Shift.new(:sunday, line_from(at('7'), 40, :sunday), fleet)
+  morning.toggle_stop(3, at('7'))
   for _ in 0..60 {
     for _ in 0..3 { morning.tick() }
     expect_everyone_shown(drawn(morning, (80, 15)), morning)
@@ -199,20 +199,20 @@ test "a call back shows while the doors are open, and so does canceling it" {
   var morning = big_cabin_on_3()
   size = each((80, 15), (80, 28), (116, 60))
   for _ in 0..3 {
-    morning.toggle_stop(0, 4)
+    morning.toggle_stop(0, at('3'))
     morning.tick()
     frame = drawn(morning, size)
-    expect frame.text().contains("◆L##L##LL▼") == morning.cars[0].stops.has(4)
+    expect frame.text().contains("◆L##L##LL▼") == morning.cars[0].stops.has(at('3'))
     expect_everyone_shown(frame, morning)
   }
 
-  expect morning.cars[0].stops == [4] and morning.cars[0].phase is :open(_)
+  expect morning.cars[0].stops == [at('3')] and morning.cars[0].phase is :open(_)
 }
 
 test "a stop shows on every tick as its car leaves it, passes it or comes to it" {
   var morning = big_cabin_on_3()
   size = (80, each(15, 20, 28, 40, 52))
-  for floor in [4, 3, 6] { morning.toggle_stop(0, floor) }
+  for key in "325".chars { morning.toggle_stop(0, at(key)) }
   while morning.cars[0].phase is not :parked {
     morning.tick()
     expect_everyone_shown(drawn(morning, size), morning)
@@ -234,10 +234,11 @@ test "furniture keeps clear of every line, and of the points that are paid" {
 test "a request shows on every tick that it stands, on a chosen car or another" {
   (id, size) = (each(0, 3), each((80, 15), (80, 28), (116, 60)))
   fleet = fleet_of(if each(false, true) { Refit.all.map(refit => (id, refit)) } else { [] })
-  var morning = Shift.new(:sunday, line_from(0, 1, :sunday) + line_from(9, 20, :sunday), fleet)
-  for floor in [0, 11] { morning.toggle_stop(id, floor) }
+  var morning =
+    Shift.new(:sunday, line_from(at('L'), 1, :sunday) + line_from(at('8'), 20, :sunday), fleet)
+  for key in "LR".chars { morning.toggle_stop(id, at(key)) }
   while morning.cars[id].phase is not :moving(_) { morning.tick() }
-  morning.toggle_stop(id, 0)
+  morning.toggle_stop(id, at('L'))
   morning.toggle_turn(id)
   expect drawn(morning, size).text().contains(if id == 0 { "[A turn]" } else { " F turn " })
   while morning.cars[id].is_asked_to_turn {

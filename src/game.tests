@@ -3,7 +3,7 @@ import extra/tui { Frame }
 import ./building { floor_labels }
 import ./picture { expect_everyone_shown }
 import ./report
-import ./setup { at, coming, fleet_of, going }
+import ./setup { at, coming, fleet_of, going, keys_of }
 import ./traffic { Arrival }
 import ./view
 
@@ -41,19 +41,24 @@ test "nothing happens until the player starts" {
 
 test "stops go to the chosen car" {
   var game = under_way()
-  for command in [Command.toggle_stop(4), :choose(2), :toggle_stop(3), :toggle_stop(5)] {
+  for command in [
+    Command.toggle_stop(at('3')),
+    :choose(2),
+    :toggle_stop(at('2')),
+    :toggle_stop(at('4')),
+  ] {
     game.apply(command)
   }
 
-  expect game.shift.cars.map(car => car.stops) == [[4], [], [3, 5], []]
+  expect game.shift.cars.map(car => keys_of(car.stops)) == ["3", "", "24", ""]
   game.apply(:clear_stops)
-  expect game.shift.cars.map(car => car.stops) == [[4], [], [], []]
+  expect game.shift.cars.map(car => keys_of(car.stops)) == ["3", "", "", ""]
 }
 
 test "a paused game takes no orders, and carries on as if it had never stopped" {
   var game = under_way(), unbroken = under_way()
   game.apply(each(Command.pause(:asked), :resize(true)))
-  game.apply(:toggle_stop(3))
+  game.apply(:toggle_stop(at('2')))
   game.run(5000)
   game.apply(:play)
   game.run(100)
@@ -88,7 +93,7 @@ test "a survived morning banks its score and adds a floor" {
   var game = survived(:monday)
   expect game.stage == :report(:survived) and not game.is_won()
   game.apply(:next_morning)
-  expect game.stage is :briefing and game.shift.day.top_floor == 6 and game.score() == 500
+  expect game.stage is :briefing and game.shift.day.top_floor == at('5') and game.score() == 500
 }
 
 test "each morning starts with car A chosen" {
@@ -102,7 +107,14 @@ test "each morning starts with car A chosen" {
 test "no request to turn lasts into another morning, and the report takes none" {
   var game = Game { rng: random.new(1), shift: Shift.new(:monday, []), stage: :running }
   game.run(week.closing_time - 2)
-  game.apply_all([:toggle_stop(5), :tick, :toggle_stop(0), :toggle_turn, :tick, :toggle_turn])
+  game.apply_all([
+    :toggle_stop(at('4')),
+    :tick,
+    :toggle_stop(at('L')),
+    :toggle_turn,
+    :tick,
+    :toggle_turn,
+  ])
   expect game.stage == :report(:survived) and game.shift.cars[0].is_asked_to_turn
 
   game.apply_all([:next_morning, :toggle_turn, :play])
@@ -127,7 +139,7 @@ test "the report counts those who gave up by the mark that they left with" {
   arrivals = coming('3', 'L', :tourist, count: 8) + coming('3', '5') + coming('1', 'L', :executive)
   shift = Shift.new(:tuesday, arrivals)
   var game = Game { rng: random.new(1), shift, stage: :running }
-  game.apply(:toggle_stop(4))
+  game.apply(:toggle_stop(at('3')))
   game.run(31 * 20)
   lines = report.lines(game)
   expect lines.has("Everyone               10          6          4          0          0")
@@ -145,7 +157,7 @@ fn Game.play_through(edit self, fares: Size, ignored: Size) {
   @shift = Shift.new(@shift.day, paying + coming('4', 'L', count: ignored, time: 2870), @fleet)
   @apply(:play)
   while @stage is :running {
-    if @shift.now % 125 == 50 { @apply_all([:choose(0), :toggle_stop(0)]) }
+    if @shift.now % 125 == 50 { @apply_all([:choose(0), :toggle_stop(at('L'))]) }
     @apply(:tick)
   }
 }

@@ -1,7 +1,6 @@
-import ./building { lobby }
 import ./guest { Trip }
 import ./picture { best_form, only_furniture, without_furniture }
-import ./setup { arrivals_of, going }
+import ./setup { arrivals_of, at, going }
 
 // The hall's width in the narrowest window that the game runs in, with no big cabins.
 const narrowest = 35
@@ -9,7 +8,7 @@ const narrowest = 35
 // One car stays in the lobby and opens for these guests. The others have just left.
 fn after_boarding(trips: [Trip]) -> Shift {
   var morning = Shift.new(:sunday, arrivals_of(trips, time: 1))
-  for car in 1..4 { morning.toggle_stop(car, 11) }
+  for car in 1..4 { morning.toggle_stop(car, at('R')) }
   for _ in 0..2 { morning.tick() }
   morning
 }
@@ -20,23 +19,23 @@ fn waiting_upstairs(trips: [Trip], ticks: Int = 1) -> Shift {
   morning
 }
 
-fn picture(morning: Shift, floor: Floor, height: Size = 1, width: Size = narrowest) -> Frame {
+fn picture(morning: Shift, key: Char, height: Size = 1, width: Size = narrowest) -> Frame {
   var frame = Frame.new((width, height))
-  draw(edit frame, Area { left: 0, top: 0, width, height }, :black, morning, floor)
+  draw(edit frame, Area { left: 0, top: 0, width, height }, :black, morning, at(key))
   frame
 }
 
 test "each guest shows a kind, a destination and a direction, in arrival order" {
   guests = [(Kind.regular, 'B'), (:executive, 'R'), (:cart, 'L'), (:tourist, '1')]
   morning = waiting_upstairs(guests.map(((kind, to)) => going('3', to, kind)))
-  expect picture(morning, 4, each(1..5)).text().contains(" B▼ $R▲ ###L▼ &1▼")
+  expect picture(morning, '3', each(1..5)).text().contains(" B▼ $R▲ ###L▼ &1▼")
 }
 
 test "a guest changes color as their patience drains" {
   trip = going('3', 'B')
   (percent, color) = each((10, paint.green), (50, paint.gold), (90, paint.red))
   morning = waiting_upstairs([trip], trip.patience() * percent / 100)
-  expect picture(morning, 4).runs()[0][0].style.color == color
+  expect picture(morning, '3').runs()[0][0].style.color == color
 }
 
 test "only a furious guest blinks, twice a second" {
@@ -45,7 +44,7 @@ test "only a furious guest blinks, twice a second" {
   var morning = waiting_upstairs([trip], trip.patience() * percent / 100)
   var styles = List<Style>()
   for _ in 0..=ticks_per_second {
-    styles.push(picture(morning, 4).runs()[0][0].style)
+    styles.push(picture(morning, '3').runs()[0][0].style)
     morning.tick()
   }
 
@@ -55,7 +54,7 @@ test "only a furious guest blinks, twice a second" {
 
 test "a guest who was left behind is marked, and the mark is spelled out" {
   morning = after_boarding([going('L', '2', :cart), going('L', '2'), going('L', '3', :cart)])
-  text = picture(morning, lobby).text()
+  text = picture(morning, 'L').text()
   expect text.contains("###3▲×") and text.contains("× no room") and not text.contains("wrong way")
 }
 
@@ -64,10 +63,10 @@ test "however long a line is, everyone is shown with their mark or counted" {
   down = going('B', 'L')
   up = going('B', 'R')
   var morning = waiting_upstairs([down, up] + List.filled(5 + extra, down))
-  morning.toggle_stop(0, 1)
+  morning.toggle_stop(0, at('B'))
   for _ in 0..20 { morning.tick() }
 
-  text = picture(morning, 1, height).text()
+  text = picture(morning, 'B', height).text()
   expect text.contains(" wrong way, no room") == (extra <= 3)
   (tags, count) = text.lines()[0].cut('+')
   counted = if count is some(rest) { rest.trim_end().strip_suffix("×")?.to_int() } else { 0 }
@@ -103,7 +102,7 @@ test "every mark in any line shows on its tag, or beside the count that includes
 test "points appear where a guest gets off" {
   var morning = after_boarding([going('L', 'B', :executive)])
   while morning.crowd.guests[0].place is :riding(_) { morning.tick() }
-  expect picture(morning, 1).text().contains("+40")
+  expect picture(morning, 'B').text().contains("+40")
 }
 
 fn checking_out(tourists: Size, others: [Kind]) -> List<Trip> {
@@ -113,24 +112,25 @@ fn checking_out(tourists: Size, others: [Kind]) -> List<Trip> {
 // A car has come for these guests, and has filled up with six others who were ahead of them.
 fn left_behind(trips: [Trip]) -> Shift {
   var morning = waiting_upstairs(checking_out(6, []) + trips)
-  morning.toggle_stop(0, 4)
-  while morning.cars[0].stops.has(4) { morning.tick() }
+  morning.toggle_stop(0, at('3'))
+  while morning.cars[0].stops.has(at('3')) { morning.tick() }
   morning
 }
 
 test "the words don't repeat the mark, and give way before the tags do" {
   (tourists, shown) = each((2, "&L▼×&L▼×###L▼× no room"), (6, "&L▼×&L▼×&L▼×&L▼×&L▼×&L▼×###L▼×"))
-  expect without_furniture(picture(left_behind(checking_out(tourists, [:cart])), 4)).trim() == shown
+  expect without_furniture(picture(left_behind(checking_out(tourists, [:cart])), '3')).trim()
+    == shown
 }
 
 test "a squeezed line still shows who's a cart or an executive" {
   morning = waiting_upstairs(checking_out(8, [:cart, :executive]))
-  expect without_furniture(picture(morning, 4)).trim() == "L L L L L L L L #L $L"
+  expect without_furniture(picture(morning, '3')).trim() == "L L L L L L L L #L $L"
 }
 
 test "a count has the worst color among the guests that it counts" {
   (seconds, color) = each((2, paint.green), (7, paint.gold), (10, paint.red))
-  frame = picture(waiting_upstairs(checking_out(19, [:executive]), seconds * ticks_per_second), 4)
+  frame = picture(waiting_upstairs(checking_out(19, [:executive]), seconds * ticks_per_second), '3')
   expect frame.text().trim() == "L ".repeat(16) + "+4"
 
   runs = frame.runs()[0]
@@ -140,7 +140,7 @@ test "a count has the worst color among the guests that it counts" {
 
 test "each kind of room has furniture of its own, in a hall of any size" {
   (height, width) = (each(1..=4), each(27, 29, 35, 71))
-  rooms = [0, 1, 5, 11].map(
+  rooms = ['L', 'B', '4', 'R'].map(
     floor => only_furniture(picture(Shift.new(:sunday, []), floor, height, width))
   )
   expect rooms.all(room => not room.is_blank())
@@ -148,10 +148,10 @@ test "each kind of room has furniture of its own, in a hall of any size" {
 }
 
 test "furniture gives way to a growing line, a whole piece at a time, and never moves" {
-  (floor, height) = (each(1, 5, 11), each(1, 3))
+  (floor, height) = (each('B', '4', 'R'), each(1, 3))
   empty = only_furniture(picture(Shift.new(:sunday, []), floor, height, 71)).lines().last()
   for count in 1..20 {
-    morning = waiting_upstairs(List.filled(count, Trip { kind: :regular, from: floor, to: lobby }))
+    morning = waiting_upstairs(List.filled(count, going(floor, 'L')))
     left = only_furniture(picture(morning, floor, height, 71)).lines().last()
     kept = (left else "").trim_start()
     expect (empty else "").ends_with("   {kept}") or kept.is_empty()

@@ -4,6 +4,7 @@ import system { FakeEnv, FakeLog, FakeStdin, FakeStdout }
 import tasks
 import unix { FakeTerminal }
 import ./dispatcher
+import ./setup { keys_of }
 
 with Env = FakeEnv.new(),
   Log = FakeLog.new(),
@@ -78,11 +79,11 @@ test "Esc pauses, even if another key follows at once" {
 
 test "a Backspace that's sent as Ctrl-H clears a car's stops, but not in a pause" {
   run_as_written()
-  (keys, stops): (Str, List<Int>) = each((" 34\x08", []), (" 34 \x08", [4, 5]))
+  (keys, stops) = each((" 34\x08", ""), (" 34 \x08", "34"))
   var state = Game.new(7)
   Stdin.after(1s, keys)
   Stdin.after(1225ms, "qq")
-  expect run_on_screen(edit state) is :quit and state.shift.cars[0].stops == stops
+  expect run_on_screen(edit state) is :quit and keys_of(state.shift.cars[0].stops) == stops
 }
 
 test "a resize of the terminal stops the clock" {

@@ -15,6 +15,32 @@ fn Shift.finish(edit self) -> Outcome {
   }
 }
 
+// Gives car A each of these keys.
+fn Shift.press(edit self, keys: Str) {
+  for key in keys.chars {
+    if key == 'T' { @toggle_turn(0) } else { @toggle_stop(0, at(key)) }
+  }
+}
+
+// Sends car A to a floor, and runs until its doors open there.
+fn Shift.open_at(edit self, key: Char) {
+  @toggle_stop(0, at(key))
+  while @cars[0].floor != at(key) or @cars[0].phase != :open(0) { @tick() }
+}
+
+// Runs until car A parks, and returns the keys of the floors at which it opened.
+fn Shift.openings(edit self) -> Text {
+  var keys = ""
+  while @cars[0].phase is not :parked {
+    @tick()
+    if @cars[0].phase == :open(0) { keys.push_char(building.floor_labels[@cars[0].floor]) }
+  }
+
+  keys
+}
+
+const tour_group = coming('3', 'L', :tourist, count: 8)
+
 test "nine complaints are survived, and the tenth ends the shift at once" {
   var lucky = Shift.new(:monday, coming('2', 'B', count: 9))
   expect lucky.finish() == :survived and lucky.now == closing_time
@@ -32,7 +58,7 @@ test "the shift goes on after closing until the last guest is delivered" {
 
 test "cars that open together share a line, and nobody gets on two" {
   var shift = Shift.new(:monday, coming('2', 'B', count: 14))
-  for car in 0..car_count { shift.toggle_stop(car, 3) }
+  for car in 0..car_count { shift.toggle_stop(car, at('2')) }
   shift.run(3 * standard_floor_ticks + 1)
   expect shift.cars.map(each => shift.crowd.riders(each.id).size) == [6, 6, 2, 0]
   expect shift.finish() == :survived and tally(shift.crowd.guests) == Tally { delivered: 14 }
@@ -42,7 +68,7 @@ test "doors that open on a guest's last tick are in time" {
   var shift = Shift.new(:monday, coming('B', 'L'))
   lateness = each(0, 1)
   shift.run(shift.schedule[0].trip.patience() - standard_floor_ticks - 1 + lateness)
-  shift.toggle_stop(0, 1)
+  shift.toggle_stop(0, at('B'))
   expect shift.finish() == :survived and shift.complaints() == lateness
 }
 
@@ -71,7 +97,7 @@ type PartySize = Int where 1 <= it <= 9
 fn arrivals_for(parties: [Party]) -> List<Arrival> {
   parties.flat_map(party => {
     (from, to) = (party.trip.from % if party.is_low { 4 } else { 12 }, party.trip.to)
-    trip = Trip { ..party.trip, from, to: if to == from { 11 } else { to } }
+    trip = Trip { ..party.trip, from, to: if to == from { at('R') } else { to } }
     List.filled(party.size, Arrival { time: Int(party.delay), trip })
   })
 }
@@ -172,36 +198,9 @@ test "whatever keys are pressed, every rider is delivered in time and every stop
 
 test "the slowest ride, with a stop at every floor, takes 23.1 seconds" {
   var shift = Shift.new(:sunday, coming('L', 'R'))
-  for floor in 1..=10 { shift.toggle_stop(0, floor) }
-  shift.toggle_stop(0, 0)
+  shift.press("B123456789L")
   shift.run(500)
   expect shift.crowd.guests[0].place == :delivered(462)
-}
-
-const tour_group = coming('3', 'L', :tourist, count: 8)
-
-// Gives car A each of these keys.
-fn Shift.press(edit self, keys: Str) {
-  for key in keys.chars {
-    if key == 'T' { @toggle_turn(0) } else { @toggle_stop(0, at(key)) }
-  }
-}
-
-// Sends car A to a floor, and runs until its doors open there.
-fn Shift.open_at(edit self, key: Char) {
-  @toggle_stop(0, at(key))
-  while @cars[0].floor != at(key) or @cars[0].phase != :open(0) { @tick() }
-}
-
-// Runs until car A parks, and returns the keys of the floors at which it opened.
-fn Shift.openings(edit self) -> Text {
-  var keys = ""
-  while @cars[0].phase is not :parked {
-    @tick()
-    if @cars[0].phase == :open(0) { keys.push_char(building.floor_labels[@cars[0].floor]) }
-  }
-
-  keys
 }
 
 test "a full car that's called back shuts its doors on time, and returns for the rest" {
@@ -321,10 +320,11 @@ test "quick doors and a fast motor speed up their own car, and no other" {
 test "cars that open together each fill to their own size" {
   var shift =
     Shift.new(:monday, coming('2', 'B', count: 30), fleet_of([(1, :big_cabin), (2, :big_cabin)]))
-  for car in 0..car_count { shift.toggle_stop(car, 3) }
+  for car in 0..car_count { shift.toggle_stop(car, at('2')) }
   shift.run(3 * standard_floor_ticks + 1)
   expect shift.cars.map(each => shift.crowd.riders(each.id).size) == [6, 8, 8, 6]
-  expect shift.crowd.line_at(3).map(each => each.place) == List.filled(2, Place.waiting(:no_room))
+  expect shift.crowd.line_at(at('2')).map(each => each.place)
+    == List.filled(2, Place.waiting(:no_room))
 }
 
 // Car A is on its way to 4, and is between 2 and 3.

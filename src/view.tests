@@ -2,6 +2,7 @@
 import ./dispatcher
 import ./picture { expect_everyone_shown }
 import ./score
+import ./setup { at, keys_of }
 import ./week { Day }
 
 type Player {
@@ -63,7 +64,7 @@ test "every beat of a morning is exactly one tick" {
 test "keys choose a car and give it stops, in either case" {
   var player = playing()
   player.press("3s2bD4L9f1xa33")
-  expect player.state.shift.cars.map(car => car.stops) == [[4], [3, 1], [5, 0], []]
+  expect player.state.shift.cars.map(car => keys_of(car.stops)) == ["3", "2B", "4L", ""]
   expect player.screen().contains("[ A  ]") and player.screen().contains("◆ 3  ◆")
 }
 
@@ -279,7 +280,7 @@ test "the morning starts with A chosen, and a pause doesn't reopen the workshop"
   player.press("s2 ")
   expect player.screen().count("[ A  ]") == 2
   player.press(" s2 2")
-  expect player.state.shift.cars.map(car => car.stops) == [[3], [], [], []]
+  expect player.state.shift.cars.map(car => keys_of(car.stops)) == ["2", "", "", ""]
   expect player.state.shift.cars[1].refits.has(:fast_motor)
 }
 
@@ -309,7 +310,7 @@ test "a whole week shows every guest, grows the hotel and adds up its mornings" 
   player.resize((min_columns, min_rows))
   for i, day in Day.all {
     expect player.screen().contains("HOTEL ELEVATOR RUSH: {day.title}")
-    expect player.state.shift.day.top_floor == 5 + i
+    expect player.state.shift.day.top_floor == at('4') + i
     player.play_morning(points)
 
     earlier = points
