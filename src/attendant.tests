@@ -1,4 +1,5 @@
-import ./building { CarId, floor_labels }
+import ./building { CarId }
+import ./openings { openings_while }
 import ./setup { at, coming, fleet_of }
 import ./shift { Shift }
 import ./traffic { Arrival }
@@ -12,14 +13,8 @@ fn attended(arrivals: [Arrival]) -> Shift {
 
 // Runs for 40 seconds, and returns the keys of the floors at which F opened.
 fn openings(edit morning: Shift) -> Text {
-  var keys = ""
-  for _ in 0..800 {
-    morning.tick()
-    lift = morning.cars[car_f]
-    if lift.phase == :open(0) { keys.push_char(floor_labels[lift.floor]) }
-  }
-
-  keys
+  end = morning.now + 800
+  openings_while(edit morning, shift => shift.now < end).keys(car_f)
 }
 
 test "the attendant goes to whoever has the least time left, unless a car has a stop there" {

@@ -1,5 +1,6 @@
 import ./guest { Place, Trip }
-import ./setup { at, going, keys_of }
+import ./openings { Openings }
+import ./setup { at, going }
 
 type Scene { car: Car = Car { id: 0 }, crowd: Crowd = Crowd.new() }
 
@@ -11,13 +12,13 @@ fn Scene.give(edit self, keys: Str) {
 
 // Returns the keys of the floors at which the doors opened. Nobody loses patience here.
 fn Scene.run(edit self, ticks: Int = 1000) -> Text {
-  var opened = List<Floor>()
+  var openings = Openings()
   for now in 0..ticks {
     @car.tick(edit @crowd, now)
-    if @car.phase == :open(0) { opened.push(@car.floor) }
+    openings.note([@car], now)
   }
 
-  keys_of(opened)
+  openings.keys(@car.id)
 }
 
 test "stops are served in a sweep, whatever order they were given in" {

@@ -1,6 +1,6 @@
 import extra/term_ui as ui
 import extra/tui { Frame }
-import ./building { floor_labels }
+import ./openings { Openings }
 import ./picture { expect_everyone_shown }
 import ./report
 import ./setup { at, coming, fleet_of, going, keys_of }
@@ -273,8 +273,7 @@ type Scene {
   game: Game,
   size: (Int, Int) = (80, 18),
   session: ui.Session = ui.Session.new((80, 18)),
-  // For each car, where and when it has opened.
-  openings: List<List<Text>> = List.filled(4, List<Text>()),
+  openings: Openings = Openings.new(),
 }
 
 fn Scene.new(day: Day = :monday, arrivals: [Arrival] = [], fleet: Fleet = Fleet.new()) -> Scene {
@@ -306,9 +305,7 @@ fn Scene.resize(edit self, size: (Int, Int)) {
 fn Scene.run_until(edit self, time: Duration) {
   for now in @game.shift.now..=time.ms() / 50 {
     @game.apply(:tick)
-    for car in @game.shift.cars.filter(each => each.phase == :open(0)) {
-      @openings[car.id].push("{floor_labels[car.floor]} at {(F64(now) / 20.0).to_fixed(2)}")
-    }
+    @openings.note(@game.shift.cars, now)
   }
 }
 
@@ -331,7 +328,7 @@ test "T turns a moving car at the next floor, even for the floor that it has jus
   scene.run_until(2s)
   scene.press(keys)
   scene.run_until(20s)
-  expect scene.openings[0] == openings
+  expect scene.openings.times(0) == openings
 }
 
 test "a car that's turned for an executive delivers them, and then serves its first stop" {
@@ -340,7 +337,7 @@ test "a car that's turned for an executive delivers them, and then serves its fi
   scene.run_until(2s)
   scene.press("1t")
   scene.run_until(20s)
-  expect scene.openings[0] == ["1 at 3.60", "L at 6.30", "4 at 10.80"]
+  expect scene.openings.times(0) == ["1 at 3.60", "L at 6.30", "4 at 10.80"]
   expect scene.game.shift.crowd.guests[0].place is :delivered(_)
 }
 
@@ -350,7 +347,7 @@ test "a car that's turned at a stop opens there for its usual time" {
   scene.run_until(each(2s, 3s))
   scene.press("1T")
   scene.run_until(20s)
-  expect scene.openings[0] == ["3 at 2.40", "1 at 5.10", "4 at 8.40"]
+  expect scene.openings.times(0) == ["3 at 2.40", "1 at 5.10", "4 at 8.40"]
 }
 
 test "no request stands if T came too soon, twice or in a pause, or its stop was canceled" {
@@ -361,7 +358,7 @@ test "no request stands if T came too soon, twice or in a pause, or its stop was
   expect scene.asked() == ""
 
   scene.run_until(20s)
-  expect scene.openings[0] == ["4 at 3.00", "1 at 6.30"]
+  expect scene.openings.times(0) == ["4 at 3.00", "1 at 6.30"]
 }
 
 test "a request is for one car, and outlasts choosing another, a pause and a resize" {
@@ -380,7 +377,8 @@ test "a request is for one car, and outlasts choosing another, a pause and a res
   expect scene.asked() == "" and scene.game.shift.cars[1].direction is :down
 
   scene.run_until(20s)
-  expect scene.openings[..2] == [["4 at 3.00", "1 at 6.30"], ["1 at 3.60", "4 at 6.90"]]
+  expect scene.openings.times(0) == ["4 at 3.00", "1 at 6.30"]
+  expect scene.openings.times(1) == ["1 at 3.60", "4 at 6.90"]
 }
 
 test "a refitted car turns on Sunday, and the line of keys is whole" {
@@ -394,7 +392,7 @@ test "a refitted car turns on Sunday, and the line of keys is whole" {
     == "A S D F car  LB123456789R add/cancel stop  X clear  T turn  Space pause  QQ quit"
 
   scene.run_until(20s)
-  expect scene.openings[0] == ["1 at 2.40", "4 at 4.60"]
+  expect scene.openings.times(0) == ["1 at 2.40", "4 at 4.60"]
 }
 
 test "a car that turns at its stop takes an executive who's going its new way" {
@@ -403,7 +401,7 @@ test "a car that turns at its stop takes an executive who's going its new way" {
   scene.run_until(2s)
   scene.press("LT")
   scene.run_until(30s)
-  expect scene.openings[0] == ["3 at 2.40", "L at 6.30", "R at 14.40"]
+  expect scene.openings.times(0) == ["3 at 2.40", "L at 6.30", "R at 14.40"]
   expect scene.game.shift.crowd.guests[0].place is :delivered(_)
 }
 
@@ -419,7 +417,7 @@ test "a car opens for a guest going down only if it turns there and has that sto
   scene.run_until(2s)
   scene.press(keys)
   scene.run_until(30s)
-  expect scene.openings[0] == openings
+  expect scene.openings.times(0) == openings
 }
 
 test "a car that turns at its stop marks a guest who's going its old way, and comes back" {
@@ -431,7 +429,7 @@ test "a car that turns at its stop marks a guest who's going its old way, and co
   expect scene.frame().text().contains("4▲↕")
 
   scene.run_until(30s)
-  expect scene.openings[0] == ["3 at 2.40", "1 at 5.10", "3 at 7.80", "4 at 9.90"]
+  expect scene.openings.times(0) == ["3 at 2.40", "1 at 5.10", "3 at 7.80", "4 at 9.90"]
 }
 
 test "a slip from 1 to Q in the workshop only asks, and 1 still buys" {

@@ -1,6 +1,7 @@
 import ./building
 import ./crowd { Tally }
 import ./guest { Place, Trip }
+import ./openings { openings_while }
 import ./refit { Refit, standard_floor_ticks }
 import ./setup { at, coming, fleet_of }
 
@@ -30,13 +31,7 @@ fn Shift.open_at(edit self, key: Char) {
 
 // Runs until car A parks, and returns the keys of the floors at which it opened.
 fn Shift.openings(edit self) -> Text {
-  var keys = ""
-  while @cars[0].phase is not :parked {
-    @tick()
-    if @cars[0].phase == :open(0) { keys.push_char(building.floor_labels[@cars[0].floor]) }
-  }
-
-  keys
+  openings_while(edit self, shift => shift.cars[0].phase is not :parked).keys(0)
 }
 
 const tour_group = coming('3', 'L', :tourist, count: 8)
