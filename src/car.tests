@@ -104,20 +104,28 @@ test "clearing a car's stops doesn't strand its riders" {
 
 type Step = call(Trip) | give(Floor) | clear | wait(u8)
 
+// Does what a step says, apart from waiting. Returns the ticks that are to pass before the next.
+fn Scene.start(edit self, step: Step) -> Int {
+  match step {
+    :call(trip) => @crowd.arrive(trip)
+    :give(floor) => @car.toggle_stop(floor)
+    :clear => @car.clear_stops()
+    :wait(ticks) => return ticks
+  }
+
+  0
+}
+
 test "whatever the player does, riders are carried toward their floors and get there" (
   steps: [Step],
 ) {
   var scene = Scene {}
   for step in steps.first_items(40) {
-    match step {
-      :call(trip) => scene.crowd.arrive(trip)
-      :give(floor) => scene.car.toggle_stop(floor)
-      :clear => scene.car.clear_stops()
-      :wait(ticks) => for _ in 0..ticks {
-        _ = scene.run(1)
-        expect scene.crowd.riders(0)
-          .all(rider => (rider.trip.to - scene.car.floor).sign() == scene.car.direction.step)
-      }
+    ticks = scene.start(step)
+    for _ in 0..ticks {
+      _ = scene.run(1)
+      expect scene.crowd.riders(0)
+        .all(rider => (rider.trip.to - scene.car.floor).sign() == scene.car.direction.step)
     }
   }
 
@@ -130,22 +138,18 @@ test "whatever the player does, riders are carried toward their floors and get t
 test "asking a car to turn changes where it next opens only if it turns at a stop" (steps: [Step]) {
   var scene = Scene {}
   for step in steps.first_items(40) {
-    match step {
-      :call(trip) => scene.crowd.arrive(trip)
-      :give(floor) => scene.car.toggle_stop(floor)
-      :clear => scene.car.clear_stops()
-      :wait(ticks) => for _ in 0..ticks % 50 {
-        var asked = copy scene
-        was = copy scene.car
-        asked.car.toggle_turn()
-        _ = asked.run(1)
-        _ = scene.run(1)
-        turns_at_stop = was.phase is :moving(_)
-          and asked.car.direction != was.direction
-          and was.stops.has(asked.car.floor)
-        expect asked.car.floor == scene.car.floor
-        expect asked.car.phase == if turns_at_stop { :open(0) } else { scene.car.phase }
-      }
+    ticks = scene.start(step)
+    for _ in 0..ticks % 50 {
+      var asked = copy scene
+      was = copy scene.car
+      asked.car.toggle_turn()
+      _ = asked.run(1)
+      _ = scene.run(1)
+      turns_at_stop = was.phase is :moving(_)
+        and asked.car.direction != was.direction
+        and was.stops.has(asked.car.floor)
+      expect asked.car.floor == scene.car.floor
+      expect asked.car.phase == if turns_at_stop { :open(0) } else { scene.car.phase }
     }
   }
 }

@@ -1,6 +1,7 @@
 // A robot player, for tests that need a morning to be survived.
 import ./building { CarId, Floor }
 import ./car { Car }
+import ./game { Game }
 import ./shift { Shift }
 
 // Sends the nearest idle car, or failing that the least busy, to the floor that needs one most.
@@ -22,4 +23,11 @@ fn effort(morning: Shift, lift: Car, floor: Floor) -> Int {
 pub fn next_keys(morning: Shift) -> Text {
   (id, floor) = next_order(morning) else return ""
   "{Char("asdf"[id])}{Char("lb123456789r"[floor])}"
+}
+
+// Gives a game its next order, if it has one, as those keys would.
+pub fn give_order(edit state: Game) {
+  (id, floor) = next_order(state.shift) else return
+  state.apply(:choose(id))
+  state.apply(:toggle_stop(floor))
 }

@@ -154,9 +154,10 @@ test "leaving before the next morning starts still prints the score, whatever wa
   Stdin.after(1s, " ")
   while expected.stage is :running {
     morning = expected.shift
-    if morning.now % 20 == 0 and dispatcher.next_order(morning) is some((id, floor)) {
-      Stdin.after(1025ms + 50ms * morning.now, dispatcher.next_keys(morning))
-      for command in [game.Command.choose(id), :toggle_stop(floor)] { expected.apply(command) }
+    if morning.now % 20 == 0 {
+      keys = dispatcher.next_keys(morning)
+      if not keys.is_empty() { Stdin.after(1025ms + 50ms * morning.now, keys) }
+      dispatcher.give_order(edit expected)
     }
 
     expected.apply(:tick)

@@ -29,10 +29,7 @@ test "all through a morning, each row has its own guests in the right columns" {
   var state = Game.new(3), used = [false; 5]
   state.apply(:play)
   while state.stage is :running {
-    if dispatcher.next_order(state.shift) is some((id, floor)) {
-      for command in [Command.choose(id), :toggle_stop(floor)] { state.apply(command) }
-    }
-
+    dispatcher.give_order(edit state)
     for _ in 0..130 { state.apply(:tick) }
     kinds = [
       ("Regular guests", Kind.regular),

@@ -196,10 +196,7 @@ fn at_briefing(day: Day) -> Player {
   while player.state.shift.day != day {
     player.state.apply(:play)
     while player.state.stage is :running {
-      if dispatcher.next_order(player.state.shift) is some((id, floor)) {
-        for command in [Command.choose(id), :toggle_stop(floor)] { player.state.apply(command) }
-      }
-
+      dispatcher.give_order(edit player.state)
       for _ in 0..10 { player.state.apply(:tick) }
     }
 
