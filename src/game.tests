@@ -1,14 +1,17 @@
-import extra/term_ui as ui
-import extra/tui { Frame }
-import ./openings { Openings }
 import ./picture { expect_everyone_shown }
+import ./player { Player, playing_with, smallest_window }
 import ./report
 import ./setup { at, coming, fleet_of, going, keys_of }
 import ./traffic { Arrival }
-import ./view
 
 fn Game.run(edit self, ticks: Int) {
   for _ in 0..ticks { @apply(:tick) }
+}
+
+// A game at the briefing of a morning with these guests and refits. It's here since only this
+// module can choose a game's guests.
+pub fn staged(day: Day, arrivals: [Arrival] = [], fleet: Fleet = Fleet.new()) -> Game {
+  Game { rng: random.new(1), shift: Shift.new(day, arrivals, fleet), fleet, banked: fleet.price() }
 }
 
 fn under_way() -> Game {
@@ -267,50 +270,8 @@ test "however I shop, the till is my points less the price of what I own" (
   }
 }
 
-// A game that's played by the keys, and starts in the smallest window. It's here, and not with the
-// view's tests, since only this module can choose a game's guests.
-type Scene {
-  game: Game,
-  size: (Int, Int) = (80, 18),
-  session: ui.Session = ui.Session.new((80, 18)),
-  openings: Openings = Openings.new(),
-}
-
-fn Scene.new(day: Day = :monday, arrivals: [Arrival] = [], fleet: Fleet = Fleet.new()) -> Scene {
-  shift = Shift.new(day, arrivals, fleet)
-  var scene = Scene { game: Game { rng: random.new(1), shift, fleet, banked: fleet.price() } }
-  _ = scene.frame()
-  scene.press(" ")
-  scene
-}
-
-fn Scene.frame(edit self) -> Frame {
-  @session.render((edit provider) => with ui.View = edit provider {
-    view.show(edit @game, @size, is_behind: false)
-  })
-}
-
-fn Scene.press(edit self, keys: Str) {
-  @session.send_keys(keys, uses_alt: false)
-  _ = @frame()
-}
-
-fn Scene.resize(edit self, size: (Int, Int)) {
-  @size = size
-  @session.resize(size)
-  _ = @frame()
-}
-
-// Times count from the first tick, on which the cars set off.
-fn Scene.run_until(edit self, time: Duration) {
-  for now in @game.shift.now..=time.ms() / 50 {
-    @game.apply(:tick)
-    @openings.note(@game.shift.cars, now)
-  }
-}
-
 // The keys of the cars that show a request. The rest of the picture has to be right too.
-fn Scene.asked(edit self) -> Text {
+fn Player.asked(edit self) -> Text {
   frame = @frame()
   expect_everyone_shown(frame, @game.shift)
   ["A", "S", "D", "F"].filter(key => frame.text().contains("{key} turn")).join("")
@@ -323,86 +284,86 @@ test "T turns a moving car at the next floor, even for the floor that it has jus
     ("2T", ["2 at 3.00", "4 at 5.70"]),
   )
 
-  var scene = Scene()
-  scene.press("4")
-  scene.run_until(2s)
-  scene.press(keys)
-  scene.run_until(20s)
-  expect scene.openings.times(0) == openings
+  var player = playing_with(:monday)
+  player.press("4")
+  player.run_until(2s)
+  player.press(keys)
+  player.run_until(20s)
+  expect player.openings.times(0) == openings
 }
 
 test "a car that's turned for an executive delivers them, and then serves its first stop" {
-  var scene = Scene(:monday, coming('1', 'L', :executive, time: 30))
-  scene.press("4")
-  scene.run_until(2s)
-  scene.press("1t")
-  scene.run_until(20s)
-  expect scene.openings.times(0) == ["1 at 3.60", "L at 6.30", "4 at 10.80"]
-  expect scene.game.shift.crowd.guests[0].place is :delivered(_)
+  var player = playing_with(:monday, coming('1', 'L', :executive, time: 30))
+  player.press("4")
+  player.run_until(2s)
+  player.press("1t")
+  player.run_until(20s)
+  expect player.openings.times(0) == ["1 at 3.60", "L at 6.30", "4 at 10.80"]
+  expect player.game.shift.crowd.guests[0].place is :delivered(_)
 }
 
 test "a car that's turned at a stop opens there for its usual time" {
-  var scene = Scene()
-  scene.press("34")
-  scene.run_until(each(2s, 3s))
-  scene.press("1T")
-  scene.run_until(20s)
-  expect scene.openings.times(0) == ["3 at 2.40", "1 at 5.10", "4 at 8.40"]
+  var player = playing_with(:monday)
+  player.press("34")
+  player.run_until(each(2s, 3s))
+  player.press("1T")
+  player.run_until(20s)
+  expect player.openings.times(0) == ["3 at 2.40", "1 at 5.10", "4 at 8.40"]
 }
 
 test "no request stands if T came too soon, twice or in a pause, or its stop was canceled" {
-  var scene = Scene()
-  scene.press("4")
-  scene.run_until(2s)
-  scene.press(each("T1", "1TT", "1T11", "1 T ", "1Tx41"))
-  expect scene.asked() == ""
+  var player = playing_with(:monday)
+  player.press("4")
+  player.run_until(2s)
+  player.press(each("T1", "1TT", "1T11", "1 T ", "1Tx41"))
+  expect player.asked() == ""
 
-  scene.run_until(20s)
-  expect scene.openings.times(0) == ["4 at 3.00", "1 at 6.30"]
+  player.run_until(20s)
+  expect player.openings.times(0) == ["4 at 3.00", "1 at 6.30"]
 }
 
 test "a request is for one car, and outlasts choosing another, a pause and a resize" {
-  var scene = Scene()
-  scene.press("a4s4")
-  scene.run_until(2s)
-  scene.press("a1s1Td ")
-  expect scene.asked() == "S"
+  var player = playing_with(:monday)
+  player.press("a4s4")
+  player.run_until(2s)
+  player.press("a1s1Td ")
+  expect player.asked() == "S"
 
-  if each(false, true) { scene.game.apply_all([:resize(false), :resize(true)]) }
-  scene.press(" ")
-  scene.run_until(2.35s)
-  expect scene.asked() == "S"
+  if each(false, true) { player.game.apply_all([:resize(false), :resize(true)]) }
+  player.press(" ")
+  player.run_until(2.35s)
+  expect player.asked() == "S"
 
-  scene.run_until(2.4s)
-  expect scene.asked() == "" and scene.game.shift.cars[1].direction is :down
+  player.run_until(2.4s)
+  expect player.asked() == "" and player.game.shift.cars[1].direction is :down
 
-  scene.run_until(20s)
-  expect scene.openings.times(0) == ["4 at 3.00", "1 at 6.30"]
-  expect scene.openings.times(1) == ["1 at 3.60", "4 at 6.90"]
+  player.run_until(20s)
+  expect player.openings.times(0) == ["4 at 3.00", "1 at 6.30"]
+  expect player.openings.times(1) == ["1 at 3.60", "4 at 6.90"]
 }
 
 test "a refitted car turns on Sunday, and the line of keys is whole" {
   fleet = fleet_of([(0, :quick_doors), (0, :fast_motor), (0, :big_cabin)])
-  var scene = Scene(:sunday, [], fleet)
-  scene.press("4")
-  scene.run_until(1.4s)
-  scene.press("1T")
-  expect scene.asked() == "A"
-  expect scene.frame().text().lines()[17].trim()
+  var player = playing_with(:sunday, [], fleet)
+  player.press("4")
+  player.run_until(1.4s)
+  player.press("1T")
+  expect player.asked() == "A"
+  expect player.screen().lines()[17].trim()
     == "A S D F car  LB123456789R add/cancel stop  X clear  T turn  Space pause  QQ quit"
 
-  scene.run_until(20s)
-  expect scene.openings.times(0) == ["1 at 2.40", "4 at 4.60"]
+  player.run_until(20s)
+  expect player.openings.times(0) == ["1 at 2.40", "4 at 4.60"]
 }
 
 test "a car that turns at its stop takes an executive who's going its new way" {
-  var scene = Scene(:sunday, coming('3', 'L', :executive))
-  scene.press("3R")
-  scene.run_until(2s)
-  scene.press("LT")
-  scene.run_until(30s)
-  expect scene.openings.times(0) == ["3 at 2.40", "L at 6.30", "R at 14.40"]
-  expect scene.game.shift.crowd.guests[0].place is :delivered(_)
+  var player = playing_with(:sunday, coming('3', 'L', :executive))
+  player.press("3R")
+  player.run_until(2s)
+  player.press("LT")
+  player.run_until(30s)
+  expect player.openings.times(0) == ["3 at 2.40", "L at 6.30", "R at 14.40"]
+  expect player.game.shift.crowd.guests[0].place is :delivered(_)
 }
 
 test "a car opens for a guest going down only if it turns there and has that stop" {
@@ -412,61 +373,57 @@ test "a car opens for a guest going down only if it turns there and has that sto
     ("4", "1T", ["1 at 3.60", "4 at 6.90"]),
   )
 
-  var scene = Scene(:monday, coming('3', 'L'))
-  scene.press(stops)
-  scene.run_until(2s)
-  scene.press(keys)
-  scene.run_until(30s)
-  expect scene.openings.times(0) == openings
+  var player = playing_with(:monday, coming('3', 'L'))
+  player.press(stops)
+  player.run_until(2s)
+  player.press(keys)
+  player.run_until(30s)
+  expect player.openings.times(0) == openings
 }
 
 test "a car that turns at its stop marks a guest who's going its old way, and comes back" {
-  var scene = Scene(:monday, coming('3', '4'))
-  scene.press("34")
-  scene.run_until(2s)
-  scene.press("1T")
-  scene.run_until(2.4s)
-  expect scene.frame().text().contains("4▲↕")
+  var player = playing_with(:monday, coming('3', '4'))
+  player.press("34")
+  player.run_until(2s)
+  player.press("1T")
+  player.run_until(2.4s)
+  expect player.screen().contains("4▲↕")
 
-  scene.run_until(30s)
-  expect scene.openings.times(0) == ["3 at 2.40", "1 at 5.10", "3 at 7.80", "4 at 9.90"]
+  player.run_until(30s)
+  expect player.openings.times(0) == ["3 at 2.40", "1 at 5.10", "3 at 7.80", "4 at 9.90"]
 }
 
 test "a slip from 1 to Q in the workshop only asks, and 1 still buys" {
-  var scene = Scene { game: workshop_with(3170) }
-  _ = scene.frame()
-  scene.press("Q")
-  expect not scene.session.has_quit() and scene.frame().text().contains("Q again")
+  var player = Player(workshop_with(3170), smallest_window)
+  player.press("Q")
+  expect not player.session.has_quit() and player.screen().contains("Q again")
 
-  scene.press("1")
-  expect not scene.frame().text().contains("Q again")
-    and scene.frame().text().contains("Till 1,670")
-  expect scene.game.fleet == fleet_of([(0, :quick_doors)])
+  player.press("1")
+  expect not player.screen().contains("Q again") and player.screen().contains("Till 1,670")
+  expect player.game.fleet == fleet_of([(0, :quick_doors)])
 
-  scene.press("Q")
-  expect not scene.session.has_quit() and scene.frame().text().contains("Q again")
+  player.press("Q")
+  expect not player.session.has_quit() and player.screen().contains("Q again")
 
-  scene.press("Q")
-  expect scene.session.has_quit() and scene.game.score() == 3170
+  player.press("Q")
+  expect player.session.has_quit() and player.game.score() == 3170
 }
 
 test "Q asks at a report, and Enter then leaves it as usual" {
-  var scene = Scene { game: each(survived(:monday), lost_on(:tuesday)) }
-  _ = scene.frame()
-  scene.press("q")
-  expect not scene.session.has_quit() and scene.frame().text().contains("Q again")
+  var player = Player(each(survived(:monday), lost_on(:tuesday)), smallest_window)
+  player.press("q")
+  expect not player.session.has_quit() and player.screen().contains("Q again")
 
-  scene.press("\r")
-  expect scene.game.is_in_workshop() and scene.game.shift.day is :tuesday
-  expect not scene.frame().text().contains("Q again")
+  player.press("\r")
+  expect player.game.is_in_workshop() and player.game.shift.day is :tuesday
+  expect not player.screen().contains("Q again")
 }
 
 test "one Q quits at Monday's briefing, on any try, and at the report of a won week" {
   (game, keys) = each((Game.new(1), "q"), (lost_on(:monday), "\rq"), (survived(:sunday), "q"))
-  var scene = Scene { game }
-  _ = scene.frame()
-  scene.press(keys)
-  expect scene.session.has_quit()
+  var player = Player(game, smallest_window)
+  player.press(keys)
+  expect player.session.has_quit()
 }
 
 type Start =
@@ -479,7 +436,7 @@ type Start =
   | lost_sunday
   | won
 
-fn Scene.at(start: Start) -> Scene {
+fn player_at(start: Start) -> Player {
   game = match start {
     :monday_briefing => Game.new(1)
     :workshop => workshop_with(3170)
@@ -491,9 +448,7 @@ fn Scene.at(start: Start) -> Scene {
     :won => survived(:sunday)
   }
 
-  var scene = Scene { game }
-  _ = scene.frame()
-  scene
+  Player(game, smallest_window)
 }
 
 // Keys that the game uses, keys that it doesn't, keys with Ctrl or Shift, and a pasted Q.
@@ -512,39 +467,39 @@ test "whatever is pressed, Q quits only if it has just asked, or there's no week
   start = each(Start.all)
 
   // The twin is never asked. It's given Esc, which only pauses, for each Q.
-  var scene = Scene.at(start), twin = Scene.at(start), is_asked = false
+  var player = player_at(start), twin = player_at(start), is_asked = false
   for input in inputs.first_items(20) + [Input.q(false)] {
     match input {
       :q(is_capital) => {
-        has_no_week = (scene.game.stage, scene.game.shift.day) is (:briefing, :monday)
+        has_no_week = (player.game.stage, player.game.shift.day) is (:briefing, :monday)
           | (:report(:survived), :sunday)
-        scene.press(if is_capital { "Q" } else { "q" })
-        expect scene.session.has_quit() == (is_asked or has_no_week)
-        if scene.session.has_quit() { return }
+        player.press(if is_capital { "Q" } else { "q" })
+        expect player.session.has_quit() == (is_asked or has_no_week)
+        if player.session.has_quit() { return }
         twin.press("\x1b")
         is_asked = true
       }
       :other_key(choice) => {
-        scene.press(other_keys[Int(choice) % other_keys.size])
+        player.press(other_keys[Int(choice) % other_keys.size])
         twin.press(other_keys[Int(choice) % other_keys.size])
         is_asked = false
       }
       :resize(choice) => {
         size = window_sizes[Int(choice) % window_sizes.size]
-        if size != scene.size { is_asked = false }
-        scene.resize(size)
+        if size != player.size { is_asked = false }
+        player.resize(size)
         twin.resize(size)
       }
       :wait => {
-        scene.session.advance(1h)
+        player.session.advance(1h)
         twin.session.advance(1h)
       }
     }
 
-    (screen, unasked) = (scene.frame().text(), twin.frame().text())
-    expect not scene.session.has_quit() and screen.contains("Q again") == is_asked
-    expect scene.game.shift == twin.game.shift and (is_asked or screen == unasked)
-    expect not is_asked or scene.game.stage is not :running
+    (screen, unasked) = (player.screen(), twin.screen())
+    expect not player.session.has_quit() and screen.contains("Q again") == is_asked
+    expect player.game.shift == twin.game.shift and (is_asked or screen == unasked)
+    expect not is_asked or player.game.stage is not :running
   }
 }
 
@@ -558,77 +513,77 @@ test "the prompts say how many times to press Q, and fit the smallest window" {
     (:won, " Q to quit", ""),
   )
 
-  var scene = Scene.at(start)
-  expect scene.frame().text().contains(prompt)
-  expect scene.frame().text().contains(" Q quit") == question.is_empty()
+  var player = player_at(start)
+  expect player.screen().contains(prompt)
+  expect player.screen().contains(" Q quit") == question.is_empty()
 
-  scene.resize((40, 10))
-  expect scene.frame().text().contains(if question.is_empty() { "Q to quit." } else { "Q twice" })
+  player.resize((40, 10))
+  expect player.screen().contains(if question.is_empty() { "Q to quit." } else { "Q twice" })
 
-  scene.resize((80, 18))
-  scene.press("q")
+  player.resize((80, 18))
+  player.press("q")
   if not question.is_empty() {
-    expect scene.frame().text().contains(question)
-    expect scene.frame().text().lines()[17].contains("Press Q again to quit")
+    expect player.screen().contains(question)
+    expect player.screen().lines()[17].contains("Press Q again to quit")
   }
 }
 
 test "any other key takes the question back, at every stage" {
-  var scene = Scene.at(each(Start.workshop, :running, :paused, :survived_monday, :lost_sunday))
+  var player = player_at(each(Start.workshop, :running, :paused, :survived_monday, :lost_sunday))
   for key in other_keys {
-    scene.press("q")
-    expect not scene.session.has_quit() and scene.frame().text().contains("Q again")
-    scene.press(key)
-    expect not scene.frame().text().contains("Q again")
+    player.press("q")
+    expect not player.session.has_quit() and player.screen().contains("Q again")
+    player.press(key)
+    expect not player.screen().contains("Q again")
   }
 }
 
 test "Enter leaves the report for the workshop, and never starts a morning or ends a pause" {
-  var scene = Scene.at(:survived_monday)
-  scene.game.banked = 2670
-  scene.press("\r\r\r")
-  scene.session.advance(1m)
-  expect scene.frame().text().contains("WORKSHOP") and scene.frame().text().contains("Tuesday 7:00")
+  var player = player_at(:survived_monday)
+  player.game.banked = 2670
+  player.press("\r\r\r")
+  player.session.advance(1m)
+  expect player.screen().contains("WORKSHOP") and player.screen().contains("Tuesday 7:00")
 
-  scene.press("2")
-  expect scene.game.fleet == fleet_of([(0, :fast_motor)])
+  player.press("2")
+  expect player.game.fleet == fleet_of([(0, :fast_motor)])
 
-  scene.press(" ")
-  expect scene.game.stage is :running
+  player.press(" ")
+  expect player.game.stage is :running
 
-  scene.press(" \r")
-  expect scene.game.stage is :paused(_)
+  player.press(" \r")
+  expect player.game.stage is :paused(_)
 }
 
 test "Enter does nothing at Monday's briefing" {
-  var scene = Scene.at(:monday_briefing)
-  scene.press("\r")
-  expect scene.game.stage is :briefing
+  var player = player_at(:monday_briefing)
+  player.press("\r")
+  expect player.game.stage is :briefing
 }
 
 test "only Space or P starts the clock, and only Enter leaves a report, whatever came before" (
   choices: [u8],
 ) {
-  var scene = Scene.at(each(Start.all))
+  var player = player_at(each(Start.all))
   for choice in choices.first_items(12) {
     // Each key is pressed twice, as by a finger that bounces.
     key = other_keys[Int(choice) % other_keys.size]
-    for _ in 0..2 { scene.expect_no_skipping(key) }
+    for _ in 0..2 { player.expect_no_skipping(key) }
   }
 }
 
 test "no other byte starts the clock or leaves a report, at any stage" {
-  var scene = Scene.at(each(Start.all))
+  var player = player_at(each(Start.all))
 
   // Q, Ctrl-C and Ctrl-Z would end the session.
   for byte in 0..128 {
     key = "{Char(u8(byte))}"
-    if not " pPqQ\r\x03\x1a".contains(key) { scene.expect_no_skipping(key) }
+    if not " pPqQ\r\x03\x1a".contains(key) { player.expect_no_skipping(key) }
   }
 }
 
-fn Scene.expect_no_skipping(edit self, key: Str) {
-  (before, screen, is_won) = (copy @game.stage, @frame().text(), @game.is_won())
+fn Player.expect_no_skipping(edit self, key: Str) {
+  (before, screen, is_won) = (copy @game.stage, @screen(), @game.is_won())
   @press(key)
   expect (before is not :running and @game.stage is :running)
     == (key is " " | "p" and before is :briefing | :paused(_))
@@ -636,7 +591,7 @@ fn Scene.expect_no_skipping(edit self, key: Str) {
     expect @game.stage == if key == "\r" and not is_won { :briefing } else { before }
   }
 
-  if key == "\r" and before is not :report(_) { expect @frame().text() == screen }
+  if key == "\r" and before is not :report(_) { expect @screen() == screen }
 }
 
 test "guests who are counted still show why they were left" {
@@ -645,34 +600,34 @@ test "guests who are counted still show why they were left" {
     + coming('3', 'L', :cart, count: 3)
     + coming('3', 'R', count: for_roof)
   fleet = fleet_of([(0, :big_cabin), (1, :big_cabin), (2, :big_cabin), (3, :big_cabin)])
-  var scene = Scene(:sunday, line, fleet)
-  scene.press("3")
-  scene.run_until(2.35s)
-  expect scene.hall_on_3() == "L ".repeat(12) + "+{11 + for_roof}"
+  var player = playing_with(:sunday, line, fleet)
+  player.press("3")
+  player.run_until(2.35s)
+  expect player.hall_on_3() == "L ".repeat(12) + "+{11 + for_roof}"
 
-  scene.run_until(2.4s)
-  expect scene.game.shift.crowd.riders(0).size == 8
-  expect scene.hall_on_3() == "L×".repeat(tags) + count
+  player.run_until(2.4s)
+  expect player.game.shift.crowd.riders(0).size == 8
+  expect player.hall_on_3() == "L×".repeat(tags) + count
 }
 
 // The columns between the floor's key and the stairs, beside four big cabins on Sunday.
-fn Scene.hall_on_3(edit self) -> Text {
-  @frame().text().lines()[9].char_list()[48..75].map(char => "{char}").join("").trim_end()
+fn Player.hall_on_3(edit self) -> Text {
+  @screen().lines()[9].char_list()[48..75].map(char => "{char}").join("").trim_end()
 }
 
 test "however a terminal sends a key, it does the same thing, whatever came before" (
   choices: [u8],
 ) {
   start = each(Start.all)
-  var before = Scene.at(start)
+  var before = player_at(start)
   for choice in choices.first_items(8) { before.press(other_keys[Int(choice) % other_keys.size]) }
 
   // Each pair is a key, and another way to send it or its equal. Clearing needs a stop to clear.
   before.press("4")
   for (key, other) in [("x", "X"), ("x", "\x7f"), ("x", "\x08"), ("\r", "\x1bOM"), (" ", "P")] {
-    var scene = copy before, twin = copy before
-    scene.press(key)
+    var player = copy before, twin = copy before
+    player.press(key)
     twin.press(other)
-    expect twin.game.shift == scene.game.shift and twin.frame().text() == scene.frame().text()
+    expect twin.game.shift == player.game.shift and twin.screen() == player.screen()
   }
 }

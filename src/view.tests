@@ -1,61 +1,23 @@
-// A Session runs the view with no terminal.
 import ./dispatcher
 import ./picture { expect_everyone_shown }
+import ./player { Player, playing, smallest_window }
 import ./score
 import ./setup { at, keys_of }
 import ./week { Day }
 
-type Player {
-  state: Game = Game.new(1),
-  size: (Int, Int) = (80, 24),
-  session: ui.Session = ui.Session.new((80, 24)),
-}
-
-fn Player.resize(edit self, size: (Int, Int)) {
-  @size = size
-  @session.resize(size)
-}
-
-fn Player.frame(edit self) -> Frame {
-  @session.render((edit provider) => with ui.View = edit provider {
-    show(edit @state, @size, is_behind: false)
-  })
-}
-
-fn Player.screen(edit self) -> Text { @frame().text() }
-
-fn Player.press(edit self, keys: Str) {
-  @session.send_keys(keys, uses_alt: false)
-  _ = @frame()
-}
-
-fn Player.wait(edit self, ticks: Int) {
-  for _ in 0..ticks {
-    @session.advance(50ms)
-    _ = @frame()
-  }
-}
-
-fn playing() -> Player {
-  var player = Player {}
-  _ = player.frame()
-  player.press(" ")
-  player
-}
-
 test "the clock runs at twenty ticks a second" {
   var player = playing()
   player.wait(40)
-  expect player.state.shift.now == 40 and player.screen().contains("Monday 7:02")
+  expect player.game.shift.now == 40 and player.screen().contains("Monday 7:02")
 }
 
 test "every beat of a morning is exactly one tick" {
   var player = playing(), beats = 0
-  while player.state.stage is :running {
-    if beats % 10 == 0 { player.press(dispatcher.next_keys(player.state.shift)) }
+  while player.game.stage is :running {
+    if beats % 10 == 0 { player.press(dispatcher.next_keys(player.game.shift)) }
     player.wait(1)
     beats += 1
-    expect player.state.shift.now == beats
+    expect player.game.shift.now == beats
   }
 
   expect beats > closing_time
@@ -64,7 +26,7 @@ test "every beat of a morning is exactly one tick" {
 test "keys choose a car and give it stops, in either case" {
   var player = playing()
   player.press("3s2bD4L9f1xa33")
-  expect player.state.shift.cars.map(car => keys_of(car.stops)) == ["3", "2B", "4L", ""]
+  expect player.game.shift.cars.map(car => keys_of(car.stops)) == ["3", "2B", "4L", ""]
   expect player.screen().contains("[ A  ]") and player.screen().contains("◆ 3  ◆")
 }
 
@@ -87,7 +49,7 @@ test "a moving car is drawn between rows" {
 test "a pause costs nothing, however long it is" {
   var player = playing()
   player.wait(100)
-  before = player.state.shift
+  before = player.game.shift
 
   // Most of a tick has passed when the key is pressed.
   player.session.advance(49ms)
@@ -97,26 +59,25 @@ test "a pause costs nothing, however long it is" {
   expect player.screen().contains("PAUSED")
 
   player.press(" ")
-  expect player.state.shift == before and player.state.stage is :running
+  expect player.game.shift == before and player.game.stage is :running
   player.wait(1)
-  expect player.state.shift.now == 101
+  expect player.game.shift.now == 101
 }
 
 test "a resize pauses the game, even if a tick is due" {
   var player = playing()
   player.wait(100)
-  before = player.state.shift
-  player.resize(each((120, 40), (80, 23), (79, 24), (80, 17), (1, 1), (0, 0)))
+  before = player.game.shift
+  player.resize_without_drawing(each((120, 40), (80, 23), (79, 24), (80, 17), (1, 1), (0, 0)))
   player.wait(100)
-  expect player.state.shift == before and player.state.stage == :paused(:resized)
+  expect player.game.shift == before and player.game.stage == :paused(:resized)
 }
 
 test "a window that's too small says what it needs, and the game can't start in it" {
-  var player = Player {}
-  player.resize(each((60, 24), (79, 18), (80, 17)))
+  var player = Player(size: each((60, 24), (79, 18), (80, 17)))
   expect player.screen().contains("80 columns and 18 rows")
   player.press(" ")
-  expect player.state.stage is :briefing
+  expect player.game.stage is :briefing
 }
 
 test "Q asks first while the game is running" {
@@ -134,11 +95,11 @@ test "Alt-Q only ever asks, and so does Q in a pause or after a resize" {
   var player = playing()
   for _ in 0..2 {
     player.press("\x1bq")
-    expect player.is_asked() and player.state.stage is :paused(_)
+    expect player.is_asked() and player.game.stage is :paused(_)
   }
 
   player.press(" ")
-  expect not player.is_asked() and player.state.stage is :running
+  expect not player.is_asked() and player.game.stage is :running
 
   player.press(" q")
   expect player.is_asked()
@@ -157,21 +118,20 @@ test "a screen of any size can be drawn" (columns: u8, rows: u8) {
   player.press("4")
   player.wait(3)
   player.resize((Int(columns), Int(rows)))
-  _ = player.frame()
 }
 
 test "a guest who gives up is seen on the stairs, and in the complaints" {
   var player = playing()
-  while player.state.shift.complaints() == 0 { player.wait(1) }
+  while player.game.shift.complaints() == 0 { player.wait(1) }
   expect player.screen().contains("@*!") and player.screen().contains("Complaints !·")
 }
 
 test "the header counts every complaint" {
   var player = playing()
-  while player.state.stage is :running {
-    count = player.state.shift.complaints()
+  while player.game.stage is :running {
+    count = player.game.shift.complaints()
     expect player.screen().contains("Complaints {"!".repeat(count)}{"·".repeat(10 - count)}")
-    for _ in 0..20 { player.state.apply(:tick) }
+    for _ in 0..20 { player.game.apply(:tick) }
   }
 
   expect player.screen().contains("Complaints !!!!!!!!!!")
@@ -179,33 +139,31 @@ test "the header counts every complaint" {
 
 test "the report stays up until Enter, and fits the smallest window" {
   var player = playing()
-  for _ in 0..closing_time { player.state.apply(:tick) }
-  player.resize((min_columns, min_rows))
+  for _ in 0..closing_time { player.game.apply(:tick) }
+  player.resize_without_drawing(smallest_window)
   player.press("a3 s4px\x1b")
   screen = player.screen()
   expect screen.contains("too many complaints") and screen.contains("try this morning again")
-  expect report.lines(player.state).all(line => screen.contains(line))
+  expect report.lines(player.game).all(line => screen.contains(line))
 
   player.press("\r")
-  expect player.state.stage is :briefing
+  expect player.game.stage is :briefing
 }
 
 // The robot has played the mornings before this one, and the window is the smallest.
 fn at_briefing(day: Day) -> Player {
-  var player = Player {}
-  while player.state.shift.day != day {
-    player.state.apply(:play)
-    while player.state.stage is :running {
-      dispatcher.give_order(edit player.state)
-      for _ in 0..10 { player.state.apply(:tick) }
+  var state = Game.new(1)
+  while state.shift.day != day {
+    state.apply(:play)
+    while state.stage is :running {
+      dispatcher.give_order(edit state)
+      for _ in 0..10 { state.apply(:tick) }
     }
 
-    player.state.apply(:next_morning)
+    state.apply(:next_morning)
   }
 
-  player.resize((min_columns, min_rows))
-  _ = player.frame()
-  player
+  Player(state, smallest_window)
 }
 
 test "every briefing can be read in the smallest window" {
@@ -214,19 +172,14 @@ test "every briefing can be read in the smallest window" {
   screen = player.screen()
   expect screen.contains(day.title) and screen.contains("Space to start")
   expect screen.contains("WORKSHOP") == (day is not :monday)
-  lines = briefing.lines(day) + if day is :monday { [] } else { workshop.lines(player.state) }
+  lines = briefing.lines(day) + if day is :monday { [] } else { workshop.lines(player.game) }
   expect lines.all(line => line.char_count() <= 70 and screen.contains(line))
   player.expect_legend()
 }
 
-// Whether the screen has these words in a row, however far apart they are.
-fn Player.shows(edit self, words: Str) -> Bool {
-  @screen().lines().any(line => "{line.words().list().join(" ")} ".contains("{words} "))
-}
-
 test "the workshop shows the till, the refits and who has them, and how short I am" {
   var player = at_briefing(:tuesday)
-  points = player.state.score()
+  points = player.game.score()
   expect player.shows("Till {points.with_commas()} Price [A] S D F")
   expect player.shows("1 Quick doors Open for 1 s, not 1.5 s 1,500 [·] · · ·")
   expect player.shows("3 Big cabin Eight spaces, not six 2,500 [·] · · ·")
@@ -258,18 +211,18 @@ test "each digit trades its own refit, and the other keys trade none" {
   )
 
   player.press("d{keys}")
-  expect Refit.all.filter(refit => player.state.shift.cars[2].refits.has(refit)) == bought
-  expect player.state.shift.cars.all(car => car.stops.is_empty())
+  expect Refit.all.filter(refit => player.game.shift.cars[2].refits.has(refit)) == bought
+  expect player.game.shift.cars.all(car => car.stops.is_empty())
 }
 
 test "the workshop's keys do nothing on Monday, or in a window that's too small" {
   (day, size) = each((Day.monday, (80, 18)), (:tuesday, (79, 18)), (:tuesday, (80, 17)))
   var player = at_briefing(day)
   before = player.screen()
-  player.resize(size)
+  player.resize_without_drawing(size)
   player.press("s21")
-  player.resize((min_columns, min_rows))
-  expect player.screen() == before and player.state.fleet.price() == 0
+  player.resize(smallest_window)
+  expect player.screen() == before and player.game.fleet.price() == 0
 }
 
 test "the morning starts with A chosen, and a pause doesn't reopen the workshop" {
@@ -277,16 +230,16 @@ test "the morning starts with A chosen, and a pause doesn't reopen the workshop"
   player.press("s2 ")
   expect player.screen().count("[ A  ]") == 2
   player.press(" s2 2")
-  expect player.state.shift.cars.map(car => keys_of(car.stops)) == ["2", "", "", ""]
-  expect player.state.shift.cars[1].refits.has(:fast_motor)
+  expect player.game.shift.cars.map(car => keys_of(car.stops)) == ["2", "", "", ""]
+  expect player.game.shift.cars[1].refits.has(:fast_motor)
 }
 
 // Plays from the briefing to the report by the keys. It gives an order twice a second, and reads
 // the screen every five seconds.
 fn Player.play_morning(edit self, earlier_points: Int) {
   @press(" ")
-  while @state.stage is :running {
-    morning = @state.shift
+  while @game.stage is :running {
+    morning = @game.shift
     if morning.now % 100 == 0 {
       frame = @frame()
       expect_everyone_shown(frame, morning)
@@ -298,20 +251,19 @@ fn Player.play_morning(edit self, earlier_points: Int) {
 
     keys = dispatcher.next_keys(morning)
     if not keys.is_empty() { @press(keys) }
-    for _ in 0..10 { @state.apply(:tick) }
+    for _ in 0..10 { @game.apply(:tick) }
   }
 }
 
 test "a whole week shows every guest, grows the hotel and adds up its mornings" {
-  var player = Player {}, points = 0
-  player.resize((min_columns, min_rows))
+  var player = Player(size: smallest_window), points = 0
   for i, day in Day.all {
     expect player.screen().contains("HOTEL ELEVATOR RUSH: {day.title}")
-    expect player.state.shift.day.top_floor == at('4') + i
+    expect player.game.shift.day.top_floor == at('4') + i
     player.play_morning(points)
 
     earlier = points
-    points += score.total(player.state.shift)
+    points += score.total(player.game.shift)
     screen = player.screen()
     expect screen.contains("mornings {earlier.with_commas()} = score {points.with_commas()} ")
     expect screen.contains("You win!") == (day is :sunday)
@@ -319,35 +271,32 @@ test "a whole week shows every guest, grows the hotel and adds up its mornings" 
     player.press("\r")
   }
 
-  expect player.state.is_won() and player.state.score() == points
+  expect player.game.is_won() and player.game.score() == points
 }
 
 test "a week of spending the till shows every guest and refit, and scores every point" {
-  var player = Player {}, points = 0
-  player.resize((min_columns, min_rows))
+  var player = Player(size: smallest_window), points = 0
   for keys in ["", "a3", "s3d1", "", "f4", "d3f3", "f2a1"] {
-    _ = player.frame()
     player.press(keys)
-    expect player.state.shortfall is none
+    expect player.game.shortfall is none
     player.play_morning(points)
-    points += score.total(player.state.shift)
+    points += score.total(player.game.shift)
     player.press("\r")
   }
 
-  expect player.state.is_won() and player.state.score() == points
-  expect player.state.fleet.price() == 21_500
+  expect player.game.is_won() and player.game.score() == points
+  expect player.game.fleet.price() == 21_500
 }
 
 test "the legend explains the colors, the kinds and the marks, at every stage and size" {
-  var player = Player {}
-  player.resize((each(80..=90), each(min_rows, 19, 24)))
+  var player = Player(size: (each(80..=90), each(18, 19, 24)))
   for keys in ["", " ", "p", "p"] {
     player.press(keys)
     player.expect_legend()
   }
 
-  for _ in 0..closing_time { player.state.apply(:tick) }
-  expect player.state.stage is :report(_)
+  for _ in 0..closing_time { player.game.apply(:tick) }
+  expect player.game.stage is :report(_)
   player.expect_legend()
 }
 
@@ -357,14 +306,12 @@ fn Player.expect_legend(edit self) {
 }
 
 test "Monday's briefing explains the marks in a shaft, even in the smallest window" {
-  var player = Player {}
-  player.resize((min_columns, min_rows))
+  var player = Player(size: smallest_window)
   expect player.screen().contains("◆ marks a stop that you gave, and ◇ a rider's floor")
 }
 
 test "Monday's briefing and the line of keys mention T, even in the smallest window" {
-  var player = Player {}
-  player.resize((min_columns, min_rows))
+  var player = Player(size: smallest_window)
   expect player.shows("T turn it to the stops behind it, once it's empty")
   expect player.shows("X clear T turn")
 }
