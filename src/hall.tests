@@ -1,6 +1,7 @@
 import ./guest { Trip }
 import ./picture { best_form, only_furniture, without_furniture }
-import ./setup { arrivals_of, at, going }
+import ./player { Player, playing_with }
+import ./setup { arrivals_of, at, coming, fleet_of, going }
 
 // The hall's width in the narrowest window that the game runs in, with no big cabins.
 const narrowest = 35
@@ -71,6 +72,27 @@ test "however long a line is, everyone is shown with their mark or counted" {
   (tags, count) = text.lines()[0].cut('+')
   counted = if count is some(rest) { rest.trim_end().strip_suffix("×")?.to_int() } else { 0 }
   expect counted == extra + 1 - tags.count("↕") - tags.count("×")
+}
+
+// The columns between the floor's key and the stairs, beside four big cabins on Sunday.
+fn Player.hall_on_3(edit self) -> Text {
+  @screen().lines()[9].char_list()[48..75].map(char => "{char}").join("").trim_end()
+}
+
+test "guests who are counted still show why they were left" {
+  (for_roof, tags, count): (Size, Size, Str) = each((0, 12, "+3×"), (1, 11, "+5×↕"))
+  line = coming('3', 'L', :tourist, count: 20)
+    + coming('3', 'L', :cart, count: 3)
+    + coming('3', 'R', count: for_roof)
+  fleet = fleet_of([(0, :big_cabin), (1, :big_cabin), (2, :big_cabin), (3, :big_cabin)])
+  var player = playing_with(:sunday, line, fleet)
+  player.press("3")
+  player.run_until(2.35s)
+  expect player.hall_on_3() == "L ".repeat(12) + "+{11 + for_roof}"
+
+  player.run_until(2.4s)
+  expect player.game.shift.crowd.riders(0).size == 8
+  expect player.hall_on_3() == "L×".repeat(tags) + count
 }
 
 // Guests who stand together in line, and show the same mark.
