@@ -1,4 +1,4 @@
-import ./player { Player, smallest_window }
+import ./player { Player, Start, other_key, player_at, smallest_window }
 import ./report
 import ./setup { at, coming, fleet_of, going, keys_of }
 import ./traffic { Arrival }
@@ -7,13 +7,17 @@ fn Game.run(edit self, ticks: Int) {
   for _ in 0..ticks { @apply(:tick) }
 }
 
+fn Game.apply_all(edit self, commands: [Command]) {
+  for command in commands { @apply(command) }
+}
+
 // A game at the briefing of a morning with these guests and refits. It's here since only this
 // module can choose a game's guests.
 pub fn staged(day: Day, arrivals: [Arrival] = [], fleet: Fleet = Fleet.new()) -> Game {
   Game { rng: random.new(1), shift: Shift.new(day, arrivals, fleet), fleet, banked: fleet.price() }
 }
 
-fn under_way() -> Game {
+pub fn under_way() -> Game {
   var game = Game.new(1)
   game.apply(:play)
   game.run(200)
@@ -21,19 +25,20 @@ fn under_way() -> Game {
 }
 
 // A morning on which nobody comes, played to its report.
-fn survived(day: Day) -> Game {
-  var game = Game { rng: random.new(1), shift: Shift.new(day, []), stage: :running }
+pub fn survived(day: Day, banked: Int = 0) -> Game {
+  var game = Game { ..staged(day), banked, stage: :running }
   game.run(week.closing_time)
   game
 }
 
 // A morning on which ten guests give up, played to its report.
-fn lost_on(day: Day) -> Game {
-  shift = Shift.new(day, coming('3', 'L', count: 10))
-  var game = Game { rng: random.new(1), shift, stage: :running }
+pub fn lost_on(day: Day) -> Game {
+  var game = Game { ..staged(day, coming('3', 'L', count: 10)), stage: :running }
   game.run(week.closing_time)
   game
 }
+
+pub fn workshop_with(banked: Int) -> Game { Game { ..staged(:tuesday), banked } }
 
 test "nothing happens until the player starts" {
   var game = Game.new(1)
@@ -107,7 +112,7 @@ test "each morning starts with car A chosen" {
 }
 
 test "no request to turn lasts into another morning, and the report takes none" {
-  var game = Game { rng: random.new(1), shift: Shift.new(:monday, []), stage: :running }
+  var game = Game { ..staged(:monday), stage: :running }
   game.run(week.closing_time - 2)
   game.apply_all([
     :toggle_stop(at('4')),
@@ -148,10 +153,6 @@ test "the report counts those who gave up by the mark that they left with" {
   expect lines.has("Gave up: 1 no car, 2 no room, 1 wrong way")
 }
 
-fn Game.apply_all(edit self, commands: [Command]) {
-  for command in commands { @apply(command) }
-}
-
 // Plays this morning to its report, with other guests. Each of `fares` gets on at once and pays 20,
 // and each of `ignored` complains.
 fn Game.play_through(edit self, fares: Size, ignored: Size) {
@@ -162,10 +163,6 @@ fn Game.play_through(edit self, fares: Size, ignored: Size) {
     if @shift.now % 125 == 50 { @apply_all([:choose(0), :toggle_stop(at('L'))]) }
     @apply(:tick)
   }
-}
-
-fn workshop_with(banked: Int) -> Game {
-  Game { rng: random.new(1), shift: Shift.new(:tuesday, []), banked }
 }
 
 test "a refit is bought from the till, refused if that's short, and sold back in full" {
@@ -269,154 +266,8 @@ test "however I shop, the till is my points less the price of what I own" (
   }
 }
 
-test "a slip from 1 to Q in the workshop only asks, and 1 still buys" {
-  var player = Player(workshop_with(3170), smallest_window)
-  player.press("Q")
-  expect not player.session.has_quit() and player.screen().contains("Q again")
-
-  player.press("1")
-  expect not player.screen().contains("Q again") and player.screen().contains("Till 1,670")
-  expect player.game.fleet == fleet_of([(0, :quick_doors)])
-
-  player.press("Q")
-  expect not player.session.has_quit() and player.screen().contains("Q again")
-
-  player.press("Q")
-  expect player.session.has_quit() and player.game.score() == 3170
-}
-
-test "Q asks at a report, and Enter then leaves it as usual" {
-  var player = Player(each(survived(:monday), lost_on(:tuesday)), smallest_window)
-  player.press("q")
-  expect not player.session.has_quit() and player.screen().contains("Q again")
-
-  player.press("\r")
-  expect player.game.is_in_workshop() and player.game.shift.day is :tuesday
-  expect not player.screen().contains("Q again")
-}
-
-test "one Q quits at Monday's briefing, on any try, and at the report of a won week" {
-  (game, keys) = each((Game.new(1), "q"), (lost_on(:monday), "\rq"), (survived(:sunday), "q"))
-  var player = Player(game, smallest_window)
-  player.press(keys)
-  expect player.session.has_quit()
-}
-
-type Start =
-  | monday_briefing
-  | workshop
-  | running
-  | paused
-  | lost_monday
-  | survived_monday
-  | lost_sunday
-  | won
-
-fn player_at(start: Start) -> Player {
-  game = match start {
-    :monday_briefing => Game.new(1)
-    :workshop => workshop_with(3170)
-    :running => under_way()
-    :paused => Game { ..under_way(), stage: :paused(:asked) }
-    :lost_monday => lost_on(:monday)
-    :survived_monday => survived(:monday)
-    :lost_sunday => lost_on(:sunday)
-    :won => survived(:sunday)
-  }
-
-  Player(game, smallest_window)
-}
-
-// Keys that the game uses, keys that it doesn't, keys with Ctrl or Shift, and a pasted Q.
-const other_keys: List<Text> = [
-  " ", "p", "\r", "\x1b", "s", "1", "3", "x", "t", "\x7f", "w", "é", "\t", "\x1b[A", "\x1b[Z",
-  "\x1bOQ", "\x08", "\x0c", "\x11", "\x1b[200~q\x1b[201~",
-]
-
-const window_sizes: [(Int, Int); 4] = [(80, 18), (120, 40), (40, 10), (24, 1)]
-
-type Input = q(Bool) | other_key(u8) | resize(u8) | wait
-
-test "whatever is pressed, Q quits only if it has just asked, or there's no week to lose" (
-  inputs: [Input],
-) {
-  start = each(Start.all)
-
-  // The twin is never asked. It's given Esc, which only pauses, for each Q.
-  var player = player_at(start), twin = player_at(start), is_asked = false
-  for input in inputs.first_items(20) + [Input.q(false)] {
-    match input {
-      :q(is_capital) => {
-        has_no_week = (player.game.stage, player.game.shift.day) is (:briefing, :monday)
-          | (:report(:survived), :sunday)
-        player.press(if is_capital { "Q" } else { "q" })
-        expect player.session.has_quit() == (is_asked or has_no_week)
-        if player.session.has_quit() { return }
-        twin.press("\x1b")
-        is_asked = true
-      }
-      :other_key(choice) => {
-        player.press(other_keys[Int(choice) % other_keys.size])
-        twin.press(other_keys[Int(choice) % other_keys.size])
-        is_asked = false
-      }
-      :resize(choice) => {
-        size = window_sizes[Int(choice) % window_sizes.size]
-        if size != player.size { is_asked = false }
-        player.resize(size)
-        twin.resize(size)
-      }
-      :wait => {
-        player.session.advance(1h)
-        twin.session.advance(1h)
-      }
-    }
-
-    (screen, unasked) = (player.screen(), twin.screen())
-    expect not player.session.has_quit() and screen.contains("Q again") == is_asked
-    expect player.game.shift == twin.game.shift and (is_asked or screen == unasked)
-    expect not is_asked or player.game.stage is not :running
-  }
-}
-
-test "the prompts say how many times to press Q, and fit the smallest window" {
-  (start, prompt, question): (Start, Str, Str) = each(
-    (:monday_briefing, "Space to start, or Q to quit", ""),
-    (:workshop, "Space to start, or Q twice to quit", "Press Q again to quit, or Space to start"),
-    (:paused, "PAUSED.  Space to carry on, or Q twice to quit.", "quit, or Space to carry on."),
-    (:survived_monday, "next morning, or Q twice to quit", "quit, or Enter for the next morning"),
-    (:lost_sunday, "again, or Q twice to quit", "quit, or Enter to try this morning again"),
-    (:won, " Q to quit", ""),
-  )
-
-  var player = player_at(start)
-  expect player.screen().contains(prompt)
-  expect player.screen().contains(" Q quit") == question.is_empty()
-
-  player.resize((40, 10))
-  expect player.screen().contains(if question.is_empty() { "Q to quit." } else { "Q twice" })
-
-  player.resize((80, 18))
-  player.press("q")
-  if not question.is_empty() {
-    expect player.screen().contains(question)
-    expect player.screen().lines()[17].contains("Press Q again to quit")
-  }
-}
-
-test "any other key takes the question back, at every stage" {
-  var player = player_at(each(Start.workshop, :running, :paused, :survived_monday, :lost_sunday))
-  for key in other_keys {
-    player.press("q")
-    expect not player.session.has_quit() and player.screen().contains("Q again")
-    player.press(key)
-    expect not player.screen().contains("Q again")
-  }
-}
-
 test "Enter leaves the report for the workshop, and never starts a morning or ends a pause" {
-  var player = player_at(:survived_monday)
-  player.game.banked = 2670
+  var player = Player(survived(:monday, banked: 2670), smallest_window)
   player.press("\r\r\r")
   player.session.advance(1m)
   expect player.screen().contains("WORKSHOP") and player.screen().contains("Tuesday 7:00")
@@ -443,7 +294,7 @@ test "only Space or P starts the clock, and only Enter leaves a report, whatever
   var player = player_at(each(Start.all))
   for choice in choices.first_items(12) {
     // Each key is pressed twice, as by a finger that bounces.
-    key = other_keys[Int(choice) % other_keys.size]
+    key = other_key(choice)
     for _ in 0..2 { player.expect_no_skipping(key) }
   }
 }
@@ -475,7 +326,7 @@ test "however a terminal sends a key, it does the same thing, whatever came befo
 ) {
   start = each(Start.all)
   var before = player_at(start)
-  for choice in choices.first_items(8) { before.press(other_keys[Int(choice) % other_keys.size]) }
+  for choice in choices.first_items(8) { before.press(other_key(choice)) }
 
   // Each pair is a key, and another way to send it or its equal. Clearing needs a stop to clear.
   before.press("4")

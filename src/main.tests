@@ -13,6 +13,9 @@ with Env = FakeEnv.new(),
   Stdout, Console = FakeStdout.new(),
   Terminal = FakeTerminal.new()
 
+// For src/quitting.tests, which has the tests of when Q quits.
+pub fn play_on_terminal(edit state: Game) -> ui.Ending { run_on_screen(edit state) }
+
 test "q quits, and the terminal is put back" {
   // If the q were lost, the program would rightly keep running.
   run_as_written()
@@ -49,23 +52,6 @@ test "the game comes back from Ctrl-Z paused, and can carry on" {
   Stdin.after(1h, " ")
   Stdin.after(1h + 1025ms, "qq")
   expect run_on_screen(edit state) is :quit and state.shift.now == 40
-}
-
-test "Ctrl-Z, Ctrl-L and a resize of the terminal each take Q's question back" {
-  run_as_written()
-  var state = Game.new(1)
-  Stdin.after(1s, " q")
-  if each(false, true) {
-    Stdin.after(2s, each("\x1a", "\x0c"))
-  } else {
-    Terminal.after(2s, 40, 10)
-    Signals.after(2s, :winch)
-  }
-
-  // This Q only asks, so the game is still there for Ctrl-C.
-  Stdin.after(3s, "q")
-  Stdin.after(4s, "\x03")
-  expect run_on_screen(edit state) is :interrupted
 }
 
 test "Esc pauses, even if another key follows at once" {

@@ -76,3 +76,40 @@ pub fn playing(take game: Game = Game.new(1), size: (Int, Int) = (80, 24)) -> Pl
 pub fn playing_with(day: Day, arrivals: [Arrival] = [], fleet: Fleet = Fleet.new()) -> Player {
   playing(game.staged(day, arrivals, fleet), smallest_window)
 }
+
+// Each stage that a test may start from.
+pub type Start =
+  | monday_briefing
+  | workshop
+  | running
+  | paused
+  | lost_monday
+  | survived_monday
+  | lost_sunday
+  | won
+
+// The window is the smallest.
+pub fn player_at(start: Start) -> Player {
+  var state = match start {
+    :monday_briefing => Game.new(1)
+    :workshop => game.workshop_with(3170)
+    :running | :paused => game.under_way()
+    :lost_monday => game.lost_on(:monday)
+    :survived_monday => game.survived(:monday)
+    :lost_sunday => game.lost_on(:sunday)
+    :won => game.survived(:sunday)
+  }
+
+  if start is :paused { state.apply(:pause(:asked)) }
+  Player(state, smallest_window)
+}
+
+// Any key but Q: keys that the game uses, keys that it doesn't, keys with Ctrl or Shift, and a
+// pasted Q.
+pub const other_keys: List<Text> = [
+  " ", "p", "\r", "\x1b", "s", "1", "3", "x", "t", "\x7f", "w", "é", "\t", "\x1b[A", "\x1b[Z",
+  "\x1bOQ", "\x08", "\x0c", "\x11", "\x1b[200~q\x1b[201~",
+]
+
+// Chooses one of those for a drawn number.
+pub fn other_key(choice: u8) -> Text { other_keys[Int(choice) % other_keys.size] }

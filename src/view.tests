@@ -80,39 +80,6 @@ test "a window that's too small says what it needs, and the game can't start in 
   expect player.game.stage is :briefing
 }
 
-test "Q asks first while the game is running" {
-  var player = playing()
-  player.press("q")
-  expect not player.session.has_quit() and player.screen().contains("Q again")
-  player.press("q")
-  expect player.session.has_quit()
-}
-
-fn Player.is_asked(edit self) -> Bool { not @session.has_quit() and @screen().contains("Q again") }
-
-// A terminal sends Alt-Q as Esc and Q.
-test "Alt-Q only ever asks, and so does Q in a pause or after a resize" {
-  var player = playing()
-  for _ in 0..2 {
-    player.press("\x1bq")
-    expect player.is_asked() and player.game.stage is :paused(_)
-  }
-
-  player.press(" ")
-  expect not player.is_asked() and player.game.stage is :running
-
-  player.press(" q")
-  expect player.is_asked()
-
-  player.resize((40, 10))
-  expect not player.is_asked()
-  player.press("q")
-  expect player.is_asked()
-
-  player.press("q")
-  expect player.session.has_quit()
-}
-
 test "a screen of any size can be drawn" (columns: u8, rows: u8) {
   var player = playing()
   player.press("4")
