@@ -1,4 +1,3 @@
-import ./player { Player, Start, other_key, player_at, smallest_window }
 import ./report
 import ./setup { at, coming, fleet_of, going, keys_of }
 import ./traffic { Arrival }
@@ -135,24 +134,6 @@ test "surviving Sunday wins, and its score is counted once" {
   expect report.title(game).ends_with("You win!")
 }
 
-test "the report's lines fit on a card, even with a week's score" {
-  game = Game { ..survived(:saturday), banked: 99_000 }
-  expect report.title(game) == "Saturday at 10:00: you survived, and the hotel gains a floor"
-  expect report.lines(game).last() == "Today 0 + bonus 500 + earlier mornings 99,000 = score 99,500"
-  expect report.lines(game).all(line => line.size <= 70)
-}
-
-test "the report counts those who gave up by the mark that they left with" {
-  arrivals = coming('3', 'L', :tourist, count: 8) + coming('3', '5') + coming('1', 'L', :executive)
-  shift = Shift.new(:tuesday, arrivals)
-  var game = Game { rng: random.new(1), shift, stage: :running }
-  game.apply(:toggle_stop(at('3')))
-  game.run(31 * 20)
-  lines = report.lines(game)
-  expect lines.has("Everyone               10          6          4          0          0")
-  expect lines.has("Gave up: 1 no car, 2 no room, 1 wrong way")
-}
-
 // Plays this morning to its report, with other guests. Each of `fares` gets on at once and pays 20,
 // and each of `ignored` complains.
 fn Game.play_through(edit self, fares: Size, ignored: Size) {
@@ -263,77 +244,5 @@ test "however I shop, the till is my points less the price of what I own" (
     owned = Refit.all.map(kind => game.shift.cars.count(lift => lift.refits.has(kind)))
     spent = 1500 * owned[0] + 2500 * owned[1] + 2500 * owned[2] + 6000 * owned[3]
     expect game.till() == points - spent >= 0 and game.score() == points and owned[3] <= 1
-  }
-}
-
-test "Enter leaves the report for the workshop, and never starts a morning or ends a pause" {
-  var player = Player(survived(:monday, banked: 2670), smallest_window)
-  player.press("\r\r\r")
-  player.session.advance(1m)
-  expect player.screen().contains("WORKSHOP") and player.screen().contains("Tuesday 7:00")
-
-  player.press("2")
-  expect player.game.fleet == fleet_of([(0, :fast_motor)])
-
-  player.press(" ")
-  expect player.game.stage is :running
-
-  player.press(" \r")
-  expect player.game.stage is :paused(_)
-}
-
-test "Enter does nothing at Monday's briefing" {
-  var player = player_at(:monday_briefing)
-  player.press("\r")
-  expect player.game.stage is :briefing
-}
-
-test "only Space or P starts the clock, and only Enter leaves a report, whatever came before" (
-  choices: [u8],
-) {
-  var player = player_at(each(Start.all))
-  for choice in choices.first_items(12) {
-    // Each key is pressed twice, as by a finger that bounces.
-    key = other_key(choice)
-    for _ in 0..2 { player.expect_no_skipping(key) }
-  }
-}
-
-test "no other byte starts the clock or leaves a report, at any stage" {
-  var player = player_at(each(Start.all))
-
-  // Q, Ctrl-C and Ctrl-Z would end the session.
-  for byte in 0..128 {
-    key = "{Char(u8(byte))}"
-    if not " pPqQ\r\x03\x1a".contains(key) { player.expect_no_skipping(key) }
-  }
-}
-
-fn Player.expect_no_skipping(edit self, key: Str) {
-  (before, screen, is_won) = (copy @game.stage, @screen(), @game.is_won())
-  @press(key)
-  expect (before is not :running and @game.stage is :running)
-    == (key is " " | "p" and before is :briefing | :paused(_))
-  if before is :report(_) {
-    expect @game.stage == if key == "\r" and not is_won { :briefing } else { before }
-  }
-
-  if key == "\r" and before is not :report(_) { expect @screen() == screen }
-}
-
-test "however a terminal sends a key, it does the same thing, whatever came before" (
-  choices: [u8],
-) {
-  start = each(Start.all)
-  var before = player_at(start)
-  for choice in choices.first_items(8) { before.press(other_key(choice)) }
-
-  // Each pair is a key, and another way to send it or its equal. Clearing needs a stop to clear.
-  before.press("4")
-  for (key, other) in [("x", "X"), ("x", "\x7f"), ("x", "\x08"), ("\r", "\x1bOM"), (" ", "P")] {
-    var player = copy before, twin = copy before
-    player.press(key)
-    twin.press(other)
-    expect twin.game.shift == player.game.shift and twin.screen() == player.screen()
   }
 }

@@ -1,6 +1,7 @@
 // A player who presses keys and reads the screen. A Session runs the view with no terminal.
 import extra/term_ui as ui
 import extra/tui { Frame }
+import ./dispatcher
 import ./game { Game }
 import ./openings { Openings }
 import ./refit { Fleet }
@@ -75,6 +76,22 @@ pub fn playing(take game: Game = Game.new(1), size: (Int, Int) = (80, 24)) -> Pl
 // The same, with these guests and refits, in the smallest window.
 pub fn playing_with(day: Day, arrivals: [Arrival] = [], fleet: Fleet = Fleet.new()) -> Player {
   playing(game.staged(day, arrivals, fleet), smallest_window)
+}
+
+// The robot has played the mornings before this one, and the window is the smallest.
+pub fn at_briefing(day: Day) -> Player {
+  var state = Game.new(1)
+  while state.shift.day != day {
+    state.apply(:play)
+    while state.stage is :running {
+      dispatcher.give_order(edit state)
+      for _ in 0..10 { state.apply(:tick) }
+    }
+
+    state.apply(:next_morning)
+  }
+
+  Player(state, smallest_window)
 }
 
 // Each stage that a test may start from.

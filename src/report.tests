@@ -1,5 +1,6 @@
 import ./dispatcher
-import ./game { Command }
+import ./game { Command, staged, survived }
+import ./setup { at, coming }
 import ./week { closing_time }
 
 fn numbers(line: Str) -> List<Int> { line.words().filter_map(word => word.to_int()) }
@@ -77,4 +78,21 @@ test "the title says how the shift ended" {
 
 test "if nobody has given up, the line has three zeros" {
   expect lines(Game.new(1)).has("Gave up: 0 no car, 0 no room, 0 wrong way")
+}
+
+test "the report's lines fit on a card, even with a week's score" {
+  state = survived(:saturday, banked: 99_000)
+  expect title(state) == "Saturday at 10:00: you survived, and the hotel gains a floor"
+  expect lines(state).last() == "Today 0 + bonus 500 + earlier mornings 99,000 = score 99,500"
+  expect lines(state).all(line => line.size <= 70)
+}
+
+test "the report counts those who gave up by the mark that they left with" {
+  arrivals = coming('3', 'L', :tourist, count: 8) + coming('3', '5') + coming('1', 'L', :executive)
+  var state = staged(:tuesday, arrivals)
+  state.apply(:play)
+  state.apply(:toggle_stop(at('3')))
+  for _ in 0..31 * 20 { state.apply(:tick) }
+  expect lines(state).has("Everyone               10          6          4          0          0")
+  expect lines(state).has("Gave up: 1 no car, 2 no room, 1 wrong way")
 }

@@ -1,8 +1,9 @@
+// The timer, the window and what surrounds the hotel. src/keys.tests has the keys.
 import ./dispatcher
 import ./picture { expect_everyone_shown }
-import ./player { Player, playing, smallest_window }
+import ./player { Player, at_briefing, playing, smallest_window }
 import ./score
-import ./setup { at, keys_of }
+import ./setup { at }
 import ./week { Day }
 
 test "the clock runs at twenty ticks a second" {
@@ -23,45 +24,11 @@ test "every beat of a morning is exactly one tick" {
   expect beats > closing_time
 }
 
-test "keys choose a car and give it stops, in either case" {
-  var player = playing()
-  player.press("3s2bD4L9f1xa33")
-  expect player.game.shift.cars.map(car => keys_of(car.stops)) == ["3", "2B", "4L", ""]
-  expect player.screen().contains("[ A  ]") and player.screen().contains("◆ 3  ◆")
-}
-
-test "the car that takes the keys is the one that's shown as chosen" {
-  var player = playing()
-  (key, shown) = each(("a", "[ A  ]"), ("s", "[ S  ]"), ("d", "[ D  ]"), ("f", "[ F  ]"))
-  player.press("{key}134")
-  expect player.screen().count(shown) == 2 and player.screen().count("◆") == 6
-  player.press(each("x", "X", "\x7f"))
-  expect player.screen().count("◆") == 0
-}
-
 test "a moving car is drawn between rows" {
   var player = playing()
   player.press("4")
   player.wait(3)
   expect player.screen().contains("▄▄▄▄▄▄▄▄")
-}
-
-test "a pause costs nothing, however long it is" {
-  var player = playing()
-  player.wait(100)
-  before = player.game.shift
-
-  // Most of a tick has passed when the key is pressed.
-  player.session.advance(49ms)
-  player.press(each(" ", "p", "P", "\x1b", "q", "Q"))
-  player.wait(100)
-  player.session.advance(2h)
-  expect player.screen().contains("PAUSED")
-
-  player.press(" ")
-  expect player.game.shift == before and player.game.stage is :running
-  player.wait(1)
-  expect player.game.shift.now == 101
 }
 
 test "a resize pauses the game, even if a tick is due" {
@@ -104,33 +71,21 @@ test "the header counts every complaint" {
   expect player.screen().contains("Complaints !!!!!!!!!!")
 }
 
-test "the report stays up until Enter, and fits the smallest window" {
-  var player = playing()
-  for _ in 0..closing_time { player.game.apply(:tick) }
-  player.resize_without_drawing(smallest_window)
-  player.press("a3 s4px\x1b")
-  screen = player.screen()
-  expect screen.contains("too many complaints") and screen.contains("try this morning again")
-  expect report.lines(player.game).all(line => screen.contains(line))
-
-  player.press("\r")
-  expect player.game.stage is :briefing
+fn Player.expect_legend(edit self) {
+  legend = @screen().lines()[@size.1 - 2].words().list().join(" ")
+  expect legend == "calm restless furious $ executive ### cart & tourist × no room ↕ wrong way"
 }
 
-// The robot has played the mornings before this one, and the window is the smallest.
-fn at_briefing(day: Day) -> Player {
-  var state = Game.new(1)
-  while state.shift.day != day {
-    state.apply(:play)
-    while state.stage is :running {
-      dispatcher.give_order(edit state)
-      for _ in 0..10 { state.apply(:tick) }
-    }
-
-    state.apply(:next_morning)
+test "the legend explains the colors, the kinds and the marks, at every stage and size" {
+  var player = Player(size: (each(80..=90), each(18, 19, 24)))
+  for keys in ["", " ", "p", "p"] {
+    player.press(keys)
+    player.expect_legend()
   }
 
-  Player(state, smallest_window)
+  for _ in 0..closing_time { player.game.apply(:tick) }
+  expect player.game.stage is :report(_)
+  player.expect_legend()
 }
 
 test "every briefing can be read in the smallest window" {
@@ -144,61 +99,28 @@ test "every briefing can be read in the smallest window" {
   player.expect_legend()
 }
 
-test "the workshop shows the till, the refits and who has them, and how short I am" {
-  var player = at_briefing(:tuesday)
-  points = player.game.score()
-  expect player.shows("Till {points.with_commas()} Price [A] S D F")
-  expect player.shows("1 Quick doors Open for 1 s, not 1.5 s 1,500 [·] · · ·")
-  expect player.shows("3 Big cabin Eight spaces, not six 2,500 [·] · · ·")
-  expect player.shows("4 Attendant Finds its own work 6,000 [·] · · ·")
-  expect player.shows("A S D F choose a car.") and player.shows("1234 buy/sell")
-
-  player.press(each("s2", "S2"))
-  expect player.shows("Till {(points - 2500).with_commas()} Price A [S] D F")
-  expect player.shows("2 Fast motor 0.4 s a floor, not 0.6 s 2,500 · [»] · ·")
-  expect player.shows("Score {points.with_commas()}") and not player.shows("short.")
-
-  player.press("1")
-  expect player.shows("You're {(4000 - points).with_commas()} short.")
-  expect player.shows("1,500 · [·] · ·")
-
-  player.press("2")
-  expect player.shows("Till {points.with_commas()}") and not player.shows("short.")
-  expect not player.screen().contains("»")
+test "Monday's briefing explains the marks in a shaft, even in the smallest window" {
+  var player = Player(size: smallest_window)
+  expect player.screen().contains("◆ marks a stop that you gave, and ◇ a rider's floor")
 }
 
-test "each digit trades its own refit, and the other keys trade none" {
-  var player = at_briefing(:thursday)
-  (keys, bought): (Str, List<Refit>) = each(
-    ("1", [:quick_doors]),
-    ("2", [:fast_motor]),
-    ("3", [:big_cabin]),
-    ("4", [:attendant]),
-    ("056789lbrx\x7f", []),
-  )
-
-  player.press("d{keys}")
-  expect Refit.all.filter(refit => player.game.shift.cars[2].refits.has(refit)) == bought
-  expect player.game.shift.cars.all(car => car.stops.is_empty())
+test "Monday's briefing and the line of keys mention T, even in the smallest window" {
+  var player = Player(size: smallest_window)
+  expect player.shows("T turn it to the stops behind it, once it's empty")
+  expect player.shows("X clear T turn")
 }
 
-test "the workshop's keys do nothing on Monday, or in a window that's too small" {
-  (day, size) = each((Day.monday, (80, 18)), (:tuesday, (79, 18)), (:tuesday, (80, 17)))
-  var player = at_briefing(day)
-  before = player.screen()
-  player.resize_without_drawing(size)
-  player.press("s21")
-  player.resize(smallest_window)
-  expect player.screen() == before and player.game.fleet.price() == 0
-}
+test "the report stays up until Enter, and fits the smallest window" {
+  var player = playing()
+  for _ in 0..closing_time { player.game.apply(:tick) }
+  player.resize_without_drawing(smallest_window)
+  player.press("a3 s4px\x1b")
+  screen = player.screen()
+  expect screen.contains("too many complaints") and screen.contains("try this morning again")
+  expect report.lines(player.game).all(line => screen.contains(line))
 
-test "the morning starts with A chosen, and a pause doesn't reopen the workshop" {
-  var player = at_briefing(:tuesday)
-  player.press("s2 ")
-  expect player.screen().count("[ A  ]") == 2
-  player.press(" s2 2")
-  expect player.game.shift.cars.map(car => keys_of(car.stops)) == ["2", "", "", ""]
-  expect player.game.shift.cars[1].refits.has(:fast_motor)
+  player.press("\r")
+  expect player.game.stage is :briefing
 }
 
 // Plays from the briefing to the report by the keys. It gives an order twice a second, and reads
@@ -253,32 +175,4 @@ test "a week of spending the till shows every guest and refit, and scores every 
 
   expect player.game.is_won() and player.game.score() == points
   expect player.game.fleet.price() == 21_500
-}
-
-test "the legend explains the colors, the kinds and the marks, at every stage and size" {
-  var player = Player(size: (each(80..=90), each(18, 19, 24)))
-  for keys in ["", " ", "p", "p"] {
-    player.press(keys)
-    player.expect_legend()
-  }
-
-  for _ in 0..closing_time { player.game.apply(:tick) }
-  expect player.game.stage is :report(_)
-  player.expect_legend()
-}
-
-fn Player.expect_legend(edit self) {
-  legend = @screen().lines()[@size.1 - 2].words().list().join(" ")
-  expect legend == "calm restless furious $ executive ### cart & tourist × no room ↕ wrong way"
-}
-
-test "Monday's briefing explains the marks in a shaft, even in the smallest window" {
-  var player = Player(size: smallest_window)
-  expect player.screen().contains("◆ marks a stop that you gave, and ◇ a rider's floor")
-}
-
-test "Monday's briefing and the line of keys mention T, even in the smallest window" {
-  var player = Player(size: smallest_window)
-  expect player.shows("T turn it to the stops behind it, once it's empty")
-  expect player.shows("X clear T turn")
 }
