@@ -1,5 +1,7 @@
+import ./game { staged }
 import ./guest { Kind, Trip }
 import ./picture { expect_everyone_shown }
+import ./player { playing, playing_with }
 import ./refit { Refit }
 import ./setup { arrivals_of, at, coming, fleet_of, going }
 import ./traffic { Arrival }
@@ -111,22 +113,35 @@ test "a line of every length is drawn in the best form that fits" {
   }
 }
 
-// How many columns of the first car are lit.
-fn doorway_width(morning: Shift) -> Int {
-  lobby_row = drawn(morning, (80, 14)).runs()[12]
-  lobby_row.filter(run => run.style == solid(paint.lamp)).sum(run => run.text.char_count())
+// How many columns of this row are lit by open doors.
+fn lit_width(frame: Frame, row: Int) -> Int {
+  frame.runs()[row].filter(run => run.style == solid(paint.lamp)).sum(run => run.text.char_count())
 }
 
 test "a car's doorway is lit exactly while its doors are open" {
   var morning = Shift.new(:sunday, [], each(fleet_of([]), fleet_of([(0, :quick_doors)])))
-  expect doorway_width(morning) == 0
+  expect lit_width(drawn(morning, (80, 14)), 12) == 0
   morning.toggle_stop(0, at('L'))
   for _ in 0..35 {
     morning.tick()
-    expect (doorway_width(morning) > 0) == (morning.cars[0].phase is :open(_))
+    expect (lit_width(drawn(morning, (80, 14)), 12) > 0) == (morning.cars[0].phase is :open(_))
   }
 
   expect morning.cars[0].phase is :parked
+}
+
+test "doors slide open from the middle, a column each way in a tick, and slide shut" {
+  var player = playing(staged(:monday, [], fleet_of([(0, :quick_doors), (0, :big_cabin)])))
+  var widths = List<Int>()
+  player.press("L")
+  for _ in 0..21 {
+    player.wait(1)
+
+    // That's the car's top row.
+    widths.push(lit_width(player.frame(), 17))
+  }
+
+  expect widths == [2, 4, 6] + List.filled(14, 8) + [6, 4, 2, 0]
 }
 
 test "a car shows each rider's floor and luggage, and its shaft marks their floors" {
@@ -245,4 +260,22 @@ test "a request shows on every tick that it stands, on a chosen car or another" 
     morning.tick()
     expect_everyone_shown(drawn(morning, size), morning)
   }
+}
+
+test "a shaft's head shows its key and any request, and its foot its key and any refits" {
+  (keys, head, foot) = each(
+    ("", "  [A turn]   S turn     D        F", "  [A ↔»□]     S »       D       F ☻"),
+    ("S", "   A turn   [S turn]    D        F", "   A ↔»□     [S »]      D       F ☻"),
+    ("SD", "   A turn    S turn   [ D  ]     F", "   A ↔»□      S »     [ D  ]    F ☻"),
+  )
+
+  refits_of_a: List<(CarId, Refit)> = [(0, :quick_doors), (0, :fast_motor), (0, :big_cabin)]
+  var player =
+    playing_with(:sunday, [], fleet_of(refits_of_a + [(1, :fast_motor), (3, :attendant)]))
+  player.press("ARSR")
+  player.run_until(1s)
+  player.press("SLTALT")
+  player.press(keys)
+  expect player.row(1).starts_with(head)
+  expect player.row(15).starts_with("{foot}    ↔ doors » motor □ cabin ☻ attendant")
 }

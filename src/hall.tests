@@ -1,6 +1,7 @@
+import ./game { staged }
 import ./guest { Trip }
 import ./picture { best_form, only_furniture, without_furniture }
-import ./player { Player, playing_with }
+import ./player { Player, playing, playing_with }
 import ./setup { arrivals_of, at, coming, fleet_of, going }
 
 // The hall's width in the narrowest window that the game runs in, with no big cabins.
@@ -37,6 +38,23 @@ test "a guest changes color as their patience drains" {
   (percent, color) = each((10, paint.green), (50, paint.gold), (90, paint.red))
   morning = waiting_upstairs([trip], trip.patience() * percent / 100)
   expect picture(morning, '3').runs()[0][0].style.color == color
+}
+
+test "a guest's pose changes as their patience drains" {
+  (time, heads, bodies) = each(
+    (1s, " o  ▗▄ o ", `/|\ o═/|\`),
+    (9s, " o  ▗▄ o ", `<|> o═/|\`),
+    (11s, " o  ▗▄ o ", "<|> o═<|>"),
+    (15s, `\o/ ▗▄ o `, " Λ  o═<|>"),
+    (18s, `\o/ ▗▄\o/`, " Λ  o═ Λ "),
+  )
+
+  var player = playing(staged(:monday, coming('3', 'L') + coming('3', 'L', :cart)))
+  player.run_until(time)
+
+  // These are the bottom two rows of that hall.
+  expect player.row(6, from: 40).starts_with(heads)
+  expect player.row(7, from: 40).starts_with(bodies)
 }
 
 test "only a furious guest blinks, twice a second" {
@@ -76,7 +94,7 @@ test "however long a line is, everyone is shown with their mark or counted" {
 
 // The columns between the floor's key and the stairs, beside four big cabins on Sunday.
 fn Player.hall_on_3(edit self) -> Text {
-  @screen().lines()[9].char_list()[48..75].map(char => "{char}").join("").trim_end()
+  @row(9).char_list()[48..75].map(char => "{char}").join("").trim_end()
 }
 
 test "guests who are counted still show why they were left" {

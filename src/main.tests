@@ -117,6 +117,35 @@ test "--seed chooses the guests, and a shift that's ignored is lost" {
   expect Stdout.out.ends_with(printed_report(expected))
 }
 
+test "README.md's first morning prints the report that it shows" {
+  run_as_written()
+  Env.arguments = ["--seed", "7"]
+  Stdin.after(1s, " 4")
+  Stdin.after(8325ms, "QQ")
+  expect main() == 0
+  expect Stdout.out.contains(
+    "\nEveryone                5          1          0          0          4\n"
+  )
+  expect Stdout.out.ends_with("\nToday 20 + bonus 0 + earlier mornings 0 = score 20\n")
+}
+
+test "a wrong option is refused in one line, without taking over the screen" {
+  Env.arguments =
+    each(["--seed", "abc"], ["--seed", "-1"], ["--seed", "18446744073709551616"], ["--fast"])
+
+  expect main() == 2 and Stdout.out.is_empty() and Terminal.mode is :normal
+  expect Log.lines.size == 1 and Log.lines[0].ends_with("(see --help)")
+}
+
+test "the largest seed is taken, and leaving Monday's briefing prints no report or score" {
+  run_as_written()
+  (key, exit_code): (Str, u8) = each(("Q", 0), ("\x03", 130))
+  Env.arguments = ["--seed", "18446744073709551615"]
+  Stdin.after(1s, key)
+  expect main() == exit_code and Stdout.out.contains("HOTEL ELEVATOR RUSH: Monday")
+  expect Console.print never called
+}
+
 // All that's drawn and printed in the first ten seconds of a game.
 fn opening() -> List<u8> {
   start = Stdout.out.size

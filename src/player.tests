@@ -28,6 +28,11 @@ pub fn Player.frame(edit self) -> Frame {
 
 pub fn Player.screen(edit self) -> Text { @frame().text() }
 
+// One row of the screen, from this column on.
+pub fn Player.row(edit self, index: Int, from: Int = 0) -> Text {
+  @screen().lines()[index].char_list()[from..].map(char => "{char}").join("")
+}
+
 // Whether the screen has these words in a row, however far apart they are.
 pub fn Player.shows(edit self, words: Str) -> Bool {
   @screen().lines().any(line => "{line.words().list().join(" ")} ".contains("{words} "))

@@ -127,7 +127,7 @@ test "the prompts say how many times to press Q, and fit the smallest window" {
   player.press("q")
   if not question.is_empty() {
     expect player.screen().contains(question)
-    expect player.screen().lines()[17].contains("Press Q again to quit")
+    expect player.row(17).contains("Press Q again to quit")
   }
 }
 

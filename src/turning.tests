@@ -88,7 +88,7 @@ test "a refitted car turns on Sunday, and the line of keys is whole" {
   player.run_until(1.4s)
   player.press("1T")
   expect player.requests_shown() == "A"
-  expect player.screen().lines()[17].trim()
+  expect player.row(17).trim()
     == "A S D F car  LB123456789R add/cancel stop  X clear  T turn  Space pause  QQ quit"
 
   player.run_until(20s)

@@ -1,7 +1,7 @@
 // The timer, the window and what surrounds the hotel. src/keys.tests has the keys.
 import ./dispatcher
 import ./picture { expect_everyone_shown }
-import ./player { Player, at_briefing, playing, smallest_window }
+import ./player { Player, at_briefing, playing, playing_with, smallest_window }
 import ./score
 import ./setup { at }
 import ./week { Day }
@@ -40,6 +40,19 @@ test "a resize pauses the game, even if a tick is due" {
   expect player.game.shift == before and player.game.stage == :paused(:resized)
 }
 
+test "the last row says that a resize paused the game, until the player pauses it too" {
+  var player = playing()
+  player.resize((100, 30))
+  expect player.row(29).trim() == "PAUSED, since the window changed size.  Space carries on."
+  player.press("W")
+  expect player.row(29).trim() == "PAUSED, since the window changed size.  Space carries on."
+
+  player.press("\x1b")
+  expect player.row(29).trim() == "PAUSED.  Space to carry on, or Q twice to quit."
+  player.resize((80, 24))
+  expect player.row(23).trim() == "PAUSED.  Space to carry on, or Q twice to quit."
+}
+
 test "a window that's too small says what it needs, and the game can't start in it" {
   var player = Player(size: each((60, 24), (79, 18), (80, 17)))
   expect player.screen().contains("80 columns and 18 rows")
@@ -71,8 +84,21 @@ test "the header counts every complaint" {
   expect player.screen().contains("Complaints !!!!!!!!!!")
 }
 
+test "the header's bar fills a cell for each quarter of an hour" {
+  (clock, filled, rush) = each(
+    ("7:14", 0, "Breakfast"),
+    ("7:15", 1, "Breakfast"),
+    ("8:29", 5, "Breakfast"),
+    ("8:30", 6, "Checkout"),
+  )
+
+  var player = playing_with(:monday)
+  while clock_text(player.game.shift.now) != clock { player.game.apply(:tick) }
+  expect player.shows("Monday {clock} {rush} {"━".repeat(filled)}{"─".repeat(12 - filled)} Score")
+}
+
 fn Player.expect_legend(edit self) {
-  legend = @screen().lines()[@size.1 - 2].words().list().join(" ")
+  legend = @row(@size.1 - 2).words().list().join(" ")
   expect legend == "calm restless furious $ executive ### cart & tourist × no room ↕ wrong way"
 }
 
@@ -121,6 +147,17 @@ test "the report stays up until Enter, and fits the smallest window" {
 
   player.press("\r")
   expect player.game.stage is :briefing
+}
+
+test "README.md's first morning delivers a guest from 4 to breakfast" {
+  var player = Player(Game.new(7))
+  player.press(" 4")
+  player.run_until(6.85s)
+  expect player.shows("Score 0") and player.row(16).contains("Breakfast")
+
+  player.run_until(6.9s)
+  expect player.openings.times(0) == ["4 at 3.00", "B at 6.90"] and player.shows("Score 20")
+  expect player.row(16).contains("+20") and not player.row(16).contains("Breakfast")
 }
 
 // Plays from the briefing to the report by the keys. It gives an order twice a second, and reads

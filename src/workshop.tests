@@ -1,5 +1,5 @@
 // The workshop, as the player sees it. src/game.tests has the rules of the till.
-import ./player { at_briefing, smallest_window }
+import ./player { at_briefing, player_at, smallest_window }
 import ./setup { keys_of }
 import ./week { Day }
 
@@ -24,6 +24,22 @@ test "the workshop shows the till, the refits and who has them, and how short I 
   player.press("2")
   expect player.shows("Till {points.with_commas()}") and not player.shows("short.")
   expect not player.screen().contains("»")
+}
+
+test "the workshop says how short I am until a car or a refit is chosen" {
+  var player = player_at(:workshop)
+  for key in ["4", "Q", "W", "5", "\r"] {
+    player.press(key)
+    expect player.shows(">>> You're 2,830 short. <<<")
+  }
+
+  player.resize((40, 10))
+  player.press("S")
+  player.resize(smallest_window)
+  expect player.shows(">>> You're 2,830 short. <<<") and player.shows("Price [A] S D F")
+
+  player.press("A")
+  expect not player.shows("short.")
 }
 
 test "each digit trades its own refit, and the other keys trade none" {
