@@ -229,6 +229,7 @@ fn Car.advance(edit self, crowd: Crowd) {
   }
 }
 
+// The car's move, which is its share of one tick.
 pub fn Car.tick(edit self, edit crowd: Crowd, now: Size) {
   proved require @is_carrying_everyone_onward(crowd.guests)
   proved require @is_within(roof_suite) and holds_its_load(self, crowd.guests)

@@ -55,22 +55,22 @@ pub fn Crowd.room_in(self, car: CarId, capacity: Size) -> Int {
   capacity - @guests.sum(each => if each.place == :riding(car) { each.trip.kind.space } else { 0 })
 }
 
-// Where a guest should be after their turn at an open car that has `room` spaces left.
+// Where a guest should be after they're offered an open car that has `room` spaces left.
 spec fn fair_place(
-  turn: Guest,
+  next: Guest,
   floor: Floor,
   direction: Direction,
   car: CarId,
   room: Int,
 ) -> Place {
-  if turn.place is not :waiting(_) or turn.trip.from != floor { return turn.place }
-  if (turn.trip.to > floor) != (direction is :up) { return :waiting(:wrong_way) }
-  if turn.trip.kind.space <= room { :riding(car) } else { :waiting(:no_room) }
+  if next.place is not :waiting(_) or next.trip.from != floor { return next.place }
+  if (next.trip.to > floor) != (direction is :up) { return :waiting(:wrong_way) }
+  if next.trip.kind.space <= room { :riding(car) } else { :waiting(:no_room) }
 }
 
-// Whether the guest at `i` had a fair turn. By then the car held its old riders and those who had
+// Whether the guest at `i` had a fair offer. By then the car held its old riders and those who had
 // arrived earlier and got on, and nobody who arrived later.
-spec fn had_fair_turn(
+spec fn had_fair_offer(
   before: [Guest],
   after: [Guest],
   i: Int,
@@ -108,7 +108,7 @@ pub fn Crowd.board(edit self, car: CarId, capacity: Size, floor: Floor, directio
   claim load(@guests, car) <= capacity
   claim @guests.size == old @guests.size
   claim every i in 0..@guests.size {
-    had_fair_turn(old @guests, @guests, i, floor, direction, car, capacity)
+    had_fair_offer(old @guests, @guests, i, floor, direction, car, capacity)
   }
 
   claim everyone_left_knows_why(@guests, car, capacity, floor, direction)
@@ -119,9 +119,9 @@ pub fn Crowd.board(edit self, car: CarId, capacity: Size, floor: Floor, directio
     invariant room >= 0
     invariant room == capacity - load(@guests, car) - (load(after, car) - load(@guests[..at], car))
 
-    // Everyone ahead in the list has had a fair turn.
+    // Everyone ahead in the list has had a fair offer.
     invariant every i in 0..at {
-      had_fair_turn(@guests, after, i, floor, direction, car, capacity)
+      had_fair_offer(@guests, after, i, floor, direction, car, capacity)
     }
 
     invariant every left in after {

@@ -41,7 +41,7 @@ fn drawn(morning: Shift, size: (Size, Size)) -> Frame {
   frame
 }
 
-// Guests of every kind, going to each of the other floors in turn, who come a few ticks apart.
+// Guests of every kind, going to one other floor after another, who come a few ticks apart.
 fn line_from(from: Floor, count: Int, day: Day) -> List<Arrival> {
   List.filled_by(count, i => {
     to = (from + 1 + i * 7 % day.top_floor) % (day.top_floor + 1)

@@ -2,6 +2,8 @@
 // it.
 //
 // `before` and `after` are the guests at the two ends of one tick, and `cars` are as it left them.
+// A car's *move* is its share of a tick, and a guest's *offer* is their chance to get on a car. To
+// *turn* is only ever to reverse.
 part proofs/rules
 
 import ./building { CarId, Floor }
@@ -58,15 +60,15 @@ pub spec fn load_staying(guests: [Guest], car: Car) -> Int {
   })
 }
 
-// The room that a car has at the turn of guest `i`. It holds its old riders and those who arrived
-// earlier and got on, and nobody who arrived later.
-pub spec fn room_at_turn(before: [Guest], after: [Guest], i: Int, car: Car) -> Int {
+// The room that a car has when it's offered to guest `i`. It holds its old riders and those who
+// arrived earlier and got on, and nobody who arrived later.
+pub spec fn room_offered(before: [Guest], after: [Guest], i: Int, car: Car) -> Int {
   if not 0 <= i <= min(before.size, after.size) { return 0 }
   car.refits.capacity() - load(after[..i], car.id) - load_staying(before[i..], car)
 }
 
 // Guest `i` got on this car exactly if it was open for them, going their way and had room at their
-// turn, and an earlier car hadn't taken them.
+// offer, and an earlier car hadn't taken them.
 spec fn boarded_fairly(before: [Guest], after: [Guest], i: Int, car: Car) -> Bool {
   if not 0 <= i < min(before.size, after.size) { return false }
   trip = before[i].trip
@@ -74,7 +76,7 @@ spec fn boarded_fairly(before: [Guest], after: [Guest], i: Int, car: Car) -> Boo
     or (after[i].place == :riding(car.id))
       == (car.is_open_at(trip.from)
         and (car.direction is :up) == (trip.to > trip.from)
-        and trip.kind.space <= room_at_turn(before, after, i, car)
+        and trip.kind.space <= room_offered(before, after, i, car)
         and not (after[i].place is :riding(other) and other < car.id))
 }
 
@@ -183,7 +185,7 @@ pub spec fn sets_off_at_once(was: Car, car: Car) -> Bool {
   }
 }
 
-// A car's turn adds no stop, and takes one away only as the doors open there. Doors that were
+// A car's move adds no stop, and takes one away only as the doors open there. Doors that were
 // already open serve a stop only once nobody is left in line.
 pub spec fn keeps_its_stops(was: Car, car: Car, guests: [Guest]) -> Bool {
   (every stop in car.stops { was.stops.has(stop) }) and every stop in was.stops {

@@ -222,7 +222,7 @@ fn Shift.advance(edit self) {
   @now += 1
 }
 
-// This comes last in a tick, since a line can empty after a car's turn, into a later car or down
+// This comes last in a tick, since a line can empty after a car's move, into a later car or down
 // the stairs.
 fn drop_served_stops(edit cars: [Car], crowd: Crowd) {
   claim every id, was in old cars { was.phase is :open(_) or cars[id] == was }
@@ -266,7 +266,7 @@ spec fn rode_on(before: Guest, after: Guest, were: [Car], cars: [Car]) -> Bool {
     and (before.place is :waiting(_) or cars[id].most_ticks_to(to) < were[id].most_ticks_to(to))
 }
 
-// Gives each car its turn, in the order A, S, D, F. `top` is the hotel's top floor.
+// Gives each car its move, in the order A, S, D, F. `top` is the hotel's top floor.
 fn run_cars(edit cars: [Car], edit crowd: Crowd, now: Size, top: ProofOnly<Floor>) {
   proved require cars.size == car_count and every id, car in cars { car.id == id }
   proved require every car in cars { car.is_carrying_everyone_onward(crowd.guests) }
@@ -306,13 +306,13 @@ fn run_cars(edit cars: [Car], edit crowd: Crowd, now: Size, top: ProofOnly<Floor
       can_follow(before, crowd.guests[i], cars[..id], now) and only_moved(before, crowd.guests[i])
     }
 
-    // The cars that have had their turn still keep the rules, whatever the later ones do.
+    // The cars that have made their move still keep the rules, whatever the later ones do.
     invariant every done in 0..id { all_boarded_fairly(start, crowd.guests, cars[done]) }
     invariant everyone_knows_why(crowd.guests, cars[..id])
 
     spec found = crowd.guests
     cars[id].tick(edit crowd, now)
-    proof rules.knows_why_after_turn(found, crowd.guests, cars, id, now)
+    proof rules.knows_why_after_move(found, crowd.guests, cars, id, now)
     proof rules.was_fair_from_start(start, found, crowd.guests, cars[id])
     prove every done in 0..id { all_boarded_fairly(start, crowd.guests, cars[done]) } by {
       rules.stays_fair(start, found, crowd.guests, cars[done])

@@ -25,13 +25,13 @@ pub fn schedule(day: Day, edit rng: Rng) -> List<Arrival> {
   claim every arrival in result { is_in_hotel(arrival.trip, day) }
 
   var arrivals = List<Arrival>()
-  for turn in 0..day.parties {
-    time = time_in_slot(0, turn, day.parties, edit rng)
+  for slot in 0..day.parties {
+    time = time_in_slot(0, slot, day.parties, edit rng)
     arrivals.push(Arrival { time, trip: lone_trip(day, time, edit rng) })
   }
 
-  for turn in 0..day.groups {
-    time = time_in_slot(checkout_time, turn, day.groups, edit rng)
+  for slot in 0..day.groups {
+    time = time_in_slot(checkout_time, slot, day.groups, edit rng)
     trip = Trip { kind: :tourist, from: any_bedroom(day, edit rng), to: lobby }
     arrivals.grow_by(rng.between(5, 8), Arrival { time, trip })
   }

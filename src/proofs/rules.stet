@@ -1,5 +1,5 @@
-// Lemmas for the rules. What one car did in a tick still holds after the later cars have had their
-// turns and patience has drained, since none of those changes that car's riders.
+// Lemmas for the rules. What one car did in a tick still holds after the later cars have made their
+// moves and patience has drained, since none of those changes that car's riders.
 part of rules
 
 // The same guests are in this car.
@@ -51,8 +51,8 @@ pub proof fn still_knows_why(served: [Guest], after: [Guest], cars: [Car]) {
   claim everyone_knows_why(after, cars)
 }
 
-// `cars[id]` has just had its turn.
-pub proof fn knows_why_after_turn(found: [Guest], after: [Guest], cars: [Car], id: Int, now: Size) {
+// `cars[id]` has just made its move.
+pub proof fn knows_why_after_move(found: [Guest], after: [Guest], cars: [Car], id: Int, now: Size) {
   require 0 <= id < cars.size and found.size == after.size
   require every other, car in cars { car.id == other }
   require every i in 0..found.size { cars[id].served(found[i], after[i], now) }
@@ -70,7 +70,7 @@ pub proof fn knows_why_after_turn(found: [Guest], after: [Guest], cars: [Car], i
   prove every other in 0..id { load(found, other) == load(after, other) }
 }
 
-// Since its turn, the car has only dropped a stop at open doors with nobody in line.
+// Since its move, the car has only dropped a stop at open doors with nobody in line.
 pub proof fn still_keeps_its_stops(was: Car, moved: Car, car: Car, guests: [Guest]) {
   require car.floor == moved.floor and car.phase == moved.phase
   require was.phase is not :open(_) or moved.floor == was.floor
@@ -84,7 +84,7 @@ pub proof fn still_keeps_its_stops(was: Car, moved: Car, car: Car, guests: [Gues
   claim keeps_its_stops(was, car, guests)
 }
 
-// The room in a car never grows from one turn to a later one.
+// The room in a car never grows from one offer to a later one.
 proof fn room_shrinks(before: [Guest], after: [Guest], earlier: Int, later: Int, car: Car) {
   require 0 <= earlier <= later <= before.size and before.size == after.size
   require every i in 0..before.size {
@@ -93,5 +93,5 @@ proof fn room_shrinks(before: [Guest], after: [Guest], earlier: Int, later: Int,
     }
   }
 
-  claim room_at_turn(before, after, later, car) <= room_at_turn(before, after, earlier, car)
+  claim room_offered(before, after, later, car) <= room_offered(before, after, earlier, car)
 }
