@@ -3,9 +3,9 @@
 import random { Rng }
 import ./building { CarId, Floor }
 import ./refit { Fleet, Refit }
-import ./rules { has_a_stop_behind }
+import ./rules { has_a_stop_behind, is_fair_tick }
 import ./score
-import ./shift { Outcome, Shift, is_fair_tick }
+import ./shift { Outcome, Shift }
 import ./traffic
 import ./week { Day }
 

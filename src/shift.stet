@@ -1,4 +1,7 @@
 // One morning's work: the guests, the four cars and the clock.
+//
+// This is the code that runs a tick. What a tick may do is defined in src/rules, and the claims
+// here say which function keeps which of those rules.
 import ./attendant
 import ./building { CarId, Floor, car_count }
 import ./car { Car }
@@ -6,12 +9,13 @@ import ./crowd { Crowd, tally }
 import ./guest { Guest, ticks_per_second }
 import ./refit { Fleet }
 import ./rules {
-  all_boarded_fairly, can_follow, everyone_knows_why, has_no_served_stop, has_waited_by_the_clock,
-  has_work_to_find, holds_its_load, is_fair, is_most_urgent, sets_off_at_once, keeps_its_stops,
-  leaves_as_shown, nobody_waits_at, rides_on_time, has_no_stale_request, keeps_its_request,
-  opens_where_it_turns,
+  all_boarded_fairly, can_follow, everyone_knows_why, guests_found, has_no_served_stop,
+  has_no_stale_request, has_waited_by_the_clock, has_work_to_find, holds_its_load, is_fair_tick,
+  is_fair_to_guests, is_most_urgent, is_one_tick_later, is_proper_move, keeps_its_request,
+  keeps_its_stops, leaves_as_shown, nobody_waits_at, only_moved, opens_where_it_turns,
+  rides_on_time, rode_on, sets_off_at_once, with_newcomers,
 }
-import ./traffic { Arrival, is_in_hotel }
+import ./traffic { Arrival, is_in_hotel, is_in_order }
 import ./week { Day, closing_time }
 
 // The shift is lost at this many complaints.
@@ -46,12 +50,6 @@ pub type Shift {
   claim everyone_knows_why(@crowd.guests, @cars)
   // Whatever stops the player gives or cancels, a rider is taken to their floor.
   claim every i, each in @crowd.guests { rides_on_time(each, @schedule[i].time, @now, @cars) }
-
-spec fn is_in_order(schedule: [Arrival]) -> Bool {
-  every j in 0..schedule.size {
-    every i in 0..j { schedule[i].time <= schedule[j].time }
-  }
-}
 
 pub fn Shift.new(day: Day, arrivals: [Arrival], fleet: Fleet = Fleet.new()) -> Shift {
   proved require every arrival in arrivals { is_in_hotel(arrival.trip, day) }
@@ -112,63 +110,6 @@ pub fn Shift.clear_stops(edit self, car: CarId) { @cars[car].clear_stops() }
 
 pub fn Shift.toggle_turn(edit self, car: CarId) { @cars[car].toggle_turn() }
 
-// The guests as a tick finds them: those who were here, and then those who have just come.
-spec fn with_newcomers(guests: [Guest], schedule: [Arrival], count: Int) -> [Guest] {
-  guests + schedule[guests.size..count].map(due => Guest { trip: due.trip })
-}
-
-// If the attendant's car has work to find, it sets off with that one stop. No other tick adds a
-// stop to any car.
-spec fn has_the_right_stops(start: Shift, was: Car, car: Car, guests: [Guest]) -> Bool {
-  if was.refits.has(:attendant) and has_work_to_find(was, start.cars, start.crowd.guests) {
-    car.phase == :moving(0)
-      and car.stops.size == 1
-      and is_most_urgent(car.stops[0], start.cars, start.crowd.guests)
-  } else {
-    keeps_its_stops(was, car, guests)
-  }
-}
-
-// Whether `end` is one tick after `start`, and that tick kept the rules.
-pub spec fn is_fair_tick(start: Shift, end: Shift) -> Bool {
-  is_fair_to_guests(start, end) and every id, car in end.cars {
-    has_the_right_stops(start, start.cars[id], car, end.crowd.guests)
-  }
-}
-
-// All of a tick's rules but the one for which stops a car gains and keeps.
-spec fn is_fair_to_guests(start: Shift, end: Shift) -> Bool {
-  (guests, count) = (start.crowd.guests, end.crowd.guests.size)
-  end.now == start.now + 1
-    and end.day == start.day
-    and end.schedule == start.schedule
-    and guests.size <= count <= end.schedule.size
-    and is_fair(with_newcomers(guests, end.schedule, count), end.crowd.guests, end.cars, start.now)
-    and every id, car in end.cars {
-      car.refits == start.cars[id].refits
-        and leaves_as_shown(start.cars[id], car, end.crowd.guests)
-        and has_no_served_stop(car, end.crowd.guests)
-        and keeps_its_request(start.cars[id], car)
-        and opens_where_it_turns(start.cars[id], car)
-    }
-}
-
-// The harm that an attendant could do, said without the rule for choosing a floor.
-pub proof fn attendant_never_meddles(start: Shift, end: Shift, id: CarId, floor: Floor) {
-  require is_fair_tick(start, end)
-
-  spec was = start.cars[id]
-  claim if end.cars[id].stops.has(floor) and not was.stops.has(floor) {
-    was.refits.has(:attendant)
-      and was.stops.is_empty()
-      and every each in start.crowd.guests { each.place != :riding(id) }
-  }
-
-  claim if was.stops.has(floor) and not end.cars[id].stops.has(floor) {
-    was.is_open_at(floor) or end.cars[id].is_open_at(floor)
-  }
-}
-
 // The attendant goes first, and so sees what the player saw, and gives a stop just as a key would.
 pub fn Shift.tick(edit self) {
   claim is_fair_tick(old self, self)
@@ -196,7 +137,9 @@ fn Shift.attend(edit self) {
 
 // The cars move before patience drains, so doors that open at the last moment are in time.
 fn Shift.advance(edit self) {
-  claim is_fair_to_guests(old self, self)
+  claim is_one_tick_later(old self, self)
+  claim is_fair_to_guests(guests_found(old self, self), @crowd.guests, @cars, old @now)
+  claim every id, was in old @cars { is_proper_move(was, @cars[id], @crowd.guests) }
   claim every id, was in old @cars { keeps_its_stops(was, @cars[id], @crowd.guests) }
   claim every id, was in old @cars { sets_off_at_once(was, @cars[id]) }
   claim never panics except [Shift.advance]
@@ -249,21 +192,6 @@ fn admit(edit crowd: Crowd, schedule: [Arrival], now: Size) {
   while schedule.get(crowd.guests.size) is some(next) and next.time <= now {
     crowd.arrive(next.trip)
   }
-}
-
-// A car costs nobody patience, and sends nobody to the stairs.
-spec fn only_moved(before: Guest, after: Guest) -> Bool {
-  after.waited == before.waited
-    and (after.place is :took_stairs(_, _)) == (before.place is :took_stairs(_, _))
-}
-
-// A rider's car is still bound for their floor, and is nearer to it unless they've just got on.
-spec fn rode_on(before: Guest, after: Guest, were: [Car], cars: [Car]) -> Bool {
-  :riding(id) = after.place else return true
-  to = after.trip.to
-  id < min(were.size, cars.size)
-    and cars[id].is_bound_for(to)
-    and (before.place is :waiting(_) or cars[id].most_ticks_to(to) < were[id].most_ticks_to(to))
 }
 
 // Gives each car its move, in the order A, S, D, F. `top` is the hotel's top floor.

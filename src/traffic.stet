@@ -13,6 +13,12 @@ pub spec fn is_in_hotel(trip: Trip, day: Day) -> Bool {
   trip.from <= day.top_floor and trip.to <= day.top_floor
 }
 
+pub spec fn is_in_order(schedule: [Arrival]) -> Bool {
+  every j in 0..schedule.size {
+    every i in 0..j { schedule[i].time <= schedule[j].time }
+  }
+}
+
 // Breakfast fades into checkout over this long, with `checkout_time` in the middle.
 const changeover = 30 * ticks_per_minute
 
