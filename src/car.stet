@@ -1,8 +1,8 @@
 // How one elevator car moves, and when it opens its doors.
 //
 // A car sweeps: it keeps going one way while it has somewhere to go in that direction, and then it
-// turns. The player can ask it to turn sooner, which it does once it's empty. So a rider is never
-// carried away from their floor.
+// turns. The player can request an earlier turn, which it makes once it's empty. So a rider is
+// never carried away from their floor.
 import ./building { CarId, Direction, Floor, lobby, roof_suite }
 import ./crowd { Crowd, everyone_left_knows_why, load }
 import ./guest { Guest }
@@ -10,7 +10,7 @@ import ./refit { Fleet, Refits, standard_door_ticks, standard_floor_ticks }
 import ./rules {
   all_boarded_fairly, holds_its_load, keeps_its_stops, leaves_as_shown, load_staying,
   nobody_waits_at, sets_off_at_once, shuts_on_time, has_a_stop_behind, has_no_stale_request,
-  keeps_its_request, turns_when_asked, opens_where_it_turns,
+  keeps_its_request, turns_on_request, opens_where_it_turns,
 }
 
 // `moving` and `open` count the ticks since the car left its floor or opened its doors.
@@ -25,7 +25,7 @@ pub type Car {
   pub readonly phase: Phase = :parked,
   // The stops that the player gave. Riders' floors aren't kept here, so they can't be canceled.
   pub readonly stops: List<Floor> = [],
-  pub readonly is_asked_to_turn: Bool = false,
+  pub readonly has_turn_request: Bool = false,
 }
   claim if @phase is :moving(ticks) { ticks < @refits.ticks_per_floor() }
   claim if @phase is :open(ticks) { ticks < @refits.door_ticks() }
@@ -83,17 +83,17 @@ pub fn Car.refit(edit self, fleet: Fleet) {
 
 pub fn Car.toggle_stop(edit self, floor: Floor) {
   if @stops.has(floor) { @drop_stop(floor) } else { @stops.push(floor) }
-  if not @has_stop_behind() { @is_asked_to_turn = false }
+  if not @has_stop_behind() { @has_turn_request = false }
 }
 
 pub fn Car.clear_stops(edit self) {
   @stops.clear()
-  @is_asked_to_turn = false
+  @has_turn_request = false
 }
 
-// Asks the car to turn around, or takes that back.
+// Makes a request to turn around, or takes it back.
 pub fn Car.toggle_turn(edit self) {
-  @is_asked_to_turn = not @is_asked_to_turn and @has_stop_behind()
+  @has_turn_request = not @has_turn_request and @has_stop_behind()
 }
 
 // A parked car faces neither way, and the floor that a moving car has just left is behind it.
@@ -137,7 +137,7 @@ fn Car.is_saving_stop(self, crowd: Crowd) -> Bool {
 
 // A request to turn waits for the riders, whose floors are all ahead.
 fn Car.is_ready_to_turn(self, crowd: Crowd) -> Bool {
-  @is_asked_to_turn and crowd.riders(@id).is_empty()
+  @has_turn_request and crowd.riders(@id).is_empty()
 }
 
 // A car that's about to turn is already on its way back, so it doesn't pass a stop here.
@@ -161,10 +161,10 @@ fn Car.heading(self, crowd: Crowd) -> Direction {
   if @has_work_toward(crowd, @direction.opposite()) { @direction.opposite() } else { @direction }
 }
 
-fn Car.turn_if_asked(edit self, crowd: Crowd) {
+fn Car.turn_if_requested(edit self, crowd: Crowd) {
   if @is_ready_to_turn(crowd) {
     @direction = @direction.opposite()
-    @is_asked_to_turn = false
+    @has_turn_request = false
   }
 }
 
@@ -182,7 +182,7 @@ fn Car.exchange_guests(edit self, edit crowd: Crowd, now: Size) {
   claim all_boarded_fairly(old crowd.guests, crowd.guests, self)
   claim everyone_left_knows_why(crowd.guests, @id, @refits.capacity(), @floor, @direction)
   claim has_no_stale_request(self) and keeps_its_request(old self, self)
-  claim turns_when_asked(old self, self, old crowd.guests)
+  claim turns_on_request(old self, self, old crowd.guests)
 
   spec before = crowd.guests
   crowd.let_off(@id, @floor, now)
@@ -192,7 +192,7 @@ fn Car.exchange_guests(edit self, edit crowd: Crowd, now: Size) {
     load(emptied, @id) == load(emptied[..i], @id) + load(emptied[i..], @id)
   }
 
-  @turn_if_asked(crowd)
+  @turn_if_requested(crowd)
   @direction = @heading(crowd)
   if @phase == :open(0) and not @is_saving_stop(crowd) { @drop_stop(@floor) }
   crowd.board(@id, @refits.capacity(), @floor, @direction)
@@ -200,7 +200,7 @@ fn Car.exchange_guests(edit self, edit crowd: Crowd, now: Size) {
 
 fn Car.depart(edit self, crowd: Crowd) {
   // Doors that shut on a line have told it which way the car is going, so it's too late to turn.
-  if @phase is not :open(_) or crowd.line_at(@floor).is_empty() { @turn_if_asked(crowd) }
+  if @phase is not :open(_) or crowd.line_at(@floor).is_empty() { @turn_if_requested(crowd) }
 
   if @has_work_toward(crowd, @direction) {
     @phase = :moving(0)
@@ -263,7 +263,7 @@ pub fn Car.tick(edit self, edit crowd: Crowd, now: Size) {
   claim sets_off_at_once(old self, self)
   claim shuts_on_time(old self, self, old crowd.guests)
   claim has_no_stale_request(self) and keeps_its_request(old self, self)
-  claim turns_when_asked(old self, self, old crowd.guests)
+  claim turns_on_request(old self, self, old crowd.guests)
   claim opens_where_it_turns(old self, self)
   claim if @phase is not :open(_) { crowd.guests == old crowd.guests }
   claim if @phase is :open(_) {

@@ -140,16 +140,16 @@ test "asking a car to turn changes where it next opens only if it turns at a sto
   for step in steps.first_items(40) {
     ticks = scene.start(step)
     for _ in 0..ticks % 50 {
-      var asked = copy scene
+      var requested = copy scene
       was = copy scene.car
-      asked.car.toggle_turn()
-      _ = asked.run(1)
+      requested.car.toggle_turn()
+      _ = requested.run(1)
       _ = scene.run(1)
       turns_at_stop = was.phase is :moving(_)
-        and asked.car.direction != was.direction
-        and was.stops.has(asked.car.floor)
-      expect asked.car.floor == scene.car.floor
-      expect asked.car.phase == if turns_at_stop { :open(0) } else { scene.car.phase }
+        and requested.car.direction != was.direction
+        and was.stops.has(requested.car.floor)
+      expect requested.car.floor == scene.car.floor
+      expect requested.car.phase == if turns_at_stop { :open(0) } else { scene.car.phase }
     }
   }
 }

@@ -181,7 +181,7 @@ fn draw_shaft(edit frame: Frame, plan: Plan, morning: Shift, lift: Car, is_chose
 
 // A request to turn goes beside the car's key, at the head of its shaft, where it covers nothing.
 fn draw_request(edit frame: Frame, plan: Plan, lift: Car, is_chosen: Bool) {
-  if not lift.is_asked_to_turn { return }
+  if not lift.has_turn_request { return }
 
   plate = "{car_labels[lift.id]} turn"
   (text, color) = if is_chosen { ("[{plate}]", paint.aqua) } else { (plate, paint.gold) }

@@ -256,7 +256,7 @@ test "a request shows on every tick that it stands, on a chosen car or another" 
   morning.toggle_stop(id, at('L'))
   morning.toggle_turn(id)
   expect drawn(morning, size).text().contains(if id == 0 { "[A turn]" } else { " F turn " })
-  while morning.cars[id].is_asked_to_turn {
+  while morning.cars[id].has_turn_request {
     morning.tick()
     expect_everyone_shown(drawn(morning, size), morning)
   }

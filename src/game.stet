@@ -9,7 +9,7 @@ import ./shift { Outcome, Shift }
 import ./traffic
 import ./week { Day }
 
-pub type PauseCause = asked | resized
+pub type PauseCause = by_player | by_resize
 
 pub type Stage = briefing | running | paused(PauseCause) | report(Outcome)
 
@@ -18,7 +18,7 @@ pub type Command =
   | choose(CarId)
   | toggle_stop(Floor)
   | clear_stops
-  // Asks the chosen car to turn around, or takes that back.
+  // Gives the chosen car a request to turn around, or takes it back.
   | toggle_turn
   // Buys the chosen car this refit, or sells it back.
   | trade(Refit)
@@ -53,7 +53,7 @@ pub type Game {
   claim every id, car in @shift.cars { car.refits == @fleet.cars[id] }
   claim @stage is not :briefing or @shift.now == 0
   // No request to turn lasts into another morning.
-  claim @stage is not :briefing or every car in @shift.cars { not car.is_asked_to_turn }
+  claim @stage is not :briefing or every car in @shift.cars { not car.has_turn_request }
   // The clock never runs while the player can't see the hotel.
   claim @fits_screen or @stage is not :running
   // Nor does it run while they're being asked whether to quit.
@@ -161,8 +161,8 @@ pub fn Game.apply(edit self, command: Command) {
   spec is_ticking = command is :tick and old @stage is :running
   claim is_ticking or @stage is :briefing or every id, car in @shift.cars {
     is_toggled = command is :toggle_turn and old @stage is :running and id == @chosen
-    car.is_asked_to_turn
-      == ((old @shift.cars)[id].is_asked_to_turn != is_toggled and has_a_stop_behind(car))
+    car.has_turn_request
+      == ((old @shift.cars)[id].has_turn_request != is_toggled and has_a_stop_behind(car))
   }
 
   // A tick is one whole tick of the shift, by its rules.
@@ -204,7 +204,7 @@ pub fn Game.apply(edit self, command: Command) {
     (:clear_stops, :running) => @shift.clear_stops(@chosen)
     (:toggle_turn, :running) => @shift.toggle_turn(@chosen)
     (:pause(cause), :running | :paused(_)) => @stage = :paused(cause)
-    (:ask_to_quit, :running | :paused(_)) => @stage = :paused(:asked)
+    (:ask_to_quit, :running | :paused(_)) => @stage = :paused(:by_player)
     (:choose(car), _) if @is_in_workshop() => @choose(car)
     (:trade(refit), _) if @is_in_workshop() => @trade(refit)
     (:play, :briefing) if @fits_screen => {
@@ -214,7 +214,7 @@ pub fn Game.apply(edit self, command: Command) {
     (:play, :paused(_)) if @fits_screen => @stage = :running
     (:next_morning, :report(outcome)) => @begin_morning_after(outcome)
     (:resize(fits), _) => {
-      if @stage is :running { @stage = :paused(:resized) }
+      if @stage is :running { @stage = :paused(:by_resize) }
       @fits_screen = fits
     }
     else => {}

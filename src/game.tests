@@ -63,7 +63,7 @@ test "stops go to the chosen car" {
 
 test "a paused game takes no orders, and carries on as if it had never stopped" {
   var game = under_way(), unbroken = under_way()
-  game.apply(each(Command.pause(:asked), :resize(true)))
+  game.apply(each(Command.pause(:by_player), :resize(true)))
   game.apply(:toggle_stop(at('2')))
   game.run(5000)
   game.apply(:play)
@@ -76,7 +76,7 @@ test "the game can't be resumed until it fits the screen again" {
   var game = under_way()
   game.apply(:resize(false))
   game.apply(:play)
-  expect game.stage == :paused(:resized)
+  expect game.stage == :paused(:by_resize)
 
   game.apply(:resize(true))
   game.apply(:play)
@@ -121,10 +121,10 @@ test "no request to turn lasts into another morning, and the report takes none" 
     :tick,
     :toggle_turn,
   ])
-  expect game.stage == :report(:survived) and game.shift.cars[0].is_asked_to_turn
+  expect game.stage == :report(:survived) and game.shift.cars[0].has_turn_request
 
   game.apply_all([:next_morning, :toggle_turn, :play])
-  expect not game.shift.cars.any(car => car.is_asked_to_turn)
+  expect not game.shift.cars.any(car => car.has_turn_request)
 }
 
 test "surviving Sunday wins, and its score is counted once" {
@@ -211,7 +211,7 @@ test "nothing is bought or sold outside the workshop" {
   game.apply(:trade(:fast_motor))
   match each("running", "paused", "report", "too small", "Monday") {
     "running" => game.apply(:play)
-    "paused" => game.apply_all([:play, :pause(:asked)])
+    "paused" => game.apply_all([:play, :pause(:by_player)])
     "report" => game.play_through(0, each(0, 10))
     "too small" => game.apply(:resize(false))
     else => game.shift = Shift.new(:monday, [], game.fleet)

@@ -233,10 +233,10 @@ fn expect_refits(ground: [Cell], left: Int, lift: Car) {
   expect foot.trim_chars(ascii_set(" []")).replace(" ", "") == expected
 }
 
-// The head of a car's shaft has its key, and says "turn" exactly while it's asked to.
+// The head of a car's shaft has its key, and says "turn" exactly while it has a request.
 fn expect_request(roof: [Cell], left: Int, lift: Car) {
   head = text_of(roof[left - 1..left + spaces_in(lift) + 1]).trim_chars(ascii_set(" []"))
-  expect head == "{Char("ASDF"[lift.id])}{if lift.is_asked_to_turn { " turn" } else { "" }}"
+  expect head == "{Char("ASDF"[lift.id])}{if lift.has_turn_request { " turn" } else { "" }}"
 }
 
 // Everyone who is waiting is shown or counted on their own floor, and every rider in their car.

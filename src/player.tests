@@ -122,7 +122,7 @@ pub fn player_at(start: Start) -> Player {
     :won => game.survived(:sunday)
   }
 
-  if start is :paused { state.apply(:pause(:asked)) }
+  if start is :paused { state.apply(:pause(:by_player)) }
   Player(state, smallest_window)
 }
 

@@ -7,12 +7,12 @@ import ./main { play_on_terminal }
 import ./player { Player, Start, other_key, other_keys, player_at, playing, smallest_window }
 import ./setup { fleet_of }
 
-fn Player.is_asked(edit self) -> Bool { not @session.has_quit() and @screen().contains("Q again") }
+fn Player.is_asking(edit self) -> Bool { not @session.has_quit() and @screen().contains("Q again") }
 
 test "Q asks first while the game is running" {
   var player = playing()
   player.press("q")
-  expect player.is_asked()
+  expect player.is_asking()
   player.press("q")
   expect player.session.has_quit()
 }
@@ -22,19 +22,19 @@ test "Alt-Q only ever asks, and so does Q in a pause or after a resize" {
   var player = playing()
   for _ in 0..2 {
     player.press("\x1bq")
-    expect player.is_asked() and player.game.stage is :paused(_)
+    expect player.is_asking() and player.game.stage is :paused(_)
   }
 
   player.press(" ")
-  expect not player.is_asked() and player.game.stage is :running
+  expect not player.is_asking() and player.game.stage is :running
 
   player.press(" q")
-  expect player.is_asked()
+  expect player.is_asking()
 
   player.resize((40, 10))
-  expect not player.is_asked()
+  expect not player.is_asking()
   player.press("q")
-  expect player.is_asked()
+  expect player.is_asking()
 
   player.press("q")
   expect player.session.has_quit()
@@ -43,14 +43,14 @@ test "Alt-Q only ever asks, and so does Q in a pause or after a resize" {
 test "a slip from 1 to Q in the workshop only asks, and 1 still buys" {
   var player = player_at(:workshop)
   player.press("Q")
-  expect player.is_asked()
+  expect player.is_asking()
 
   player.press("1")
   expect not player.screen().contains("Q again") and player.screen().contains("Till 1,670")
   expect player.game.fleet == fleet_of([(0, :quick_doors)])
 
   player.press("Q")
-  expect player.is_asked()
+  expect player.is_asking()
 
   player.press("Q")
   expect player.session.has_quit() and player.game.score() == 3170
@@ -59,7 +59,7 @@ test "a slip from 1 to Q in the workshop only asks, and 1 still buys" {
 test "Q asks at a report, and Enter then leaves it as usual" {
   var player = Player(each(survived(:monday), lost_on(:tuesday)), smallest_window)
   player.press("q")
-  expect player.is_asked()
+  expect player.is_asking()
 
   player.press("\r")
   expect player.game.is_in_workshop() and player.game.shift.day is :tuesday
@@ -77,7 +77,7 @@ test "any other key takes the question back, at every stage" {
   var player = player_at(each(Start.workshop, :running, :paused, :survived_monday, :lost_sunday))
   for key in other_keys {
     player.press("q")
-    expect player.is_asked()
+    expect player.is_asking()
     player.press(key)
     expect not player.screen().contains("Q again")
   }
@@ -141,26 +141,26 @@ test "whatever is pressed, Q quits only if it has just asked, or there's no week
   start = each(Start.all)
 
   // The twin is never asked. It's given Esc, which only pauses, for each Q.
-  var player = player_at(start), twin = player_at(start), is_asked = false
+  var player = player_at(start), twin = player_at(start), is_asking = false
   for input in inputs.first_items(20) + [Input.q(false)] {
     match input {
       :q(is_capital) => {
         has_no_week = (player.game.stage, player.game.shift.day) is (:briefing, :monday)
           | (:report(:survived), :sunday)
         player.press(if is_capital { "Q" } else { "q" })
-        expect player.session.has_quit() == (is_asked or has_no_week)
+        expect player.session.has_quit() == (is_asking or has_no_week)
         if player.session.has_quit() { return }
         twin.press("\x1b")
-        is_asked = true
+        is_asking = true
       }
       :other_key(choice) => {
         player.press(other_key(choice))
         twin.press(other_key(choice))
-        is_asked = false
+        is_asking = false
       }
       :resize(choice) => {
         size = window_sizes[Int(choice) % window_sizes.size]
-        if size != player.size { is_asked = false }
+        if size != player.size { is_asking = false }
         player.resize(size)
         twin.resize(size)
       }
@@ -171,8 +171,8 @@ test "whatever is pressed, Q quits only if it has just asked, or there's no week
     }
 
     (screen, unasked) = (player.screen(), twin.screen())
-    expect not player.session.has_quit() and screen.contains("Q again") == is_asked
-    expect player.game.shift == twin.game.shift and (is_asked or screen == unasked)
-    expect not is_asked or player.game.stage is not :running
+    expect not player.session.has_quit() and screen.contains("Q again") == is_asking
+    expect player.game.shift == twin.game.shift and (is_asking or screen == unasked)
+    expect not is_asking or player.game.stage is not :running
   }
 }

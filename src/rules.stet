@@ -21,7 +21,7 @@ import ./traffic { Arrival }
 // Whether `end` is one tick after `start`, and that tick kept the rules.
 //
 // Two kinds of rule in this file aren't a part of it. Those about a single moment, such as
-// `holds_its_load`, are claims on every Shift. `shuts_on_time`, `turns_when_asked` and
+// `holds_its_load`, are claims on every Shift. `shuts_on_time`, `turns_on_request` and
 // `sets_off_at_once` are claims on one car's move, in `Car.tick`.
 pub spec fn is_fair_tick(start: Shift, end: Shift) -> Bool {
   is_one_tick_later(start, end)
@@ -339,24 +339,24 @@ pub spec fn has_a_stop_behind(car: Car) -> Bool {
 }
 
 pub spec fn has_no_stale_request(car: Car) -> Bool {
-  not car.is_asked_to_turn or has_a_stop_behind(car)
+  not car.has_turn_request or has_a_stop_behind(car)
 }
 
 // A tick makes no request, and ends one exactly if the car turns. No car turns between floors.
 pub spec fn keeps_its_request(was: Car, car: Car) -> Bool {
   has_turned = car.direction != was.direction
-  car.is_asked_to_turn == (was.is_asked_to_turn and not has_turned)
+  car.has_turn_request == (was.has_turn_request and not has_turned)
     and not (has_turned and was.phase is :moving(_) and car.floor == was.floor)
 }
 
-// A car that was asked to turn does so as soon as it's at a floor with no rider who is going
+// A car with a request turns as soon as it's at a floor with no rider who is going
 // further, unless it's shutting its doors on a line. Here `guests` are as the car found them.
-pub spec fn turns_when_asked(was: Car, car: Car, guests: [Guest]) -> Bool {
+pub spec fn turns_on_request(was: Car, car: Car, guests: [Guest]) -> Bool {
   is_at_floor = was.phase is :open(_) or car.floor != was.floor
   is_empty = every each in guests { each.place != :riding(was.id) or each.trip.to == car.floor }
   shuts_on_line =
     was.phase is :open(_) and car.phase is not :open(_) and not nobody_waits_at(guests, was.floor)
-  not was.is_asked_to_turn
+  not was.has_turn_request
     or (car.direction != was.direction) == (is_at_floor and is_empty and not shuts_on_line)
 }
 

@@ -341,13 +341,13 @@ test "a car can't be asked to turn while it's parked, or for the floor that it's
   var shift = Shift.new(:monday, tour_group)
   shift.open_at('3')
   shift.press("3T")
-  expect not shift.cars[0].is_asked_to_turn
+  expect not shift.cars[0].has_turn_request
 
   shift = Shift.new(:monday, [])
   shift.open_at('2')
   _ = shift.openings()
   shift.press("14T")
-  expect not shift.cars[0].is_asked_to_turn
+  expect not shift.cars[0].has_turn_request
 
   shift.tick()
   expect shift.openings() == "41"
@@ -381,7 +381,7 @@ test "a car that can't turn yet for its rider still passes a stop that it's keep
   var shift = Shift.new(:tuesday, coming('L', '4') + coming('3', 'L'))
   shift.run(70)
   shift.press("31T")
-  expect shift.cars[0].is_asked_to_turn and shift.openings() == "431L"
+  expect shift.cars[0].has_turn_request and shift.openings() == "431L"
 }
 
 test "at the end of a sweep, a request comes before the first guest in line" {
@@ -423,7 +423,7 @@ test "no amount of asking a car to turn delays a rider" {
   while shift.now < 200 {
     shift.tick()
     if shift.cars[0].phase is :moving(_) and shift.cars[0].stops.is_empty() { shift.press("L") }
-    if not shift.cars[0].is_asked_to_turn { shift.press("T") }
+    if not shift.cars[0].has_turn_request { shift.press("T") }
   }
 
   expect shift.crowd.guests[0].place == :delivered(30 + 11 * standard_floor_ticks)

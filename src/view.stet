@@ -44,7 +44,7 @@ fn handle_key(edit state: Game, event: tui.Event) -> Bool {
   match event {
     // Ctrl-Z goes on to suspend the program, which then comes back paused.
     :key(:char('z'), :ctrl) => {
-      state.apply(:pause(:asked))
+      state.apply(:pause(:by_player))
       return false
     }
     // Some terminals send Backspace as Ctrl-H.
@@ -64,8 +64,8 @@ fn handle_key(edit state: Game, event: tui.Event) -> Bool {
 
 fn command_for(state: Game, key: tui.Key) -> Command? {
   match key {
-    :char(' ' | 'p' | 'P') => if state.stage is :running { :pause(:asked) } else { :play }
-    :escape => :pause(:asked)
+    :char(' ' | 'p' | 'P') => if state.stage is :running { :pause(:by_player) } else { :play }
+    :escape => :pause(:by_player)
     :enter => :next_morning
     :char('x' | 'X') | :backspace => :clear_stops
     :char('t' | 'T') => :toggle_turn
@@ -165,8 +165,8 @@ fn draw_header(edit frame: Frame, state: Game) {
 // What's shown in place of the line of keys.
 fn banner(state: Game) -> Text? {
   match state.stage {
-    :paused(:asked) => "PAUSED.  {prompt(state, "Space to carry on")}."
-    :paused(:resized) => "PAUSED, since the window changed size.  Space carries on."
+    :paused(:by_player) => "PAUSED.  {prompt(state, "Space to carry on")}."
+    :paused(:by_resize) => "PAUSED, since the window changed size.  Space carries on."
     _ if state.is_asking_to_quit => "{quit_question}."
     else => none
   }

@@ -37,7 +37,7 @@ test "a resize pauses the game, even if a tick is due" {
   before = player.game.shift
   player.resize_without_drawing(each((120, 40), (80, 23), (79, 24), (80, 17), (1, 1), (0, 0)))
   player.wait(100)
-  expect player.game.shift == before and player.game.stage == :paused(:resized)
+  expect player.game.shift == before and player.game.stage == :paused(:by_resize)
 }
 
 test "the last row says that a resize paused the game, until the player pauses it too" {
