@@ -212,7 +212,9 @@ pub fn Game.apply(edit self, command: Command) {
       @stage = :running
     }
     (:play, :paused(_)) if @fits_screen => @stage = :running
-    (:next_morning, :report(outcome)) => @begin_morning_after(outcome)
+    (:next_morning, :report(outcome)) if day_after(@shift.day, outcome) is some(day) => {
+      @begin_morning(day)
+    }
     (:resize(fits), _) => {
       if @stage is :running { @stage = :paused(:by_resize) }
       @fits_screen = fits
@@ -248,14 +250,17 @@ fn Game.tick(edit self) {
   if @shift.outcome() is some(outcome) { @stage = :report(outcome) }
 }
 
-// A lost morning's points are forfeited.
-fn Game.begin_morning_after(edit self, outcome: Outcome) {
-  var day = @shift.day
-  if outcome is :survived {
-    day = day.next() else return
-    @banked = @score()
+// A lost morning is tried again. Surviving Sunday wins the week, which then has no next morning.
+fn day_after(day: Day, outcome: Outcome) -> Day? {
+  match outcome {
+    :lost => day
+    :survived => day.next()
   }
+}
 
+// A lost morning's points are forfeited.
+fn Game.begin_morning(edit self, day: Day) {
+  if @stage == :report(:survived) { @banked = @score() }
   @shift = new_shift(day, @fleet, edit @rng)
   @stage = :briefing
   @chosen = 0

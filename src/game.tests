@@ -229,8 +229,8 @@ test "shopping never changes who comes, on this morning or the next" (trades: [(
   for (car, refit) in trades { shopper.apply_all([:choose(car), :trade(refit)]) }
   expect shopper.shift.schedule == plain.shift.schedule
 
-  plain.begin_morning_after(:lost)
-  shopper.begin_morning_after(:lost)
+  plain.begin_morning(:tuesday)
+  shopper.begin_morning(:tuesday)
   expect shopper.shift.schedule == plain.shift.schedule
 }
 
