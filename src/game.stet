@@ -1,5 +1,7 @@
 // A whole game: the week's mornings, pausing, and what the player can do at each stage. There are
 // no ports here. Time passes only when `apply` is given a tick.
+part promises
+
 import random { Rng }
 import ./building { CarId, Floor }
 import ./refit { Fleet, Refit }
@@ -94,107 +96,35 @@ pub fn Game.may_quit(self) -> Bool {
   @is_asking_to_quit or (@stage is :briefing and @shift.day is :monday) or @is_won()
 }
 
+// src/promises spells out each of these claims, under the same headings.
 pub fn Game.apply(edit self, command: Command) {
-  // Nothing but a tick of a running game touches the clock or a guest, until the morning is over.
-  claim (command is :tick and old @stage is :running)
-    or (command is :next_morning and old @stage is :report(_))
-    or (@shift.now == old @shift.now and @shift.crowd == old @shift.crowd)
+  // The clock and pausing
+  claim ticks_fairly(old self, command, self)
+  claim only_ticks_pass_time(old self, command, self)
+  claim runs_when_told(old self, command, self)
+  claim takes_no_orders_while_stopped(old self, command, self)
 
-  // A game that isn't running takes no orders. All that it may do is choose and refit a car.
-  spec is_shopping = old @stage is :briefing and old @shift.day is not :monday and old @fits_screen
-  claim if old @stage is not :running and command is not :next_morning {
-    (every id, car in @shift.cars { car.stops == (old @shift.cars)[id].stops })
-      and (@shift == old @shift or (is_shopping and command is :trade(_)))
-      and (@chosen == old @chosen
-        or (is_shopping and command is :choose(_))
-        or (old @stage is :briefing and @stage is :running))
-  }
+  // The cars and their stops
+  claim starts_with_the_first_car(old self, self)
+  claim only_ticks_move_cars(old self, command, self)
+  claim takes_any_stop(old self, command, self)
+  claim cancels_no_other_stop(old self, command, self)
 
-  claim if old @stage is :briefing and @stage is :running { @chosen == 0 }
+  // Requests to turn
+  claim requests_change_no_stop(old self, command, self)
+  claim keeps_requests(old self, command, self)
 
-  // In the workshop, a trade goes through exactly if it can be paid for. Nothing else changes a
-  // refit.
-  claim if command is :trade(refit) and is_shopping {
-    wanted = (old @fleet).toggled(@chosen, refit)
-    if wanted.price() <= @banked {
-      @fleet == wanted and @shortfall is none
-    } else {
-      @fleet == old @fleet and @shortfall is some(short) and short == wanted.price() - @banked
-    }
-  } else {
-    @fleet == old @fleet
-  }
+  // The workshop and the till
+  claim trades_within_the_till(old self, command, self)
+  claim trades_keep_the_score(old self, command, self)
 
-  // Spending never lowers the score.
-  claim if command is :trade(_) { @score() == (old self).score() }
+  // The week
+  claim only_surviving_pays(old self, command, self)
+  claim only_mornings_bring_guests(old self, command, self)
 
-  // No order moves a car, turns it or works its doors. Those take a tick.
-  claim command is :tick | :next_morning or every id, car in @shift.cars {
-    was = (old @shift.cars)[id]
-    car.floor == was.floor and car.direction == was.direction and car.phase == was.phase
-  }
-
-  // A floor's key gives the chosen car that stop, or cancels it, whatever the car is doing.
-  claim if command is :toggle_stop(floor)
-      and old @stage is :running
-      and floor <= @shift.day.top_floor {
-    @shift.cars[@chosen].stops.has(floor) != (old @shift.cars)[@chosen].stops.has(floor)
-  }
-
-  // Only an order for that very stop, or to clear that car, cancels one.
-  claim command is :tick | :next_morning or every id, was in old @shift.cars {
-    every stop in was.stops {
-      @shift.cars[id].stops.has(stop)
-        or (id == @chosen and (command == :toggle_stop(stop) or command is :clear_stops))
-    }
-  }
-
-  // Asking a car to turn adds no stop, cancels none and orders no other car.
-  claim if command is :toggle_turn {
-    @chosen == old @chosen and every id, was in old @shift.cars {
-      @shift.cars[id].stops == was.stops and (id == @chosen or @shift.cars[id] == was)
-    }
-  }
-
-  // A request is made only by asking. Between ticks, it ends only by asking again, or when its car
-  // no longer has a stop behind it. A briefing has none.
-  spec is_ticking = command is :tick and old @stage is :running
-  claim is_ticking or @stage is :briefing or every id, car in @shift.cars {
-    is_toggled = command is :toggle_turn and old @stage is :running and id == @chosen
-    car.has_turn_request
-      == ((old @shift.cars)[id].has_turn_request != is_toggled and has_a_stop_behind(car))
-  }
-
-  // A tick is one whole tick of the shift, by its rules.
-  claim if command is :tick and old @stage is :running { is_fair_tick(old @shift, @shift) }
-
-  // A pause or a resize always stops the game, and it stays stopped until the player says so.
-  claim if command is :pause(_) | :resize(_) { @stage is not :running }
-  claim if old @stage is not :running and command is not :play { @stage is not :running }
-
-  claim if command is :play and old @stage is not :report(_) and @fits_screen { @stage is :running }
-
-  // Anywhere but at a report, asking to leave one only takes the question back, as staying does.
-  claim if command is :stay or (command is :next_morning and old @stage is not :report(_)) {
-    identical(self, Game { ..old self, is_asking_to_quit: false })
-  }
-
-  // The question stands only until the next thing that the player does.
-  claim @is_asking_to_quit
-    == (command is :ask_to_quit or (command is :tick and old @is_asking_to_quit))
-
-  // Surviving, and nothing else, earns one more floor and banks all of the points so far.
-  spec moves_on =
-    command is :next_morning and old @stage == :report(:survived) and old @shift.day is not :sunday
-  claim @shift.day.top_floor == old @shift.day.top_floor + if moves_on { 1 } else { 0 }
-  claim @banked == old @banked + if moves_on { score.total(old @shift) } else { 0 }
-
-  // Every morning starts from the beginning, and nothing else changes who is due, today or later.
-  claim if moves_on or (command is :next_morning and old @stage == :report(:lost)) {
-    @stage is :briefing and @shift.now == 0
-  } else {
-    @shift.schedule == old @shift.schedule and identical(@rng, old @rng)
-  }
+  // Quitting
+  claim asks_until_the_next_key(old self, command, self)
+  claim staying_changes_nothing_else(old self, command, self)
 
   if command is not :tick { @is_asking_to_quit = command is :ask_to_quit }
   match (command, @stage) {
