@@ -2,7 +2,7 @@
 import sockets { FakeSignals }
 import system { FakeEnv, FakeStdin, FakeStdout }
 import unix { FakeTerminal }
-import ./game { Game, lost_on, survived }
+import ./game { lost_on, survived }
 import ./main { play_on_terminal }
 import ./player { Player, Start, other_key, other_keys, player_at, playing, smallest_window }
 import ./setup { fleet_of }

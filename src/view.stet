@@ -8,6 +8,7 @@ import ./game { Command, Game }
 import ./guest { ticks_per_second }
 import ./hall
 import ./paint { Area, bold, ink, solid }
+import ./quitting
 import ./refit { Refit }
 import ./report
 import ./shift { Outcome, max_complaints }
@@ -101,42 +102,29 @@ fn draw(edit frame: Frame, state: Game) {
   }
 }
 
-const quit_question = "Press Q again to quit"
-
-fn how_to_quit(state: Game) -> Text {
-  if state.is_asking_to_quit { return quit_question }
-  if state.may_quit() { "Q to quit" } else { "Q twice to quit" }
-}
-
-// `way_on` says how to keep playing.
-fn prompt(state: Game, way_on: Str) -> Text {
-  if state.is_asking_to_quit { return "{quit_question}, or {way_on}" }
-  "{way_on}, or {how_to_quit(state)}"
-}
-
 fn draw_briefing(edit frame: Frame, state: Game) {
   title = "HOTEL ELEVATOR RUSH: {state.shift.day.title}"
   var lines = briefing.lines(state.shift.day)
   if state.is_in_workshop() { lines += [""] + workshop.lines(state) }
-  paint.put_card(edit frame, title, paint.gold, lines, prompt(state, "Space to start"))
+  paint.put_card(edit frame, title, paint.gold, lines, quitting.prompt(state, "Space to start"))
 }
 
 // Only Enter leaves the report, so the keys that were meant for the cars can't skip it.
 fn draw_report(edit frame: Frame, state: Game, outcome: Outcome) {
   (accent, keys) = match outcome {
-    :survived if state.is_won() => (paint.gold, how_to_quit(state))
-    :survived => (paint.green, prompt(state, "Enter for the next morning"))
-    :lost => (paint.red, prompt(state, "Enter to try this morning again"))
+    :survived if state.is_won() => (paint.gold, quitting.hint(state))
+    :survived => (paint.green, quitting.prompt(state, "Enter for the next morning"))
+    :lost => (paint.red, quitting.prompt(state, "Enter to try this morning again"))
   }
 
   paint.put_card(edit frame, report.title(state), accent, report.lines(state), keys)
 }
 
-// The question goes first, so that it shows even if there's only one row.
 fn draw_too_small(edit frame: Frame, state: Game) {
-  var lines: List<Text> = ["Paused: the hotel needs", "{min_columns} columns and {min_rows} rows."]
-  lines.insert(if state.is_asking_to_quit { 0 } else { lines.size }, "{how_to_quit(state)}.")
-  for row, line in lines { frame.put(0, row, line, ink(paint.chalk)) }
+  needs: List<Text> = ["Paused: the hotel needs", "{min_columns} columns and {min_rows} rows."]
+  for row, line in quitting.lines_with_hint(state, needs) {
+    frame.put(0, row, line, ink(paint.chalk))
+  }
 }
 
 fn draw_header(edit frame: Frame, state: Game) {
@@ -165,10 +153,9 @@ fn draw_header(edit frame: Frame, state: Game) {
 // What's shown in place of the line of keys.
 fn banner(state: Game) -> Text? {
   match state.stage {
-    :paused(:by_player) => "PAUSED.  {prompt(state, "Space to carry on")}."
+    :paused(:by_player) => "PAUSED.  {quitting.prompt(state, "Space to carry on")}."
     :paused(:by_resize) => "PAUSED, since the window changed size.  Space carries on."
-    _ if state.is_asking_to_quit => "{quit_question}."
-    else => none
+    :briefing | :running | :report(_) => quitting.question(state)
   }
 }
 
@@ -181,7 +168,7 @@ fn draw_footer(edit frame: Frame, state: Game) {
   }
 
   floors = floor_labels[..=state.shift.day.top_floor].map(label => "{label}").join("")
-  quit = if state.may_quit() { "Q quit" } else { "QQ quit" }
+  quit = quitting.key_label(state)
   keys = if state.is_in_workshop() {
     "A S D F car   1234 buy/sell   Space start   {quit}"
   } else {
