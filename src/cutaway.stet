@@ -17,7 +17,7 @@ const max_width = 116
 const max_floor_rows = 4
 
 // A column for each space, and one for the arrow on either side.
-fn car_width(lift: Car) -> Size { lift.refits.capacity() + 2 }
+fn car_width(car: Car) -> Size { car.refits.capacity() + 2 }
 
 // Where the hotel stands. `ground` is the row below the lobby, and `rows` is all of the floors'.
 type Plan { left: Int, width: Size, ground: Int, floors: Size, rows: Size, car_widths: List<Size> }
@@ -32,7 +32,7 @@ fn Plan.new(area: Area, morning: Shift) -> Plan {
     ground: area.bottom_row(),
     floors,
     rows,
-    car_widths: morning.cars.map(lift => car_width(lift)),
+    car_widths: morning.cars.map(car => car_width(car)),
   }
 }
 
@@ -40,6 +40,9 @@ fn Plan.new(area: Area, morning: Shift) -> Plan {
 fn Plan.rows_below(self, floor: Int) -> Int {
   floor * (@rows / @floors) + min(floor, @rows % @floors)
 }
+
+// The row above the top floor.
+fn Plan.roof(self) -> Int { @ground - @rows - 1 }
 
 fn Plan.top_row(self, floor: Floor) -> Int { @ground - @rows_below(floor + 1) }
 
@@ -65,11 +68,11 @@ pub fn draw(edit frame: Frame, area: Area, morning: Shift, chosen: CarId) {
   draw_shell(edit frame, plan, morning.day.top_floor)
   for floor in 0..=morning.day.top_floor { draw_floor(edit frame, plan, morning, floor) }
   for each in morning.crowd.guests { draw_on_stairs(edit frame, plan, each, morning.now) }
-  for each in morning.cars {
-    draw_shaft(edit frame, plan, morning, each, each.id == chosen)
-    draw_car(edit frame, plan, morning.crowd, each, each.id == chosen)
-    draw_refits(edit frame, plan, each, each.id == chosen)
-    draw_request(edit frame, plan, each, each.id == chosen)
+  for car in morning.cars {
+    is_chosen = car.id == chosen
+    draw_shaft(edit frame, plan, morning, car, is_chosen)
+    draw_shaft_ends(edit frame, plan, car, is_chosen)
+    draw_car(edit frame, plan, morning.crowd, car, is_chosen)
   }
 
   draw_refit_legend(edit frame, plan, morning.cars)
@@ -90,7 +93,7 @@ fn draw_sky(edit frame: Frame, area: Area, now: Size) {
 }
 
 fn draw_shell(edit frame: Frame, plan: Plan, top_floor: Floor) {
-  roof = plan.top_row(top_floor) - 1
+  roof = plan.roof()
   shell = Area { left: plan.left, top: roof, width: plan.width, height: plan.ground - roof + 1 }
   fill(edit frame, shell, ink(paint.chalk, paint.brick))
 
@@ -145,63 +148,53 @@ fn centered(text: Str, width: Size) -> Text {
 
 fn between(mark: Str, text: Str, width: Size) -> Text { "{mark}{centered(text, width - 2)}{mark}" }
 
-// Draws a car's shaft, with its stops, and with its key at both ends.
-fn draw_shaft(edit frame: Frame, plan: Plan, morning: Shift, lift: Car, is_chosen: Bool) {
-  (left, top) = (plan.shaft_left(lift.id), plan.top_row(morning.day.top_floor))
+// Draws a car's shaft, with its stops and its riders' floors.
+fn draw_shaft(edit frame: Frame, plan: Plan, morning: Shift, car: Car, is_chosen: Bool) {
+  (left, top) = (plan.shaft_left(car.id), plan.roof() + 1)
   background = shaft_color(is_chosen)
-  spaces = lift.refits.capacity()
-  shaft = Area { left, top, width: car_width(lift), height: plan.ground - top }
+  spaces = car.refits.capacity()
+  shaft = Area { left, top, width: car_width(car), height: plan.ground - top }
   fill(edit frame, shaft, ink(paint.faint, background))
 
   for floor in 0..=morning.day.top_floor {
     row = plan.middle_row(floor)
-    if lift.stops.has(floor) {
+    if car.stops.has(floor) {
       frame.put(
         left + 1,
         row,
         between("◆", "{floor_labels[floor]}", spaces),
         bold(paint.gold, background),
       )
-    } else if lift.has_rider_for(morning.crowd, floor) {
+    } else if car.has_rider_for(morning.crowd, floor) {
       frame.put(left + 1, row, between("◇", "", spaces), ink(paint.chalk, background))
     } else {
       frame.put(left + 1, row, between("·", "", spaces), ink(paint.faint, background))
     }
   }
-
-  label = car_labels[lift.id]
-  for row in [top - 1, plan.ground] {
-    if is_chosen {
-      frame.put(left, row, centered("[ {label}  ]", shaft.width), solid(paint.aqua))
-    } else {
-      frame.put(left + spaces / 2, row, "{label}", bold(paint.chalk, paint.brick))
-    }
-  }
 }
 
-// A request to turn goes beside the car's key, at the head of its shaft, where it covers nothing.
-fn draw_request(edit frame: Frame, plan: Plan, lift: Car, is_chosen: Bool) {
-  if not lift.has_turn_request { return }
-
-  plate = "{car_labels[lift.id]} turn"
-  (text, color) = if is_chosen { ("[{plate}]", paint.aqua) } else { (plate, paint.gold) }
-  roof = plan.ground - plan.rows - 1
-  frame.put(plan.shaft_left(lift.id), roof, centered(text, car_width(lift)), solid(color))
+// A request to turn shows at the head of a car's shaft, and its refits at the foot. They cover
+// nothing there.
+fn draw_shaft_ends(edit frame: Frame, plan: Plan, car: Car, is_chosen: Bool) {
+  head = Area { left: plan.shaft_left(car.id), top: plan.roof(), width: car_width(car), height: 1 }
+  foot = Area { ..head, top: plan.ground }
+  request = if car.has_turn_request { "turn" } else { "" }
+  symbols = Refit.all.filter(refit => car.refits.has(refit)).map(refit => refit.symbol).join("")
+  draw_plate(edit frame, head, car.id, is_chosen, request, solid(paint.gold))
+  draw_plate(edit frame, foot, car.id, is_chosen, symbols, lettering)
 }
 
-// A refitted car's symbols go beside its key, at the foot of its shaft.
-fn draw_refits(edit frame: Frame, plan: Plan, lift: Car, is_chosen: Bool) {
-  symbols = Refit.all.filter(refit => lift.refits.has(refit)).map(refit => refit.symbol).join("")
-  if symbols.is_empty() { return }
+const lettering = bold(paint.chalk, paint.brick)
 
-  plate = "{car_labels[lift.id]} {symbols}"
-  (text, style) = if is_chosen {
-    ("[{plate}]", solid(paint.aqua))
-  } else {
-    (plate, bold(paint.chalk, paint.brick))
+// A plate has a car's key, and then any note. The chosen car's is always in brackets and its color.
+fn draw_plate(edit frame: Frame, area: Area, id: CarId, is_chosen: Bool, note: Str, style: Style) {
+  (key, left, row, width) = (car_labels[id], area.left, area.top, area.width)
+  match (is_chosen, note.is_empty()) {
+    (true, true) => frame.put(left, row, centered("[ {key}  ]", width), solid(paint.aqua))
+    (true, false) => frame.put(left, row, centered("[{key} {note}]", width), solid(paint.aqua))
+    (false, true) => frame.put(left + (width - 1) / 2, row, "{key}", lettering)
+    (false, false) => frame.put(left, row, centered("{key} {note}", width), style)
   }
-
-  frame.put(plan.shaft_left(lift.id), plan.ground, centered(text, car_width(lift)), style)
 }
 
 table short_name(refit: Refit) -> Str {
@@ -214,7 +207,7 @@ table short_name(refit: Refit) -> Str {
 // Explains the symbols that are in use. All four just fit beside four big cabins in 80 columns.
 fn draw_refit_legend(edit frame: Frame, plan: Plan, cars: [Car]) {
   legend = Refit.all
-    .filter(refit => cars.any(lift => lift.refits.has(refit)))
+    .filter(refit => cars.any(car => car.refits.has(refit)))
     .map(refit => " {refit.symbol} {short_name(refit)}")
     .join("")
   frame.put(plan.shafts_right(), plan.ground, legend, ink(paint.chalk, paint.brick))
@@ -224,21 +217,21 @@ const lower_blocks: [Str; 8] = ["█", "▇", "▆", "▅", "▄", "▃", "▂",
 
 // Returns where a car's floor is, or with `above` of 1 its ceiling. The answer is in eighths of a
 // row, so that the car glides.
-fn Plan.car_edge(self, lift: Car, above: Int) -> Int {
-  start = @rows_below(lift.floor + above)
+fn Plan.car_edge(self, car: Car, above: Int) -> Int {
+  start = @rows_below(car.floor + above)
   var eighths = start * 8
-  if lift.phase is :moving(ticks) {
-    end = @rows_below(lift.floor + above + lift.direction.step)
-    eighths += (end - start) * 8 * ticks / lift.refits.ticks_per_floor()
+  if car.phase is :moving(ticks) {
+    end = @rows_below(car.floor + above + car.direction.step)
+    eighths += (end - start) * 8 * ticks / car.refits.ticks_per_floor()
   }
 
   @ground * 8 - eighths
 }
 
-fn draw_car(edit frame: Frame, plan: Plan, guests: Crowd, lift: Car, is_chosen: Bool) {
-  (upper, lower) = (plan.car_edge(lift, 1), plan.car_edge(lift, 0))
-  (left, top, height) = (plan.shaft_left(lift.id), upper / 8, lower / 8 - upper / 8)
-  (width, spaces) = (car_width(lift), lift.refits.capacity())
+fn draw_car(edit frame: Frame, plan: Plan, crowd: Crowd, car: Car, is_chosen: Bool) {
+  (upper, lower) = (plan.car_edge(car, 1), plan.car_edge(car, 0))
+  (left, top, height) = (plan.shaft_left(car.id), upper / 8, lower / 8 - upper / 8)
+  (width, spaces) = (car_width(car), car.refits.capacity())
   body = solid(car_color(is_chosen))
   fill(edit frame, Area { left, top, width, height }, body)
 
@@ -253,31 +246,31 @@ fn draw_car(edit frame: Frame, plan: Plan, guests: Crowd, lift: Car, is_chosen: 
   }
 
   var window = bold(paint.chalk, :numbered(239))
-  if lift.phase is :open(ticks) {
-    slid = min(min(ticks + 1, lift.refits.door_ticks() - ticks), spaces / 2)
+  if car.phase is :open(ticks) {
+    slid = min(min(ticks + 1, car.refits.door_ticks() - ticks), spaces / 2)
     gap = Area { left: left + width / 2 - slid, top, width: 2 * slid, height }
     window = solid(paint.lamp)
     fill(edit frame, gap, window)
   }
 
   row = (upper + lower - 1) / 16
-  arrow = if lift.phase is :parked { " " } else { lift.direction.arrow }
+  arrow = if car.phase is :parked { " " } else { car.direction.arrow }
   frame.put(left, row, between(arrow, "", width), body)
-  frame.put(left + 1, row, riders_text(guests, lift), window)
+  frame.put(left + 1, row, riders_text(crowd, car), window)
 
   // A stop that the car is in front of takes its left edge. The other arrow still shows the way.
-  for stop in lift.stops {
+  for stop in car.stops {
     marked = plan.middle_row(stop)
     if top <= marked <= (lower - 1) / 8 { frame.put(left, marked, "◆", bold(paint.gold)) }
   }
 }
 
 // One character for each space in the car: a rider's floor, a piece of luggage, or a dot.
-fn riders_text(guests: Crowd, lift: Car) -> Text {
+fn riders_text(crowd: Crowd, car: Car) -> Text {
   var text = ""
-  for rider in guests.riders(lift.id) {
+  for rider in crowd.riders(car.id) {
     text.add("{floor_labels[rider.trip.to]}".pad_end(rider.trip.kind.space, '#'))
   }
 
-  text + "·".repeat(guests.room_in(lift.id, lift.refits.capacity()))
+  text + "·".repeat(crowd.room_in(car.id, car.refits.capacity()))
 }

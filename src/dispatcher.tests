@@ -8,15 +8,15 @@ import ./shift { Shift }
 pub fn next_order(morning: Shift) -> (CarId, Floor)? {
   urgent = try morning.crowd.guests
     .filter(each => each.place is :waiting(_))
-    .filter(each => not morning.cars.any(lift => lift.stops.has(each.trip.from)))
+    .filter(each => not morning.cars.any(car => car.stops.has(each.trip.from)))
     .min_by(each => each.trip.patience() - each.waited)
   floor = urgent.trip.from
-  best = try morning.cars.min_by(lift => effort(morning, lift, floor))
+  best = try morning.cars.min_by(car => effort(morning, car, floor))
   (best.id, floor)
 }
 
-fn effort(morning: Shift, lift: Car, floor: Floor) -> Int {
-  (lift.floor - floor).abs() + 2 * lift.stops.size + 2 * morning.crowd.riders(lift.id).size
+fn effort(morning: Shift, car: Car, floor: Floor) -> Int {
+  (car.floor - floor).abs() + 2 * car.stops.size + 2 * morning.crowd.riders(car.id).size
 }
 
 // The keys that give its next order, if it has one.

@@ -241,7 +241,7 @@ test "however I shop, the till is my points less the price of what I own" (
   var game = workshop_with(Int(points))
   for (car, refit) in trades {
     game.apply_all([:choose(car), :trade(refit)])
-    owned = Refit.all.map(kind => game.shift.cars.count(lift => lift.refits.has(kind)))
+    owned = Refit.all.map(kind => game.shift.cars.count(each => each.refits.has(kind)))
     spent = 1500 * owned[0] + 2500 * owned[1] + 2500 * owned[2] + 6000 * owned[3]
     expect game.till() == points - spent >= 0 and game.score() == points and owned[3] <= 1
   }

@@ -188,13 +188,13 @@ fn expect_line(rows: [List<Cell>], band: Band, line: [Guest]) {
   }
 }
 
-fn spaces_in(lift: Car) -> Int {
-  if lift.refits.has(:big_cabin) { 8 } else { 6 }
+fn spaces_in(car: Car) -> Int {
+  if car.refits.has(:big_cabin) { 8 } else { 6 }
 }
 
 // `left` is the column of the car's first space.
-fn expect_car(rows: [List<Cell>], bands: [Band], left: Int, lift: Car, riders: [Guest]) {
-  spaces = spaces_in(lift)
+fn expect_car(rows: [List<Cell>], bands: [Band], left: Int, car: Car, riders: [Guest]) {
+  spaces = spaces_in(car)
   inside = riders
     .map(each => "{label(each.trip.to)}{if each.trip.kind is :cart { "##" } else { "" }}")
     .join("")
@@ -202,11 +202,11 @@ fn expect_car(rows: [List<Cell>], bands: [Band], left: Int, lift: Car, riders: [
   expect shaft.count(text => text == inside + "·".repeat(spaces - inside.size)) == 1
 
   // A moving car is somewhere between two floors.
-  next = lift.floor + if lift.phase is :moving(_) { lift.direction.step } else { 0 }
-  (top, bottom) = (bands[max(lift.floor, next)].top, bands[min(lift.floor, next)].bottom)
+  next = car.floor + if car.phase is :moving(_) { car.direction.step } else { 0 }
+  (top, bottom) = (bands[max(car.floor, next)].top, bands[min(car.floor, next)].bottom)
   expect shaft[top..=bottom].has(inside + "·".repeat(spaces - inside.size))
 
-  arrow = if lift.phase is :parked { ' ' } else if lift.direction is :up { '▲' } else { '▼' }
+  arrow = if car.phase is :parked { ' ' } else if car.direction is :up { '▲' } else { '▼' }
   row = shaft.find(inside + "·".repeat(spaces - inside.size)) else panic("there's no car")
   expect rows[row][left + spaces].char == arrow
 
@@ -215,16 +215,16 @@ fn expect_car(rows: [List<Cell>], bands: [Band], left: Int, lift: Car, riders: [
     is_marked = rows[band.top..=band.bottom].any(
       each => each[left - 1..=left + spaces].any(cell => cell.char == '◆')
     )
-    expect is_marked == lift.stops.has(floor)
+    expect is_marked == car.stops.has(floor)
   }
 }
 
 // The foot of a car's shaft has its key and its refits, and the same row says what they mean.
-fn expect_refits(ground: [Cell], left: Int, lift: Car) {
-  foot = text_of(ground[left - 1..left + spaces_in(lift) + 1])
-  var expected = "{Char("ASDF"[lift.id])}"
+fn expect_refits(ground: [Cell], left: Int, car: Car) {
+  foot = text_of(ground[left - 1..left + spaces_in(car) + 1])
+  var expected = "{Char("ASDF"[car.id])}"
   for i, meaning in ["↔ doors", "» motor", "□ cabin", "☻ attendant"] {
-    if lift.refits.has(Refit.all[i]) {
+    if car.refits.has(Refit.all[i]) {
       expected.add(meaning.cut(' ').0)
       expect text_of(ground).contains(meaning)
     }
@@ -234,9 +234,9 @@ fn expect_refits(ground: [Cell], left: Int, lift: Car) {
 }
 
 // The head of a car's shaft has its key, and says "turn" exactly while it has a request.
-fn expect_request(roof: [Cell], left: Int, lift: Car) {
-  head = text_of(roof[left - 1..left + spaces_in(lift) + 1]).trim_chars(ascii_set(" []"))
-  expect head == "{Char("ASDF"[lift.id])}{if lift.has_turn_request { " turn" } else { "" }}"
+fn expect_request(roof: [Cell], left: Int, car: Car) {
+  head = text_of(roof[left - 1..left + spaces_in(car) + 1]).trim_chars(ascii_set(" []"))
+  expect head == "{Char("ASDF"[car.id])}{if car.has_turn_request { " turn" } else { "" }}"
 }
 
 // Everyone who is waiting is shown or counted on their own floor, and every rider in their car.
@@ -250,10 +250,10 @@ pub fn expect_everyone_shown(frame: Frame, morning: Shift) {
     expect_line(rows, band, waiting.filter(each => each.trip.from == floor))
   }
 
-  for lift in morning.cars {
-    left = bands[0].key_column + 1 - morning.cars[lift.id..].sum(each => spaces_in(each) + 3)
-    expect_request(rows[bands[bands.size - 1].top - 1], left, lift)
-    expect_refits(rows[bands[0].bottom + 1], left, lift)
-    expect_car(rows, bands, left, lift, guests.filter(each => each.place == :riding(lift.id)))
+  for car in morning.cars {
+    left = bands[0].key_column + 1 - morning.cars[car.id..].sum(each => spaces_in(each) + 3)
+    expect_request(rows[bands[bands.size - 1].top - 1], left, car)
+    expect_refits(rows[bands[0].bottom + 1], left, car)
+    expect_car(rows, bands, left, car, guests.filter(each => each.place == :riding(car.id)))
   }
 }

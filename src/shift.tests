@@ -99,9 +99,9 @@ fn arrivals_for(parties: [Party]) -> List<Arrival> {
 
 // The stop that the attendant should give this car, found by looking at each floor from the ground
 // up.
-fn Shift.attendants_choice(self, lift: Car) -> List<Floor> {
-  if not lift.refits.has(:attendant) or lift.phase is not :parked { return [] }
-  if not lift.stops.is_empty() or not @crowd.line_at(lift.floor).is_empty() { return [] }
+fn Shift.attendants_choice(self, car: Car) -> List<Floor> {
+  if not car.refits.has(:attendant) or car.phase is not :parked { return [] }
+  if not car.stops.is_empty() or not @crowd.line_at(car.floor).is_empty() { return [] }
   var best: List<Floor> = [], least = Int.max_value()
   for floor in 0..=@day.top_floor {
     if @cars.any(other => other.stops.has(floor)) { continue }
@@ -120,41 +120,41 @@ fn Shift.attendants_choice(self, lift: Car) -> List<Floor> {
 // Ticks, and follows each stop and each rider. At most, doors take 1.5 s and a floor 0.6 s.
 fn Shift.watch_tick(edit self, edit ticks_ridden: List<Int>) {
   (before, cars_before) = (@crowd.guests, @cars)
-  choices = @cars.map(lift => @attendants_choice(lift))
+  choices = @cars.map(car => @attendants_choice(car))
   @tick()
 
-  for id, lift in @cars {
-    expect lift.stops.filter(stop => not cars_before[id].stops.has(stop)) == choices[id]
-    if not choices[id].is_empty() { expect lift.phase == :moving(0) }
+  for id, car in @cars {
+    expect car.stops.filter(stop => not cars_before[id].stops.has(stop)) == choices[id]
+    if not choices[id].is_empty() { expect car.phase == :moving(0) }
   }
 
   // A stop is crossed off only by opening there, or by doors that were open on an empty line.
   for was in cars_before {
-    lift = @cars[was.id]
-    for stop in was.stops.filter(floor => not lift.stops.has(floor)) {
-      expect lift.floor == stop
+    car = @cars[was.id]
+    for stop in was.stops.filter(floor => not car.stops.has(floor)) {
+      expect car.floor == stop
       expect if was.phase is :open(_) {
         @crowd.line_at(stop).is_empty()
       } else {
-        lift.phase == :open(0)
+        car.phase == :open(0)
       }
     }
   }
 
-  for lift in @cars {
-    load = @crowd.riders(lift.id).sum(rider => rider.trip.kind.space)
-    expect load <= if lift.refits.has(:big_cabin) { 8 } else { 6 }
+  for car in @cars {
+    load = @crowd.riders(car.id).sum(rider => rider.trip.kind.space)
+    expect load <= if car.refits.has(:big_cabin) { 8 } else { 6 }
   }
 
   for i, each in @crowd.guests {
     was = before.get(i)?.place else Place.waiting(none)
     if was is :riding(id) {
-      lift = @cars[id]
+      car = @cars[id]
       ticks_ridden[i] += 1
       expect ticks_ridden[i] <= 42 * (each.trip.to - each.trip.from).abs()
-      expect lift.floor - cars_before[id].floor is 0
-        or lift.floor - cars_before[id].floor == each.trip.direction().step
-      expect each.place == if lift.floor == each.trip.to { :delivered(@now - 1) } else { was }
+      expect car.floor - cars_before[id].floor is 0
+        or car.floor - cars_before[id].floor == each.trip.direction().step
+      expect each.place == if car.floor == each.trip.to { :delivered(@now - 1) } else { was }
     } else if was is :waiting(_) {
       expect each.place is not :delivered(_)
       if each.place is :riding(id) { expect @cars[id].floor == each.trip.from }
@@ -186,7 +186,7 @@ test "whatever keys are pressed, every rider is delivered in time and every stop
   }
 
   for _ in 0..1500 { shift.watch_tick(edit ticks_ridden) }
-  expect shift.cars.all(lift => lift.stops.is_empty() and lift.phase is :parked)
+  expect shift.cars.all(car => car.stops.is_empty() and car.phase is :parked)
   expect shift.crowd.guests.size == shift.schedule.size
   expect shift.crowd.guests.all(each => each.place is :delivered(_) | :took_stairs(_, _))
 }
