@@ -228,40 +228,68 @@ fn Plan.car_edge(self, car: Car, above: Int) -> Int {
   @ground * 8 - eighths
 }
 
+// `upper` and `lower` are the car's edges, in eighths of a row. Its `body` is the rows from the one
+// that its ceiling is in, down to the last that it fills to the bottom.
 fn draw_car(edit frame: Frame, plan: Plan, crowd: Crowd, car: Car, is_chosen: Bool) {
   (upper, lower) = (plan.car_edge(car, 1), plan.car_edge(car, 0))
-  (left, top, height) = (plan.shaft_left(car.id), upper / 8, lower / 8 - upper / 8)
-  (width, spaces) = (car_width(car), car.refits.capacity())
-  body = solid(car_color(is_chosen))
-  fill(edit frame, Area { left, top, width, height }, body)
+  body = Area {
+    left: plan.shaft_left(car.id),
+    top: row_of(upper),
+    width: car_width(car),
+    height: row_of(lower) - row_of(upper),
+  }
+
+  // The car's last eighth is the one above `lower`, and its riders are halfway to that.
+  last = lower - 1
+  riders_row = Area { ..body, top: row_of((upper + last) / 2), height: 1 }
+
+  draw_body(edit frame, body, upper % 8, lower % 8, is_chosen)
+  draw_doorway(edit frame, body, car)
+  draw_riders(edit frame, riders_row, crowd, car, is_chosen)
+  draw_covered_stops(edit frame, plan, car, body.top, row_of(last))
+}
+
+fn row_of(eighths: Int) -> Int { eighths / 8 }
+
+// A car that's between rows leaves `gap` eighths of its top row empty, and hangs `overhang` eighths
+// into the row below its body.
+fn draw_body(edit frame: Frame, body: Area, gap: Int, overhang: Int, is_chosen: Bool) {
+  fill(edit frame, body, solid(car_color(is_chosen)))
 
   edge = ink(car_color(is_chosen), shaft_color(is_chosen))
-  if upper % 8 > 0 {
-    frame.put(left, top, lower_blocks[upper % 8].repeat(width), edge)
+  if gap > 0 {
+    frame.put(body.left, body.top, lower_blocks[gap].repeat(body.width), edge)
   }
 
-  if lower % 8 > 0 {
-    blocks = lower_blocks[lower % 8].repeat(width)
-    frame.put(left, top + height, blocks, Style { ..edge, reverse: true })
+  if overhang > 0 {
+    blocks = lower_blocks[overhang].repeat(body.width)
+    frame.put(body.left, body.bottom_row() + 1, blocks, Style { ..edge, reverse: true })
   }
+}
 
-  var window = bold(paint.chalk, :numbered(239))
-  if car.phase is :open(ticks) {
-    slid = min(min(ticks + 1, car.refits.door_ticks() - ticks), spaces / 2)
-    gap = Area { left: left + width / 2 - slid, top, width: 2 * slid, height }
-    window = solid(paint.lamp)
-    fill(edit frame, gap, window)
-  }
+// Each door slides a column in a tick, out from the middle as it opens and back as it shuts.
+fn draw_doorway(edit frame: Frame, body: Area, car: Car) {
+  :open(ticks) = car.phase else return
+  slid = min(min(ticks + 1, car.refits.door_ticks() - ticks), car.refits.capacity() / 2)
+  doorway = Area { ..body, left: body.left + body.width / 2 - slid, width: 2 * slid }
+  fill(edit frame, doorway, solid(paint.lamp))
+}
 
-  row = (upper + lower - 1) / 16
+// The riders show through a window between the arrows, which is lit while the doors are open.
+fn draw_riders(edit frame: Frame, row: Area, crowd: Crowd, car: Car, is_chosen: Bool) {
   arrow = if car.phase is :parked { " " } else { car.direction.arrow }
-  frame.put(left, row, between(arrow, "", width), body)
-  frame.put(left + 1, row, riders_text(crowd, car), window)
+  window = if car.phase is :open(_) { solid(paint.lamp) } else { bold(paint.chalk, :numbered(239)) }
+  frame.put(row.left, row.top, between(arrow, "", row.width), solid(car_color(is_chosen)))
+  frame.put(row.left + 1, row.top, riders_text(crowd, car), window)
+}
 
-  // A stop that the car is in front of takes its left edge. The other arrow still shows the way.
+// A stop that the car is in front of takes its left edge. The other arrow still shows the way.
+fn draw_covered_stops(edit frame: Frame, plan: Plan, car: Car, top: Int, bottom: Int) {
   for stop in car.stops {
-    marked = plan.middle_row(stop)
-    if top <= marked <= (lower - 1) / 8 { frame.put(left, marked, "◆", bold(paint.gold)) }
+    row = plan.middle_row(stop)
+    if top <= row <= bottom {
+      frame.put(plan.shaft_left(car.id), row, "◆", bold(paint.gold))
+    }
   }
 }
 
