@@ -46,6 +46,12 @@ table explanation(reason: Reason) -> Str {
   :no_room   => "no room"
 }
 
+// Marks come in this order wherever they're listed, after a count and in the legend. Spelled out
+// after a line, the reasons come the other way around. Nothing depends on the difference, but it's
+// what players see, so making the two agree would change the picture.
+const order_of_marks: [Reason; 2] = [:no_room, :wrong_way]
+const order_of_words: [Reason; 2] = [:wrong_way, :no_room]
+
 table room_name(floor: Floor) -> Str {
   building.lobby          => "Lobby"
   building.breakfast_room => "Breakfast"
@@ -84,7 +90,7 @@ fn anyone_shows(guests: [Guest], reason: Reason) -> Bool {
 
 // Spells out each mark that a guest in this line is showing.
 fn reasons_text(line: [Guest]) -> Text {
-  Reason.all
+  order_of_words
     .filter(reason => anyone_shows(line, reason))
     .map(reason => " {explanation(reason)}")
     .join(",")
@@ -92,7 +98,7 @@ fn reasons_text(line: [Guest]) -> Text {
 
 // Each mark that any of these guests is showing, once.
 fn marks_text(guests: [Guest]) -> Text {
-  [Reason.no_room, :wrong_way]
+  order_of_marks
     .filter(reason => anyone_shows(guests, reason))
     .map(reason => copy mark(reason))
     .join("")
@@ -116,33 +122,22 @@ fn tag_width(waiting: Guest, is_squeezed: Bool) -> Int {
   tag(waiting, is_squeezed).char_count() + 1
 }
 
-// Draws a line in the first form that fits, and returns the column after it. The reasons' words
-// give way first. Then the tags are squeezed, and if that isn't enough, the rest of the line is
-// counted.
-fn draw_line(edit frame: Frame, area: Area, wall: Color, line: [Guest], now: Size) -> Int {
+// The ways to draw a line, from the best to the worst.
+type Form =
+  // Full tags, and then the reasons in words.
+  | explained
+  | full
+  | squeezed
+  // This many squeezed tags, and then a count of the rest.
+  | counted(Size)
+
+// The first form that fits.
+fn choose_form(line: [Guest], width: Size) -> Form {
   full_width = line.sum(each => tag_width(each, false))
-  is_squeezed = full_width > area.width
-  is_cut = line.sum(each => tag_width(each, true)) > area.width
-  shown = if is_cut { tags_before_count(line, area.width) } else { line.size }
-
-  var left = area.left
-  for each in line[..shown] {
-    draw_guest(edit frame, Area { ..area, left }, wall, each, is_squeezed, now)
-    left += tag_width(each, is_squeezed)
-  }
-
-  counted = line[shown..]
-  if counted.map(each => each.mood()).max_by(mood => Int(mood)) is some(worst) {
-    count = "+{counted.size}"
-    frame.put(left, tag_row(area), count, bold(mood_color(worst), wall))
-    frame.put(left + count.size, tag_row(area), marks_text(counted), bold(paint.lamp, wall))
-    return area.right()
-  }
-
-  reasons = reasons_text(line)
-  if full_width + reasons.size > area.width { return left }
-  frame.put(left, tag_row(area), reasons, bold(paint.lamp, wall))
-  left + reasons.size
+  if full_width + reasons_text(line).size <= width { return :explained }
+  if full_width <= width { return :full }
+  if line.sum(each => tag_width(each, true)) <= width { return :squeezed }
+  :counted(tags_before_count(line, width))
 }
 
 // How many squeezed tags fit, with room after them to count the rest and show their marks.
@@ -155,6 +150,52 @@ fn tags_before_count(line: [Guest], width: Size) -> Size {
   }
 
   line.size
+}
+
+// Returns the first column that the line leaves free. A counted line leaves none, however short its
+// count is, so for that it's the hall's edge.
+fn draw_line(edit frame: Frame, area: Area, wall: Color, line: [Guest], now: Size) -> Int {
+  match choose_form(line, area.width) {
+    :explained => {
+      left = draw_guests(edit frame, area, wall, line, now, is_squeezed: false)
+      reasons = reasons_text(line)
+      frame.put(left, tag_row(area), reasons, bold(paint.lamp, wall))
+      left + reasons.size
+    }
+    :full => draw_guests(edit frame, area, wall, line, now, is_squeezed: false)
+    :squeezed => draw_guests(edit frame, area, wall, line, now, is_squeezed: true)
+    :counted(shown) => {
+      left = draw_guests(edit frame, area, wall, line[..shown], now, is_squeezed: true)
+      draw_count(edit frame, Area { ..area, left }, wall, line[shown..])
+      area.right()
+    }
+  }
+}
+
+// Returns the column after the last one's mark.
+fn draw_guests(
+  edit frame: Frame,
+  area: Area,
+  wall: Color,
+  guests: [Guest],
+  now: Size,
+  is_squeezed: Bool,
+) -> Int {
+  var left = area.left
+  for each in guests {
+    draw_guest(edit frame, Area { ..area, left }, wall, each, is_squeezed, now)
+    left += tag_width(each, is_squeezed)
+  }
+
+  left
+}
+
+// `+N` has the color of the worst mood that it counts, and is followed by its guests' marks.
+fn draw_count(edit frame: Frame, area: Area, wall: Color, counted: [Guest]) {
+  worst = counted.map(each => each.mood()).max_by(mood => Int(mood)) else panic("nobody is counted")
+  count = "+{counted.size}"
+  frame.put(area.left, tag_row(area), count, bold(mood_color(worst), wall))
+  frame.put(area.left + count.size, tag_row(area), marks_text(counted), bold(paint.lamp, wall))
 }
 
 // A guest is up to three rows tall: the tag, the head and the body.
@@ -185,7 +226,7 @@ fn draw_guest(
 pub fn draw_legend(edit frame: Frame, row: Int) {
   var runs = Mood.all.map(mood => Run { text: " {mood.name} ", style: solid(mood_color(mood)) })
   signs = [Kind.executive, :cart, :tourist].map(kind => (badge(kind), kind.name))
-    + [Reason.no_room, :wrong_way].map(reason => (mark(reason), explanation(reason)))
+    + order_of_marks.map(reason => (mark(reason), explanation(reason)))
 
   // The gaps close up in a narrow window.
   spare = frame.columns
